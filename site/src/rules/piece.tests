@@ -1,0 +1,37 @@
+const rubies = Stone {
+  name: "Rubies",
+  weight: :carats(6.25),
+  charge: Charge { price: 1800, basis: :by_weight },
+}
+
+const beads = Stone {
+  name: "Beads",
+  weight: :grams(2.125),
+  charge: Charge { price: 45, basis: :by_weight },
+}
+
+const necklace = Piece { name: "Necklace", gross: 50, stones: [rubies, beads], purity: 91.6 }
+
+test "stones come off the weight before the purity is applied" {
+  expect rubies.grams() == 1.25
+  expect necklace.net() == 46.625
+  expect necklace.fine() == 42.709  // It's exactly 42.7085, and a half goes up.
+}
+
+test "less than half a milligram is dropped" {
+  expect Piece { name: "Ring", gross: 3.331, stones: [], purity: 75 }.fine() == 2.498
+}
+
+test "stones are priced in their own unit, or as a lot" {
+  expect rubies.value() == 11_250
+  expect beads.value() == 95.63
+  expect necklace.stone_value() == 11_345.63
+  expect Stone { ..rubies, charge: Charge { price: 900, basis: :lump_sum } }.value() == 900
+}
+
+test "making is charged on the net weight, or as a lump sum" {
+  by_weight = Ornament { piece: necklace, making: Charge { price: 400, basis: :by_weight } }
+  lump_sum = Ornament { piece: necklace, making: Charge { price: 400, basis: :lump_sum } }
+  expect by_weight.making_charge() == 18_650
+  expect lump_sum.making_charge() == 400
+}
