@@ -1,0 +1,21 @@
+// Short ways to write a bill's lines in tests.
+import ./item { Conversion, Item, Method, Party, Payment }
+import ./piece { Charge, Ornament, Piece }
+import ./units { Amount, Price, Purity, Rate, Weight }
+
+pub fn sold(gross: Weight, purity: Purity = 100, making: Price = 0) -> Item {
+  piece = Piece { name: "Chain", gross, stones: [], purity }
+  :ornament(Ornament { piece, making: Charge { price: making, basis: :by_weight } })
+}
+
+pub fn handed_in(gross: Weight, purity: Purity = 100) -> Item {
+  :old_gold(Piece { name: "Bar", gross, stones: [], purity })
+}
+
+pub fn converted(fine: Weight, rate: Rate = 100_000, payer: Party = :customer) -> Item {
+  :conversion(Conversion { fine, rate, payer })
+}
+
+pub fn paid(amount: Amount, method: Method = :cash) -> Item {
+  :payment(Payment { amount, method, note: "" })
+}

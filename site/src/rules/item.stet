@@ -1,0 +1,71 @@
+// The four kinds of line on a bill, and what each does to the two totals.
+import ./piece { Ornament, Piece }
+import ./units { Amount, Grams, Rate, Rupees, Weight, nearest }
+
+// The two sides of the counter.
+pub type Party = customer | shop
+
+// Fine gold that `payer` owed, and will pay for in rupees instead. It holds its own copy of the
+// agreed rate. Nothing in these rules knows the day's price, so that can't reach a total.
+pub data Conversion { fine: Weight, rate: Rate, payer: Party }
+
+// What some fine gold comes to at a rate for 10 g, to the nearest paisa.
+pub fn worth(fine: Weight, rate: Rate) -> Rupees {
+  Rupees.units(nearest(fine.units * rate.units, 10_000))
+}
+
+pub fn Conversion.value(self) -> Rupees {
+  claim -5000 < result.units * 10_000 - @fine.units * @rate.units <= 5000
+
+  worth(@fine, @rate)
+}
+
+// The most fine gold that an amount pays for in full.
+pub fn gold_bought_by(amount: Amount, rate: Rate) -> Grams {
+  claim result.units * rate.units <= amount.units * 10_000 < (result.units + 1) * rate.units
+
+  Grams.units(amount.units * 10_000 / rate.units)
+}
+
+pub table Method | label: Str {
+  cash           | "Cash"
+  upi            | "UPI"
+  transfer       | "Bank transfer"
+  cheque         | "Cheque"
+  discount       | "Discount"
+  paid_out       | "Paid to the customer"
+}
+
+pub data Payment { amount: Amount, method: Method, note: Text }
+
+pub type Item = ornament(Ornament) | old_gold(Piece) | conversion(Conversion) | payment(Payment)
+
+// The fine gold that this adds to what the customer owes.
+pub fn Item.gold(self) -> Grams {
+  match self {
+    :ornament(ornament) => ornament.piece.fine()
+    :old_gold(piece) => -piece.fine()
+    :conversion(conversion) if conversion.payer is :shop => conversion.fine
+    :conversion(conversion) => -conversion.fine
+    :payment(_) => 0
+  }
+}
+
+// The rupees that this adds to what the customer owes.
+pub fn Item.rupees(self) -> Rupees {
+  match self {
+    :ornament(ornament) => ornament.making_charge() + ornament.piece.stone_value()
+    :old_gold(piece) => -piece.stone_value()
+    :conversion(conversion) if conversion.payer is :shop => -conversion.value()
+    :conversion(conversion) => conversion.value()
+    :payment(payment) if payment.method is :paid_out => payment.amount
+    :payment(payment) => -payment.amount
+  }
+}
+
+// What leaves one total arrives in the other at the agreed rate, to within half a paisa.
+pub proof fn a_conversion_is_a_fair_trade(item: Item, agreed: Conversion) {
+  require item == :conversion(agreed)
+  claim item.gold() == if agreed.payer is :customer { -agreed.fine } else { agreed.fine }
+  claim -5000 <= item.rupees().units * 10_000 + item.gold().units * agreed.rate.units <= 5000
+}

@@ -1,0 +1,23 @@
+import ./examples { converted, handed_in, paid, sold }
+import ./piece { Charge, Stone }
+
+fn totals(item: Item) -> (Grams, Rupees) { (item.gold(), item.rupees()) }
+
+test "each kind of line moves the totals its own way" {
+  expect totals(sold(10, purity: 91.6, making: 500)) == (9.16, 5000)
+  expect totals(handed_in(10, purity: 75)) == (-7.5, 0)
+  expect totals(converted(1.234, rate: 142_555)) == (-1.234, 17_591.29)
+  expect totals(converted(2, rate: 140_000, payer: :shop)) == (2, -28_000)
+  expect totals(paid(700)) == (0, -700)
+  expect totals(paid(700, method: :paid_out)) == (0, 700)
+}
+
+test "stones are charged in an ornament, and credited in old gold, in rupees alone" {
+  pearl = Stone { name: "", weight: :grams(2), charge: Charge { price: 300, basis: :by_weight } }
+  piece = Piece { name: "Nath", gross: 12, stones: [pearl], purity: 90 }
+  making = Charge { price: 50, basis: :by_weight }
+  expect totals(:ornament(Ornament { piece, making })) == (9, 1100)
+  expect totals(:old_gold(piece)) == (-9, -600)
+}
+
+expect gold_bought_by(200_000, 142_500) == 14.035
