@@ -1,7 +1,10 @@
 // Short ways to write a bill's lines in tests.
+import time
 import ./item { Conversion, Item, Method, Party, Payment }
 import ./piece { Charge, Ornament, Piece }
 import ./units { Amount, Price, Purity, Rate, Weight }
+
+pub const day = time.Date.of(2027, 1, 8) else panic("that is a date")
 
 pub fn sold(gross: Weight, purity: Purity = 100, making: Price = 0) -> Item {
   piece = Piece { name: "Chain", gross, stones: [], purity }

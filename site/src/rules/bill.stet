@@ -1,0 +1,89 @@
+// A bill, which refuses any change that would settle the same gold twice.
+import time
+import ./item { Item, Party }
+import ./tally { Settlement, Tally, nothing_is_settled_twice }
+import ./units { Grams, Rupees }
+
+// What the customer owes. A figure below zero is what the shop owes them.
+pub data Balance { gold: Grams = 0, rupees: Rupees = 0 }
+
+// The change would have left this much more gold converted than there was to convert.
+pub data Overconverted { excess: Grams }
+
+pub type Bill {
+  pub readonly number: Int,
+  pub readonly date: time.Date,
+  pub readonly opening: Balance = Balance {},
+  // The lines by their ids, in the order that they were entered.
+  pub readonly items: Map<Text, Item> = Map(),
+}
+  claim nothing_is_settled_twice(@opening.gold, @items.values())
+
+pub fn Bill.new(number: Int, date: time.Date, opening: Balance = Balance {}) -> Bill {
+  Bill { number, date, opening }
+}
+
+pub fn Bill.closing(self) -> Balance {
+  Balance {
+    gold: @opening.gold + @items.values().sum(item => item.gold()),
+    rupees: @opening.rupees + @items.values().sum(item => item.rupees()),
+  }
+}
+
+pub fn Bill.settlement(self, debtor: Party) -> Settlement {
+  // Every milligram that's owed is in exactly one of three places.
+  claim result.owed == result.in_metal + result.converted + result.outstanding
+  claim result.in_metal >= 0 and result.converted >= 0 and result.outstanding >= 0
+
+  // What's outstanding is the gold balance at the foot of the bill.
+  claim result.outstanding == match debtor {
+    :customer => max(@closing().gold, 0)
+    :shop => max(-@closing().gold, 0)
+  }
+
+  Tally(@opening.gold, @items.values()).settlement(debtor)
+}
+
+fn refuse_overconversion(opening: Balance, items: Map<Text, Item>) {
+  excess = Tally(opening.gold, items.values()).overconverted()
+  if excess > 0 { fail Overconverted { excess } }
+}
+
+// Adds a line, or replaces the one that has this id. So a form that's sent twice adds one line.
+pub fn Bill.put(edit self, id: Str, item: Item) {
+  claim if fails { identical(self, old self) } else { @items.get(id) == item }
+  claim identical(self, Bill { ..old self, items: @items })
+
+  // No other line changes, so each conversion keeps its weight and its agreed rate.
+  claim every other: Text { other == id or @items.get(other) == (old @items).get(other) }
+
+  // A new conversion is taken exactly when that much is still outstanding.
+  claim if item is :conversion(conversion) and not (old @items).has(id) {
+    succeeds == (conversion.fine <= old @settlement(conversion.payer).outstanding)
+  }
+
+  var items = copy @items
+  items[id] = item
+  refuse_overconversion(@opening, items)
+  @items = items
+}
+
+pub fn Bill.remove(edit self, id: Str) {
+  claim if fails { identical(self, old self) } else { not @items.has(id) }
+  claim identical(self, Bill { ..old self, items: @items })
+  claim every other: Text { other == id or @items.get(other) == (old @items).get(other) }
+
+  var items = copy @items
+  items.retain((other, _) => other != id)
+  refuse_overconversion(@opening, items)
+  @items = items
+}
+
+pub fn Bill.set_opening(edit self, opening: Balance) {
+  claim identical(self, Bill { ..old self, opening: if fails { old @opening } else { opening } })
+
+  refuse_overconversion(opening, @items)
+  @opening = opening
+}
+
+pub fn Bill.set_date(edit self, date: time.Date) { @date = date }
