@@ -23,7 +23,14 @@ pub fn Bill.new(number: Int, date: time.Date, opening: Balance = Balance {}) -> 
   Bill { number, date, opening }
 }
 
+pub spec fn Bill.closes_at(self, balance: Balance) -> Bool {
+  balance.gold == @opening.gold + @items.values().sum(item => item.gold())
+    and balance.rupees == @opening.rupees + @items.values().sum(item => item.rupees())
+}
+
 pub fn Bill.closing(self) -> Balance {
+  claim @closes_at(result)
+
   Balance {
     gold: @opening.gold + @items.values().sum(item => item.gold()),
     rupees: @opening.rupees + @items.values().sum(item => item.rupees()),

@@ -1,0 +1,60 @@
+// A customer's bills, each of which opens with the balances that the one before it closed with.
+// Only the latest can be changed, so gold that's left outstanding is never open on two bills.
+import time
+import ./bill { Balance, Bill }
+import ./item { Item }
+
+pub type Change =
+  | put(id: Text, item: Item)
+  | remove(id: Text)
+  | set_heading(date: time.Date, opening: Balance)
+
+// The change would alter balances that have been carried from one bill to the next.
+pub data AlreadyCarried {}
+
+pub type Account { pub customer: Text, pub readonly bills: List<Bill> }
+  claim @bills.size > 0
+  claim every i in 1..@bills.size { @bills[i - 1].closes_at(@bills[i].opening) }
+
+pub fn Account.new(customer: Str, first: Bill) -> Account { Account { customer, bills: [first] } }
+
+pub fn Account.latest(self) -> read Bill { @bills[@bills.size - 1] }
+
+// Each method is told which bill the clerk had in view, since another tab may have started a newer.
+pub fn Account.change(edit self, number: Int, change: Change) {
+  claim if number != old @latest().number { fails }
+  claim if fails { identical(self, old self) }
+  claim @bills.size == old @bills.size
+  claim every i in 0..@bills.size - 1 { identical(@bills[i], (old @bills)[i]) }
+
+  if number != @latest().number { fail AlreadyCarried {} }
+  last = @bills.size - 1
+  edit bill = @bills[last]
+  match change {
+    :put(id, item) => bill.put(id, item)
+    :remove(id) => bill.remove(id)
+    :set_heading(date, opening) => {
+      if last > 0 and opening != bill.opening { fail AlreadyCarried {} }
+      bill.set_opening(opening)
+      bill.set_date(date)
+    }
+  }
+}
+
+// Closes bill `number`, and carries both of its balances into a new one.
+pub fn Account.carry_forward(edit self, number: Int, new_number: Int, date: time.Date) {
+  claim succeeds == (number == old @latest().number)
+  claim @latest().closing() == old @latest().closing()
+  claim every i, bill in old @bills { identical(@bills[i], bill) }
+
+  if number != @latest().number { fail AlreadyCarried {} }
+  @bills.push(Bill(new_number, date, opening: @latest().closing()))
+}
+
+// Returns the account without its latest bill, which opens the one before again. It's none if that
+// was the only bill.
+pub fn Account.without(self, number: Int) -> Account? {
+  if number != @latest().number { fail AlreadyCarried {} }
+  if @bills.size == 1 { return none }
+  Account { customer: @customer, bills: @bills[..@bills.size - 1] }
+}

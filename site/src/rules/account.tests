@@ -1,0 +1,32 @@
+import ./examples { converted, day, handed_in, sold }
+
+fn two_bills() -> Account {
+  var account = Account("Mehta", Bill(1, day))
+  account.change(1, :put("chain", sold(10, making: 300)))
+  account.change(1, :put("cut", converted(4)))
+  account.carry_forward(1, 5, day)
+  account
+}
+
+test "the next bill opens with both balances, and can settle them" {
+  var account = two_bills()
+  expect account.latest().opening == Balance { gold: 6, rupees: 43_000 }
+  account.change(5, :put("bar", handed_in(6)))
+  expect account.latest().closing() == Balance { gold: 0, rupees: 43_000 }
+}
+
+test "gold that's carried forward can't be settled on the old bill, or carried again" {
+  var account = two_bills()
+  expect account.change(1, :put("bar", handed_in(6))) fails AlreadyCarried {}
+  expect account.change(5, :set_heading(day, Balance {})) fails AlreadyCarried {}
+  expect account.carry_forward(1, 6, day) fails AlreadyCarried {}
+  expect account.without(1) fails AlreadyCarried {}
+  expect account == two_bills()
+}
+
+test "deleting the latest bill opens the one before it" {
+  var account = two_bills().without(5) else panic("one bill is left")
+  account.change(1, :remove("cut"))
+  expect account.latest().closing() == Balance { gold: 10, rupees: 3000 }
+  expect account.without(1) is none
+}
