@@ -1,0 +1,25 @@
+test "rupees are grouped in lakhs and crores" {
+  expect rupees(0) == "₹0.00"
+  expect rupees(999.5) == "₹999.50"
+  expect rupees(1000) == "₹1,000.00"
+  expect rupees(100_005) == "₹1,00,005.00"
+  expect rupees(-123_456_789.01) == "−₹12,34,56,789.01"
+  expect rupees(-0.05) == "−₹0.05"
+}
+
+test "a price shows paise only if it has some" {
+  expect price(142_000) == "₹1,42,000"
+  expect price(45.5) == "₹45.50"
+}
+
+expect grams(-0.004) == "−0.004 g"
+expect time.Date.of(2027, 12, 3).map(date) == "3 Dec 2027"
+
+test "balances are spelled out" {
+  expect rupees_in_words(0) == "zero rupees"
+  expect rupees_in_words(-1.01) == "one rupee and one paisa"
+  expect rupees_in_words(1_203_019_040.75)
+    == "one hundred twenty crore thirty lakh nineteen thousand forty rupees and seventy-five paise"
+  expect grams_in_words(21.105) == "twenty-one grams and one hundred five milligrams"
+  expect grams_in_words(-1) == "one gram"
+}
