@@ -43,6 +43,11 @@ pub fn rupees(amount: Rupees) -> Text {
 // A rate or a price, which shows its paise only if it has any.
 pub fn price(amount: Rupees) -> Text { rupees(amount).replace(".00", "") }
 
+// What the sign of a balance means, given its milligrams or its paise.
+pub fn who_owes(units: Int) -> Str {
+  if units > 0 { "Customer owes" } else if units < 0 { "Shop owes" } else { "Settled" }
+}
+
 pub fn date(day: time.Date) -> Text { "{day.day} {month_names[day.month - 1]} {day.year}" }
 
 fn number_in_words(number: Int) -> Text {

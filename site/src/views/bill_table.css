@@ -1,0 +1,38 @@
+.bill-table { --row-background: transparent; border: 0; border-radius: 0; background: none }
+.bill-table :global(:is(th, td)) { height: auto; padding: 0.4rem 0.6rem; border: 0; vertical-align: baseline }
+.bill-table :global(tr > :first-child) { width: 100%; padding-inline-start: 0.2rem }
+
+.bill-table :global(thead th) {
+  position: static;
+  background: none;
+  box-shadow: none;
+  border-block: 1px solid var(--foreground);
+}
+
+.bill-table :global(:is(td.gold, th:nth-child(6))) { color: var(--gold-ink); background: var(--gold-wash) }
+.bill-table :global(:is(td.money, th:nth-child(7))) { color: var(--money-ink); background: var(--money-wash) }
+
+.bill-table .section-start > * { padding-block: 0.9rem 0.2rem }
+h2 { font: 700 1.15rem var(--font-heading); color: var(--primary-text) }
+
+.bill-table .total > * { border-block: 1px solid var(--border) }
+.total th { font-weight: 400; color: var(--muted-foreground) }
+.total td { font-weight: 700; text-align: end; white-space: nowrap }
+
+.bill-table .total:last-child > * {
+  border-block-start-color: var(--foreground);
+  border-block-end: 3px double var(--foreground);
+}
+
+.total:last-child th { font-weight: 700; color: inherit }
+
+.title { font-weight: 600; overflow-wrap: anywhere }
+small { display: block; color: var(--muted-foreground); overflow-wrap: anywhere }
+.weighing { display: none }
+
+/* On a narrow screen, the four columns of weights become a line under the piece's name. */
+@media screen and (width < 46rem) {
+  .bill-table :global(:is(td.weight, thead th:nth-child(n + 2):nth-child(-n + 5))) { display: none }
+  .bill-table :global(:is(th, td)) { padding-inline: 0.35rem }
+  .weighing { display: block }
+}

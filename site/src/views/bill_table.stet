@@ -1,0 +1,83 @@
+// The body of a bill: its lines in sections, with a column for each of the two totals.
+import extra/data_table
+import ../rules/bill { Balance, Bill }
+import ../rules/section { Section, running_total }
+import ../wording/figures
+import ../wording/lines { Line, lines_of }
+
+fn figure_column(field: Str, label: Str, class: HtmlName) -> data_table.Column {
+  data_table.column(field, label, sortable: false, numeric: true, cell_class: class)
+}
+
+pub view BillTable(bill: Bill) {
+  live columns = [
+    data_table.column("title", "Particulars", sortable: false, cell_class: "wrap"),
+    figure_column("gross", "Gross g", "weight"),
+    figure_column("stones", "Stones g", "weight"),
+    figure_column("net", "Net g", "weight"),
+    figure_column("purity", "Purity", "weight"),
+    figure_column("gold", "Fine gold", "gold"),
+    figure_column("rupees", "Rupees", "money"),
+  ]
+  live table = data_table.table(lines_of(bill), line => line.id, @columns)
+
+  <data_table.Table table={@table} label="The bill" cards={false} class="bill-table">
+    view body() {
+      <TotalRow label="Opening balance" total={bill.opening}/>
+      for section in Section.all {
+        <HeadingRow section={section}/>
+        for position in @table.positions {
+          row = @table.row_at(position) else continue
+          if row.record.section != section { continue }
+          <data_table.TableRow
+            table={@table}
+            index={position}
+            row={row}
+            class="line"
+            data-section={section}
+          >
+            view cell(line, field) {
+              match field {
+                "title" => <Particulars line={line}/>
+                else => "{@table.cell_text(line, field)}"
+              }
+            }
+          </data_table.TableRow>
+        }
+        <TotalRow
+          label={if section is :payments { "Closing balance" } else { "Running total" }}
+          total={running_total(bill, section)}
+        />
+      }
+    }
+  </data_table.Table>
+}
+
+view Particulars(line: Line) {
+  <span class="title">{line.title}</span>
+  if not line.gross.is_empty() {
+    <small class="weighing">"{line.gross} g gross, {line.net} g net at {line.purity}"</small>
+  }
+  for i, working in line.workings key i { <small class="working">{working}</small> }
+}
+
+view HeadingRow(section: Section) {
+  <tr class="section-start">
+    <th scope="row"><h2>{section.title}</h2></th>
+    <Gap/>
+    <td class="gold"></td>
+    <td class="money"></td>
+  </tr>
+}
+
+view TotalRow(label: Str, total: Balance) {
+  <tr class="total">
+    <th scope="row">{label}</th>
+    <Gap/>
+    <td class="gold">{figures.grams(total.gold)}</td>
+    <td class="money">{figures.rupees(total.rupees)}</td>
+  </tr>
+}
+
+// Spans the four columns of weights, and is hidden along with them on a narrow screen.
+view Gap() { <td class="weight" colspan="4"></td> }
