@@ -8,6 +8,7 @@
   --cloth: #5c1420;
   --desk: light-dark(#f4eee3, #171312);
   --paper: light-dark(#fffefb, #221d1b);
+  --paper-shadow: 0 1px 2px #3b1d0a22, 0 10px 30px #3b1d0a12;
   --gold: #e2b33c;
   --gold-ink: light-dark(#6f4e00, #f2d27e);
   --gold-wash: light-dark(#fdf4d9, #342b17);
@@ -28,3 +29,11 @@ h1, h2, h3, p, dl, dd { margin: 0 }
   letter-spacing: 0.08em;
   text-transform: uppercase;
 }
+
+/* A list of names, each with its figure at the end of the line. */
+.figures { display: grid; grid-template-columns: 1fr; gap: 0.35rem; font-size: 0.875rem }
+.figures > div { display: flex; align-items: baseline; justify-content: space-between; gap: 1rem }
+.figures dt { color: var(--muted-foreground) }
+.figures dd { white-space: nowrap }
+.figures > .sum { padding-top: 0.35rem; border-top: 1px solid var(--border); font-weight: 700 }
+.figures > .sum dt { color: inherit; font-weight: inherit }

@@ -1,9 +1,9 @@
 import time
 import ./sample { sample_account }
-import ./views/sheet { Sheet }
+import ./views/bill_screen { BillScreen }
 
 var account = sample_account(time.date(Clock.now()))
 
 view Page() {
-  <main class="flow"><Sheet customer={@account.customer} bill={@account.latest()}/></main>
+  <BillScreen account={@account} bill={@account.latest()}/>
 }

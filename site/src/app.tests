@@ -27,3 +27,31 @@ test "the bill ends with both balances, in figures and in words" {
     "one lakh sixty-nine thousand fifty-eight rupees",
   ]
 }
+
+test "the gold that was owed is accounted for in a bar, a list and a sentence" {
+  tab = open_tab("/")
+  expect tab.texts(css(".gold-card dt")) == [
+    "Settled in metal",
+    "Converted at ₹1,41,800",
+    "Converted at ₹1,42,250",
+    "Outstanding",
+    "The customer owed",
+  ]
+  expect tab.texts(css(".gold-card dd"))
+    == ["35.798 g", "20.000 g", "10.000 g", "25.112 g", "90.910 g"]
+  for index, width in ["39.4%", "22%", "11%", "27.6%"] {
+    style = tab.attribute(css(".gold-bar > :nth-child({index + 1})"), "style") else ""
+    expect style.contains("width: {width}")
+  }
+
+  expect tab.is_visible(
+    "Of the 90.910 g of fine gold that the customer owed, 35.798 g is settled in metal, 30.000 g is converted to rupees and 25.112 g is outstanding."
+  )
+}
+
+test "the rupee balance is broken into opening, making, stones, gold and payments" {
+  tab = open_tab("/")
+  expect tab.texts(css(".rupee-card dd"))
+    == ["₹8,000.00", "₹56,968.00", "₹78,240.00", "₹4,25,850.00", "−₹4,00,000.00"]
+  expect tab.texts(css("aside output")) == ["25.112 g", "₹1,69,058.00"]
+}

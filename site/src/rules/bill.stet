@@ -51,6 +51,11 @@ pub fn Bill.settlement(self, debtor: Party) -> Settlement {
   Tally(@opening.gold, @items.values()).settlement(debtor)
 }
 
+// Who still owes gold once the metal has been counted, before any is converted.
+pub fn Bill.debtor(self) -> Party {
+  if @settlement(:shop).owed > @settlement(:customer).owed { :shop } else { :customer }
+}
+
 fn refuse_overconversion(opening: Balance, items: Map<Text, Item>) {
   excess = Tally(opening.gold, items.values()).overconverted()
   if excess > 0 { fail Overconverted { excess } }

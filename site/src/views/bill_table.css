@@ -1,13 +1,17 @@
-.bill-table { --row-background: transparent; border: 0; border-radius: 0; background: none }
-.bill-table :global(:is(th, td)) { height: auto; padding: 0.4rem 0.6rem; border: 0; vertical-align: baseline }
+.bill-table { --row-background: transparent; padding: 0; border: 0; border-radius: 0 }
+
+.bill-table :global(table :is(th, td)) {
+  position: static;
+  height: auto;
+  padding: 0.4rem 0.6rem;
+  border: 0;
+  box-shadow: none;
+  vertical-align: baseline;
+}
+
 .bill-table :global(tr > :first-child) { width: 100%; padding-inline-start: 0.2rem }
 
-.bill-table :global(thead th) {
-  position: static;
-  background: none;
-  box-shadow: none;
-  border-block: 1px solid var(--foreground);
-}
+.bill-table :global(th[scope="col"]) { background: none; border-block: 1px solid var(--foreground) }
 
 .bill-table :global(:is(td.gold, th:nth-child(6))) { color: var(--gold-ink); background: var(--gold-wash) }
 .bill-table :global(:is(td.money, th:nth-child(7))) { color: var(--money-ink); background: var(--money-wash) }

@@ -5,8 +5,10 @@
   padding: clamp(0.75rem, 2.4vw, 1.75rem);
   background: var(--paper);
   border-radius: 0.5rem;
-  box-shadow: 0 1px 2px #3b1d0a22, 0 10px 30px #3b1d0a12;
+  box-shadow: var(--paper-shadow);
 }
+
+.sheet > :global(*) { margin: 0 }
 
 header { display: flex; justify-content: space-between; align-items: end; gap: 1rem }
 h1 { font-size: clamp(1.3rem, 3vw, 1.75rem); overflow-wrap: anywhere }
@@ -26,3 +28,4 @@ footer {
 .money { color: var(--money-ink); background: var(--money-wash); border-color: var(--money) }
 .words { font-size: 0.8rem }
 .words::first-letter { text-transform: uppercase }
+.small-print { font-size: 0.8rem; color: var(--muted-foreground) }

@@ -17,6 +17,7 @@ pub view Sheet(customer: Str, bill: Bill) {
     </header>
     <BillTable bill={bill}/>
     <Balances bill={bill}/>
+    <GoldAccount bill={bill}/>
   </article>
 }
 
@@ -35,4 +36,17 @@ view Balances(bill: Bill) {
       <p class="words">{figures.rupees_in_words(@closing.rupees)}</p>
     </div>
   </footer>
+}
+
+view GoldAccount(bill: Bill) {
+  live gold = bill.settlement(bill.debtor())
+
+  if @gold.owed > 0 {
+    <p class="small-print">
+      "Of the {figures.grams(@gold.owed)} of fine gold that the {bill.debtor().name} owed, "
+      "{figures.grams(@gold.in_metal)} is settled in metal, "
+      "{figures.grams(@gold.converted)} is converted to rupees "
+      "and {figures.grams(@gold.outstanding)} is outstanding."
+    </p>
+  }
 }

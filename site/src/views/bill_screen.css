@@ -1,0 +1,14 @@
+main {
+  display: grid;
+  grid-template-columns: minmax(0, 1fr);
+  gap: 1rem 1.25rem;
+  align-items: start;
+  max-width: 80rem;
+  margin-inline: auto;
+  padding: 1rem clamp(0.5rem, 2vw, 1.5rem) 3rem;
+}
+
+@media screen and (width >= 70rem) {
+  main { grid-template-columns: minmax(0, 1fr) 20rem }
+  .beside { position: sticky; top: 1rem }
+}

@@ -1,0 +1,53 @@
+// The two balances, which stay in view beside the bill, each with how it came about.
+import ../rules/bill { Bill }
+import ../rules/breakdown { Breakdown }
+import ../rules/units { Rupees }
+import ../wording/figures
+import ./gold_bar { GoldBar, GoldLegend }
+
+pub view Summary(bill: Bill) {
+  <aside aria-label="Balances">
+    <GoldCard bill={bill}/>
+    <RupeeCard bill={bill}/>
+  </aside>
+}
+
+view GoldCard(bill: Bill) {
+  live gold = bill.closing().gold
+
+  <section class="gold-card">
+    <header>
+      <h2 class="caption">"Fine gold · {figures.who_owes(@gold.units)}"</h2>
+      <output>{figures.grams(@gold.abs())}</output>
+    </header>
+    <div class="details">
+      <GoldBar bill={bill}/>
+      <GoldLegend bill={bill}/>
+    </div>
+  </section>
+}
+
+view RupeeCard(bill: Bill) {
+  live rupees = bill.closing().rupees
+  live parts = Breakdown(bill)
+
+  <section class="rupee-card">
+    <header>
+      <h2 class="caption">"Rupees · {figures.who_owes(@rupees.units)}"</h2>
+      <output>{figures.rupees(@rupees.abs())}</output>
+    </header>
+    <div class="details">
+      <dl class="figures">
+        if @parts.opening != 0 { <Part label="Opening balance" amount={@parts.opening}/> }
+        <Part label="Making" amount={@parts.making}/>
+        <Part label="Stones" amount={@parts.stones}/>
+        <Part label="Gold converted" amount={@parts.gold}/>
+        <Part label="Payments" amount={@parts.payments}/>
+      </dl>
+    </div>
+  </section>
+}
+
+view Part(label: Str, amount: Rupees) {
+  <div><dt>{label}</dt><dd>{figures.rupees(amount)}</dd></div>
+}
