@@ -1,0 +1,107 @@
+// Reads the numbers that a clerk types. Anything that could be meant in two ways is refused, and
+// nothing is rounded.
+import ../rules/units {
+  Amount, CaratWeight, Carats, Grams, Percent, Price, Purity, Rate, Rupees, Weight,
+}
+import ../wording/figures
+
+pub type Field =
+  | customer
+  | date
+  | opening_gold
+  | opening_rupees
+  | gross
+  | purity
+  | making
+  | stone_weight(Int)
+  | stone_price(Int)
+  | fine
+  | rate
+  | amount
+
+// What's wrong with a form, and the field to show it under, if it's about just one.
+pub data Problem { field: Field?, message: Text }
+
+// The purities that hallmarks stand for, which aren't exactly so many parts in 24.
+table hallmark(karats: Str) -> Percent? {
+  "24" => 99.9
+  "23" => 95.8
+  "22" => 91.6
+  "20" => 83.3
+  "18" => 75
+  "14" => 58.5
+  "9"  => 37.5
+  else => none
+}
+
+// Decimal.read would also take a sign or an exponent.
+fn plain<D: Decimal>(text: Str) -> D? {
+  if not text.trim().bytes.all(byte => byte is '0'..='9' | '.') { return none }
+  D.read(text.trim())
+}
+
+// Commas have to mark lakhs or thousands, so that "12,50" isn't taken for 1,250.
+fn money(text: Str) -> Rupees? {
+  written = text.replace("₹", "")
+  number = try plain<Rupees>(written.replace(",", ""))
+  (whole, paise) = written.trim().cut('.')
+  if (paise else "").has(',') { return none }
+  rupees = number.units / 100
+  if whole.has(',') and whole != figures.in_lakhs(rupees) and whole != rupees.with_commas() {
+    return none
+  }
+
+  number
+}
+
+pub fn weight(text: Str, field: Field) -> Weight {
+  grams = plain<Grams>(text)
+    else fail Problem { field, message: "Enter grams to the milligram, such as 12.345." }
+  Weight.of(grams) else fail Problem { field, message: "Enter from 0.001 g to 100 kg." }
+}
+
+pub fn carats(text: Str, field: Field) -> CaratWeight {
+  number = plain<Carats>(text)
+    else fail Problem { field, message: "Enter carats to two places, such as 1.25." }
+  CaratWeight.of(number) else fail Problem { field, message: "Enter from 0.01 to 1,00,000 carats." }
+}
+
+fn rupees(text: Str, field: Field) -> Rupees {
+  money(text) else fail Problem { field, message: "Enter rupees, such as 1,42,500 or 650.50." }
+}
+
+// A blank price means that there's no charge.
+pub fn price(text: Str, field: Field) -> Price {
+  if text.is_blank() { return 0 }
+  Price.of(rupees(text, field)) else fail Problem { field, message: "Enter up to ₹1 crore." }
+}
+
+pub fn rate(text: Str, field: Field) -> Rate {
+  Rate.of(rupees(text, field)) else fail Problem { field, message: "Enter from ₹0.01 to ₹1 crore." }
+}
+
+pub fn amount(text: Str, field: Field) -> Amount {
+  Amount.of(rupees(text, field))
+    else fail Problem { field, message: "Enter from ₹0.01 to ₹1,000 crore." }
+}
+
+// Takes karats ("22K"), parts in a thousand ("916") or a percentage ("91.6").
+pub fn purity(text: Str) -> Purity {
+  unreadable = Problem { field: :purity, message: "Enter a purity such as 22K, 916 or 91.6." }
+  percent = percent_in(text.trim().lower_ascii()) else fail unreadable
+  Purity.of(percent) else fail unreadable
+}
+
+fn percent_in(text: Str) -> Percent? {
+  if text.strip_suffix("k") is some(karats) { return hallmark(karats.trim()) }
+  if text.strip_suffix("%") is some(digits) { return plain<Percent>(digits) }
+
+  number = try plain<Percent>(text)
+  if 1 <= number <= 24 {
+    fail Problem { field: :purity, message: "Karats or percent? Write {text}K or {text}%." }
+  }
+
+  if number < 1 { return none }
+  if number <= 100 { return number }
+  if number.units % 10 == 0 { Percent.units(number.units / 10) } else { none }
+}

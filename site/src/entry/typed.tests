@@ -1,0 +1,36 @@
+test "a purity can be karats, parts in a thousand or a percentage" {
+  expect purity(each("22K", " 22 k ", "916", "91.6", "91.60%")) == 91.6
+  expect purity("999.9") == 99.99
+  expect purity("100") == 100
+  expect purity("22%") == 22
+}
+
+test "a purity that's unclear or impossible is refused" {
+  expect purity("22") fails Problem { message: "Karats or percent? Write 22K or 22%.", .. }
+  expect purity(
+    each("", "0", "0%", "0.92", "25K", "101%", "1001", "916.25", "-91.6")
+  ) fails Problem { .. }
+}
+
+test "a weight is never rounded or guessed" {
+  expect weight(" 12.5 ", :gross) == 12.5
+  expect weight(
+    each("", "0", "1.2345", "12,500", "-1", "1e3", "100000.001"),
+    :gross,
+  ) fails Problem { .. }
+  expect carats("1.255", :stone_weight(0)) fails Problem { .. }
+}
+
+test "rupees may have commas, but only where they belong" {
+  expect amount(each("142500", "1,42,500", "142,500.00", "₹ 1,42,500"), :amount) == 142_500
+  expect amount(each("", "0", "12,50", "1,4,2500", "1.2,5", "1.005", "-5"), :amount) fails Problem {
+    ..,
+  }
+
+  expect price(" ", :making) == 0
+}
+
+test "any amount reads back as it's shown" (shown: Amount) {
+  expect amount(figures.rupees(shown), :amount) == shown
+  expect amount(figures.price(shown), :amount) == shown
+}
