@@ -43,6 +43,9 @@ pub fn rupees(amount: Rupees) -> Text {
 // A rate or a price, which shows its paise only if it has any.
 pub fn price(amount: Rupees) -> Text { rupees(amount).replace(".00", "") }
 
+// A field shows its own ₹.
+pub fn for_field(amount: Rupees) -> Text { price(amount).replace("₹", "") }
+
 // What the sign of a balance means, given its milligrams or its paise.
 pub fn who_owes(units: Int) -> Str {
   if units > 0 { "Customer owes" } else if units < 0 { "Shop owes" } else { "Settled" }

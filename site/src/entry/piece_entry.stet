@@ -1,0 +1,93 @@
+// What has been typed about an ornament or some old gold, and the piece that it describes.
+import ../rules/piece { Basis, Charge, Ornament, Piece, Stone, weight_of }
+import ../rules/units { Price }
+import ../wording/figures
+import ./typed { Problem }
+
+pub table Unit | symbol: Str {
+  carats       | "ct"
+  grams        | "g"
+}
+
+pub data StoneEntry {
+  key id: Int,
+  name: Text = "",
+  weight: Text = "",
+  unit: Unit = :carats,
+  price: Text = "",
+  basis: Basis = :by_weight,
+}
+
+pub data PieceEntry {
+  name: Text = "",
+  gross: Text = "",
+  purity: Text = "",
+  stones: List<StoneEntry> = [],
+  making: Text = "",
+  making_basis: Basis = :by_weight,
+}
+
+fn name_or(name: Str, fallback: Str) -> Text {
+  if name.is_blank() { fallback } else { name.trim() }
+}
+
+fn StoneEntry.stone(self) -> Stone {
+  Stone {
+    name: name_or(@name, "Stones"),
+    weight: match @unit {
+      :carats => :carats(typed.carats(@weight, :stone_weight(@id)))
+      :grams => :grams(typed.weight(@weight, :stone_weight(@id)))
+    },
+    charge: Charge { price: typed.price(@price, :stone_price(@id)), basis: @basis },
+  }
+}
+
+pub fn PieceEntry.piece(self, unnamed: Str) -> Piece {
+  gross = typed.weight(@gross, :gross)
+  purity = typed.purity(@purity)
+  stones = @stones.map(entry => entry.stone())
+  if weight_of(stones) >= gross {
+    message = "The stones alone weigh {figures.grams(weight_of(stones))}, which leaves no gold."
+    fail Problem { field: :gross, message }
+  }
+
+  Piece { name: name_or(@name, unnamed), gross, stones, purity }
+}
+
+pub fn PieceEntry.ornament(self) -> Ornament {
+  Ornament {
+    piece: @piece("Ornament"),
+    making: Charge { price: typed.price(@making, :making), basis: @making_basis },
+  }
+}
+
+fn price_text(price: Price) -> Text {
+  if price == 0 { "" } else { figures.for_field(price) }
+}
+
+fn stone_entry(id: Int, stone: Stone) -> StoneEntry {
+  (weight, unit) = match stone.weight {
+    :carats(carats) => ("{carats}", Unit.carats)
+    :grams(grams) => ("{grams}", Unit.grams)
+  }
+
+  price = price_text(stone.charge.price)
+  StoneEntry { id, name: stone.name, weight, unit, price, basis: stone.charge.basis }
+}
+
+pub fn PieceEntry.from_piece(piece: Piece) -> PieceEntry {
+  PieceEntry {
+    name: piece.name,
+    gross: "{piece.gross}",
+    purity: "{piece.purity}%",
+    stones: List.filled_by(piece.stones.size, i => stone_entry(i, piece.stones[i])),
+  }
+}
+
+pub fn PieceEntry.from_ornament(ornament: Ornament) -> PieceEntry {
+  PieceEntry {
+    ..PieceEntry.from_piece(ornament.piece),
+    making: price_text(ornament.making.price),
+    making_basis: ornament.making.basis,
+  }
+}
