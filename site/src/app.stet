@@ -1,9 +1,42 @@
-import time
-import ./sample { sample_account }
+// Chooses the screen. Addresses differ only in their query, so that any static host can serve them.
+import router
+import ./state/book { BillId }
 import ./views/bill_screen { BillScreen }
+import ./views/frame { Frame }
 
-var account = sample_account(time.date(Clock.now()))
+view Page(account: Text? = none, bill: Int = 0) at "/" {
+  <Frame>
+    if book.is_loading {
+      <main aria-busy="true"></main>
+    } else if account is some(key) {
+      <SavedBill id={BillId { account: key, number: bill }} key="{key} {bill}"/>
+    } else {
+      <NewestBill/>
+    }
+  </Frame>
+}
 
-view Page() {
-  <BillScreen account={@account} bill={@account.latest()}/>
+// Moves to the newest bill's own address, so that it stays in view when another tab starts a newer.
+view NewestBill() {
+  task open {
+    restart on book.newest
+
+    if book.newest is some(id) { router.replace(id.address()) }
+  }
+
+  <main></main>
+}
+
+view SavedBill(id: BillId) {
+  if book.accounts.get(id.account) is some(account)
+      and account.bills.first_where(it => it.number == id.number) is some(bill) {
+    <BillScreen account={account} bill={bill}/>
+  } else {
+    <main class="flow">
+      <div class="empty">
+        <h1>"That bill isn't here"</h1>
+        <p>"It was deleted, or was made in another browser."</p>
+      </div>
+    </main>
+  }
 }

@@ -55,3 +55,21 @@ test "the rupee balance is broken into opening, making, stones, gold and payment
     == ["₹8,000.00", "₹56,968.00", "₹78,240.00", "₹4,25,850.00", "−₹4,00,000.00"]
   expect tab.texts(css("aside output")) == ["25.112 g", "₹1,69,058.00"]
 }
+
+test "a bill has an address of its own, which outlasts a reload" {
+  tab = open_tab("/")
+  expect tab.address() == "/?account=sample&bill=1"
+  tab.reload()
+  expect tab.texts(css("aside output")) == ["25.112 g", "₹1,69,058.00"]
+  tab.visit("/?account=sample&bill=2")
+  expect tab.is_visible("That bill isn't here")
+}
+
+test "a saved bill that settles gold twice isn't believed" {
+  tab = open_tab("/")
+  saved = tab.stored_file("accounts/sample") else panic("the sample is saved")
+  tab.store_file("accounts/sample", saved.text().replace(`"fine":20.000`, `"fine":50.000`).bytes)
+  tab.reload()
+  expect tab.is_visible("1 saved account couldn't be read, so some bills are missing.")
+  expect tab.is_visible("That bill isn't here")
+}

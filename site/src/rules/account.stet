@@ -1,5 +1,6 @@
 // A customer's bills, each of which opens with the balances that the one before it closed with.
 // Only the latest can be changed, so gold that's left outstanding is never open on two bills.
+import json { Json }
 import time
 import ./bill { Balance, Bill }
 import ./item { Item }
@@ -15,6 +16,8 @@ pub data AlreadyCarried {}
 pub type Account { pub customer: Text, pub readonly bills: List<Bill> }
   claim @bills.size > 0
   claim every i in 1..@bills.size { @bills[i - 1].closes_at(@bills[i].opening) }
+
+pub Account is Json
 
 pub fn Account.new(customer: Str, first: Bill) -> Account { Account { customer, bills: [first] } }
 

@@ -1,4 +1,5 @@
 // A bill, which refuses any change that would settle the same gold twice.
+import json { Json }
 import time
 import ./item { Item, Party }
 import ./tally { Settlement, Tally, nothing_is_settled_twice }
@@ -18,6 +19,8 @@ pub type Bill {
   pub readonly items: Map<Text, Item> = Map(),
 }
   claim nothing_is_settled_twice(@opening.gold, @items.values())
+
+pub Bill is Json
 
 pub fn Bill.new(number: Int, date: time.Date, opening: Balance = Balance {}) -> Bill {
   Bill { number, date, opening }

@@ -1,0 +1,26 @@
+/* The bar is a ledger's red cloth cover, with its quilting and a gilt edge. */
+header {
+  display: flex;
+  flex-wrap: wrap;
+  align-items: center;
+  gap: 0.5rem 1.25rem;
+  padding: 0.6rem max(clamp(0.5rem, 2vw, 1.5rem), (100% - 77rem) / 2);
+  color: #fdf3dc;
+  background:
+    repeating-linear-gradient(45deg, #ffffff0a 0 1px, transparent 1px 14px),
+    repeating-linear-gradient(135deg, #ffffff0a 0 1px, transparent 1px 14px),
+    var(--cloth);
+  border-bottom: 3px solid var(--gold);
+}
+
+.wordmark {
+  display: flex;
+  align-items: center;
+  gap: 0.3rem;
+  font: 700 1.25rem var(--font-heading);
+  color: inherit;
+  text-decoration: none;
+}
+
+.wordmark img { width: 2rem; height: 2rem }
+.alert { margin: 1rem }
