@@ -30,7 +30,7 @@ view NewestBill() {
 view SavedBill(id: BillId) {
   if book.accounts.get(id.account) is some(account)
       and account.bills.first_where(it => it.number == id.number) is some(bill) {
-    <BillScreen account={account} bill={bill}/>
+    <BillScreen id={id} account={account} bill={bill}/>
   } else {
     <main class="flow">
       <div class="empty">

@@ -2,11 +2,11 @@
 import ./bill { Balance, Bill }
 import ./item { Item }
 
-pub table Section | title: Str {
-  ornaments       | "Ornaments"
-  old_gold        | "Gold handed in"
-  conversions     | "Converted to rupees"
-  payments        | "Payments"
+pub table Section | title: Str            | add_label: Str {
+  ornaments       | "Ornaments"           | "Add ornament"
+  old_gold        | "Gold handed in"      | "Add old gold"
+  conversions     | "Converted to rupees" | "Convert gold"
+  payments        | "Payments"            | "Add payment"
 }
 
 pub fn section_of(item: Item) -> Section {

@@ -1,7 +1,10 @@
 // Every customer's account, saved in the browser and the same in each of its tabs.
 import storage
-import ../rules/account { Account }
+import ../entry/typed { Problem }
+import ../rules/account { Account, AlreadyCarried, Change }
+import ../rules/bill { Overconverted }
 import ../sample { sample_account }
+import ../wording/figures
 import ./calendar
 
 const sample_key = "sample"
@@ -35,4 +38,29 @@ pub live storage_problem: Text? = if @store.is_unavailable {
   "{@store.unreadable.size.with_noun("saved account", "saved accounts")} couldn't be read, so some bills are missing."
 } else {
   none
+}
+
+const out_of_date = Problem {
+  field: none,
+  message: "This bill has been carried forward or deleted, so it can't be changed.",
+}
+
+fn settled_twice(refusal: Overconverted) -> Problem {
+  excess = figures.grams(refusal.excess)
+  Problem {
+    field: none,
+    message: "That would leave {excess} more converted to rupees than is owed. Gold is settled only once, so reduce a conversion first.",
+  }
+}
+
+pub fn change(id: BillId, wanted: Change) {
+  var account = @accounts.get(id.account) else fail out_of_date
+  account.change(id.number, wanted) catch refusal {
+    match refusal {
+      Overconverted(excess) => fail settled_twice(excess)
+      AlreadyCarried(_) => fail out_of_date
+    }
+  }
+
+  @store.set(id.account, account)
 }

@@ -1,13 +1,41 @@
 // The screen on which a clerk works on one bill.
+import page
+import ../forms/line_dialog { Target }
+import ../forms/piece_form { PieceForm }
 import ../rules/account { Account }
 import ../rules/bill { Bill }
+import ../rules/section { Section, section_of }
+import ../state/book { BillId }
+import ./bill_table { BillTable }
 import ./sheet { Sheet }
 import ./summary { Summary }
 
-pub view BillScreen(account: Account, bill: Bill) {
+pub view BillScreen(id: BillId, account: Account, bill: Bill) {
+  var editing: (Section, Target)? = none
+  live is_open = bill.number == account.latest().number
+
+  fn add_line(section: Section) {
+    @editing = (section, Target { bill: id, line: page.uuid(), saved: none })
+  }
+
+  fn change_line(line: Str) {
+    item = bill.items.get(line) else return
+    @editing = (section_of(item), Target { bill: id, line, saved: item })
+  }
+
   <title>"Bill {bill.number} · {account.customer}"</title>
   <main>
-    <Sheet customer={account.customer} bill={bill}/>
-    <div class="beside"><Summary bill={bill}/></div>
+    <Sheet customer={account.customer} bill={bill}>
+      <BillTable
+        bill={bill}
+        is_open={@is_open}
+        on.add={add_line(value)}
+        on.pick={change_line(value)}
+      />
+    </Sheet>
+    <div class="beside screen-only"><Summary bill={bill}/></div>
   </main>
+  if @editing is some((section, target)) {
+    <PieceForm target={target} is_sold={section is :ornaments} on.close={@editing = none}/>
+  }
 }

@@ -1,4 +1,5 @@
 // The body of a bill: its lines in sections, with a column for each of the two totals.
+import icons { Icon }
 import extra/data_table
 import ../rules/bill { Balance, Bill }
 import ../rules/section { Section, running_total }
@@ -9,7 +10,7 @@ fn figure_column(field: Str, label: Str, class: HtmlName) -> data_table.Column {
   data_table.column(field, label, sortable: false, numeric: true, cell_class: class)
 }
 
-pub view BillTable(bill: Bill) {
+pub view BillTable(bill: Bill, is_open: Bool, on.add: Section, on.pick: Text) {
   live columns = [
     data_table.column("title", "Particulars", sortable: false, cell_class: "wrap"),
     figure_column("gross", "Gross g", "weight"),
@@ -25,7 +26,7 @@ pub view BillTable(bill: Bill) {
     view body() {
       <TotalRow label="Opening balance" total={bill.opening}/>
       for section in Section.all {
-        <HeadingRow section={section}/>
+        <HeadingRow section={section} is_open={is_open} on.add={on.add(section)}/>
         for position in @table.positions {
           row = @table.row_at(position) else continue
           if row.record.section != section { continue }
@@ -38,7 +39,7 @@ pub view BillTable(bill: Bill) {
           >
             view cell(line, field) {
               match field {
-                "title" => <Particulars line={line}/>
+                "title" => <Particulars line={line} is_open={is_open} on.pick={on.pick(line.id)}/>
                 else => "{@table.cell_text(line, field)}"
               }
             }
@@ -53,17 +54,32 @@ pub view BillTable(bill: Bill) {
   </data_table.Table>
 }
 
-view Particulars(line: Line) {
-  <span class="title">{line.title}</span>
+view Particulars(line: Line, is_open: Bool, on.pick) {
+  if is_open {
+    <button class="plain title" aria-label="Change {line.title}" on.click={on.pick()}>
+      {line.title}<Icon name={icons.pencil} class="pencil screen-only"/>
+    </button>
+  } else {
+    <span class="title">{line.title}</span>
+  }
   if not line.gross.is_empty() {
     <small class="weighing">"{line.gross} g gross, {line.net} g net at {line.purity}"</small>
   }
   for i, working in line.workings key i { <small class="working">{working}</small> }
 }
 
-view HeadingRow(section: Section) {
+view HeadingRow(section: Section, is_open: Bool, on.add) {
   <tr class="section-start">
-    <th scope="row"><h2>{section.title}</h2></th>
+    <th scope="row">
+      <div>
+        <h2>{section.title}</h2>
+        if is_open {
+          <button class="small screen-only" on.click={on.add()}>
+            <Icon name={icons.plus}/>{section.add_label}
+          </button>
+        }
+      </div>
+    </th>
     <Gap/>
     <td class="gold"></td>
     <td class="money"></td>

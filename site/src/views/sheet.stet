@@ -1,9 +1,8 @@
 // The bill as a sheet of paper, which is all that's printed.
 import ../rules/bill { Bill }
 import ../wording/figures
-import ./bill_table { BillTable }
 
-pub view Sheet(customer: Str, bill: Bill) {
+pub view Sheet(customer: Str, bill: Bill, children: view()) {
   <article class="sheet">
     <header>
       <div>
@@ -15,7 +14,7 @@ pub view Sheet(customer: Str, bill: Bill) {
         <p class="bill-date muted">{figures.date(bill.date)}</p>
       </div>
     </header>
-    <BillTable bill={bill}/>
+    children()
     <Balances bill={bill}/>
     <GoldAccount bill={bill}/>
   </article>

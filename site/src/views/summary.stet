@@ -1,8 +1,8 @@
 // The two balances, which stay in view beside the bill, each with how it came about.
 import ../rules/bill { Bill }
 import ../rules/breakdown { Breakdown }
-import ../rules/units { Rupees }
 import ../wording/figures
+import ./figure { Figure }
 import ./gold_bar { GoldBar, GoldLegend }
 
 pub view Summary(bill: Bill) {
@@ -38,16 +38,14 @@ view RupeeCard(bill: Bill) {
     </header>
     <div class="details">
       <dl class="figures">
-        if @parts.opening != 0 { <Part label="Opening balance" amount={@parts.opening}/> }
-        <Part label="Making" amount={@parts.making}/>
-        <Part label="Stones" amount={@parts.stones}/>
-        <Part label="Gold converted" amount={@parts.gold}/>
-        <Part label="Payments" amount={@parts.payments}/>
+        if @parts.opening != 0 {
+          <Figure label="Opening balance" value={figures.rupees(@parts.opening)}/>
+        }
+        <Figure label="Making" value={figures.rupees(@parts.making)}/>
+        <Figure label="Stones" value={figures.rupees(@parts.stones)}/>
+        <Figure label="Gold converted" value={figures.rupees(@parts.gold)}/>
+        <Figure label="Payments" value={figures.rupees(@parts.payments)}/>
       </dl>
     </div>
   </section>
-}
-
-view Part(label: Str, amount: Rupees) {
-  <div><dt>{label}</dt><dd>{figures.rupees(amount)}</dd></div>
 }

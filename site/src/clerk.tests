@@ -1,0 +1,22 @@
+// Steps that the page tests share. The sample bill closes at 25.112 g and ₹1,69,058.
+import test_tabs { BrowserTab, css, role }
+
+pub fn fill(tab: BrowserTab, entries: [(Str, Str)]) {
+  for (label, text) in entries { tab.type(role(:field, label), text) }
+}
+
+pub fn add_line(tab: BrowserTab, button: Str, entries: [(Str, Str)]) {
+  tab.click(button)
+  fill(tab, entries)
+  tab.click("Add to the bill")
+}
+
+pub fn closing(tab: BrowserTab) -> List<Text> {
+  tab.texts(css(".total:last-child :is(.gold, .money)"))
+}
+
+pub fn complaints(tab: BrowserTab) -> List<Text> { tab.texts(css("form [role=alert]")) }
+
+pub fn preview(tab: BrowserTab) -> List<Text> { tab.texts(css(".preview dd")) }
+
+pub const sample_closing: List<Text> = ["25.112 g", "₹1,69,058.00"]

@@ -1,0 +1,56 @@
+// The dialog around each kind of line's fields, which saves the line or removes it.
+import ../entry/typed { Problem }
+import ../rules/account { Change }
+import ../rules/item { Item }
+import ../state/book { BillId }
+import ./parts { FormDialog }
+
+// The line that a form is for. A new one has its id already, and `saved` is none.
+pub data Target { bill: BillId, line: Text, saved: Item? }
+
+// What a form's fields amount to so far.
+pub type Reading = ready(Item) | unready(Problem)
+
+pub fn Reading.item(self) -> Item? {
+  if self is :ready(item) { item } else { none }
+}
+
+pub view LineDialog(
+  title: Str,
+  target: Target,
+  reading: Reading,
+  edit problem: Problem?,
+  on.close,
+  children: view(),
+) {
+  fn make(change: Change) {
+    book.change(target.bill, change) catch refusal {
+      @problem = refusal
+      return
+    }
+
+    on.close()
+  }
+
+  fn save() {
+    match reading {
+      :ready(item) => make(:put(target.line, item))
+      :unready(mistake) => @problem = mistake
+    }
+  }
+
+  <FormDialog
+    title={title}
+    save_label={if target.saved is none { "Add to the bill" } else { "Save" }}
+    problem={edit @problem}
+    on.save={save()}
+    on.close={on.close()}
+  >
+    children()
+    view buttons() {
+      if target.saved is not none {
+        <button type="button" on.click={make(:remove(target.line))}>"Remove from the bill"</button>
+      }
+    }
+  </FormDialog>
+}

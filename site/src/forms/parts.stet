@@ -1,0 +1,76 @@
+// The parts that every form is made of.
+import widgets/dialog
+import ../entry/typed { Field, Problem }
+
+// A click outside doesn't close it, since that would lose a half-filled form. `problem` is cleared
+// as soon as anything is typed. `buttons` come after the main one, so that Enter presses that.
+pub view FormDialog(
+  title: Str,
+  save_label: Str,
+  edit problem: Problem?,
+  on.save,
+  on.close,
+  children: view(),
+  buttons: view(),
+) {
+  <dialog.AlertDialog aria-label={title} class="form-dialog" on.close={on.close()}>
+    <form autocomplete="off" on.submit={on.save()} on.input={@problem = none}>
+      <h2>{title}</h2>
+      children()
+      if @problem is some(problem) and problem.field is none {
+        <p class="alert danger" role="alert">{problem.message}</p>
+      }
+      <div class="buttons">
+        <button class="primary">{save_label}</button>
+        buttons()
+        <button type="button" class="ghost cancel" on.click={on.close()}>"Cancel"</button>
+      </div>
+    </form>
+  </dialog.AlertDialog>
+}
+
+// A field for a number, with its unit. It takes the focus when the form's problem is its own.
+pub view NumberField(
+  label: Str,
+  edit text: Text,
+  field: Field,
+  problem: Problem?,
+  before: Str = "",
+  after: Str = "",
+  children: view(),
+) {
+  live is_wrong = problem is some(found) and found.field == field
+
+  <div class="field">
+    <label>
+      {label}
+      <span class="input">
+        if not before.is_empty() { <span aria-hidden="true">{before}</span> }
+        <input
+          aria-label={label}
+          aria-invalid={@is_wrong}
+          inputmode="decimal"
+          autofocus={@is_wrong}
+          value={edit @text}
+        />
+        if not after.is_empty() { <span aria-hidden="true">{after}</span> }
+        children()
+      </span>
+    </label>
+    <Complaint field={field} problem={problem}/>
+  </div>
+}
+
+pub view Complaint(field: Field, problem: Problem?) {
+  if problem is some(found) and found.field == field {
+    <small class="danger" role="alert">{found.message}</small>
+  }
+}
+
+// Shows what the form would do to each total, as it's typed.
+pub view Preview(gold: view(), money: view()) {
+  <div class="preview">
+    <dl class="figures gold">gold()</dl>
+    <dl class="figures money">money()</dl>
+  </div>
+}

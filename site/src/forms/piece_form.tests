@@ -1,0 +1,77 @@
+import test_tabs { css, open_tab }
+import ../clerk { add_line, closing, complaints, fill, preview, sample_closing }
+
+with test_tabs
+
+test "an ornament is worked out as it's typed, and then added to both totals" {
+  tab = open_tab("/")
+  tab.click("Add ornament")
+  fill(tab, [
+    ("Description", "Jhumka"), ("Gross weight", "21"), ("Purity", "22K"), ("Making charge", "500"),
+  ])
+  tab.click("Add stones")
+  expect tab.is_focused("Stone 1")
+  fill(tab, [("Stone 1 weight", "5"), ("Stone 1 price", "1,200")])
+  expect preview(tab)
+    == ["1.000 g", "20.000 g at 91.60%", "18.320 g", "₹6,000.00", "₹10,000.00", "₹16,000.00"]
+
+  fill(tab, [
+    ("Stone 1 unit", "g"), ("Stone 1 is priced", "in all"), ("Making is charged", "in all"),
+  ])
+  expect preview(tab)
+    == ["5.000 g", "16.000 g at 91.60%", "14.656 g", "₹1,200.00", "₹500.00", "₹1,700.00"]
+  tab.double_click("Add to the bill")
+  expect closing(tab) == ["39.768 g", "₹1,70,758.00"]
+  expect tab.is_visible("Stones 5.000 g, ₹1,200.00 the lot")
+}
+
+test "a mistake is pointed out at its field, and the rest of the form is kept" {
+  tab = open_tab("/")
+  add_line(tab, "Add ornament", [("Gross weight", "10"), ("Purity", "22")])
+  expect complaints(tab) == ["Karats or percent? Write 22K or 22%."]
+  expect tab.is_focused("Purity") and closing(tab) == sample_closing
+  fill(tab, [("Purity", "22K")])
+  expect complaints(tab).is_empty()
+  tab.press("enter")
+  expect closing(tab) == ["34.272 g", "₹1,69,058.00"]
+}
+
+test "a form that's abandoned changes nothing, and leaves nothing in the next" {
+  tab = open_tab("/")
+  tab.click("Change Diamond ring")
+  fill(tab, [("Gross weight", "60")])
+  tab.press("escape")
+  expect closing(tab) == sample_closing
+  tab.click("Add ornament")
+  expect tab.value("Gross weight") == "" and tab.count(css(".stone")) == 0
+}
+
+test "taking out the first of two stones keeps the second, and the line keeps its place" {
+  tab = open_tab("/")
+  tab.click("Change Temple necklace")
+  tab.click("Remove stone 1")
+  expect tab.value("Stone 1") == "Pearls"
+  tab.click("Save")
+  expect tab.texts(css(".line .gold"))[0] == "76.230 g"
+  expect closing(tab) == ["27.402 g", "₹1,48,183.00"]
+}
+
+test "old gold settles what's outstanding, but not what's already converted" {
+  tab = open_tab("/")
+  add_line(tab, "Add old gold", [("Gross weight", "30"), ("Purity", "995")])
+  expect complaints(tab)[0].starts_with("That would leave 4.738 g more converted")
+  fill(tab, [("Gross weight", "20")])
+  tab.click("Add to the bill")
+  expect closing(tab) == ["5.212 g", "₹1,69,058.00"]
+}
+
+test "an ornament can be removed, unless its gold has been converted" {
+  tab = open_tab("/")
+  tab.click("Change Temple necklace")
+  tab.click("Remove from the bill")
+  expect complaints(tab)[0].starts_with("That would leave 30.000 g more converted")
+  tab.click("Cancel")
+  tab.click("Change Diamond ring")
+  tab.click("Remove from the bill")
+  expect closing(tab) == ["20.642 g", "₹1,11,858.00"]
+}
