@@ -1,9 +1,12 @@
 // The dialog around each kind of line's fields, which saves the line or removes it.
 import ../entry/typed { Problem }
 import ../rules/account { Change }
+import ../rules/bill { Balance }
 import ../rules/item { Item }
 import ../state/book { BillId }
-import ./parts { FormDialog }
+import ../views/figure { Figure }
+import ../wording/figures { grams, rupees }
+import ./parts { FormDialog, Preview }
 
 // The line that a form is for. A new one has its id already, and `saved` is none.
 pub data Target { bill: BillId, line: Text, saved: Item? }
@@ -53,4 +56,28 @@ pub view LineDialog(
       }
     }
   </FormDialog>
+}
+
+// Both balances without a line, and with it.
+pub view BeforeAndAfter(rest: Balance, item: Item?) {
+  <Preview>
+    view gold() {
+      <Figure label="Fine gold before" value={grams(rest.gold)}/>
+      <Figure label="This line" value={item.map(it => grams(it.gold()))}/>
+      <Figure
+        label="Fine gold after"
+        value={item.map(it => grams(rest.gold + it.gold()))}
+        is_sum={true}
+      />
+    }
+    view money() {
+      <Figure label="Rupees before" value={rupees(rest.rupees)}/>
+      <Figure label="This line" value={item.map(it => rupees(it.rupees()))}/>
+      <Figure
+        label="Rupees after"
+        value={item.map(it => rupees(rest.rupees + it.rupees()))}
+        is_sum={true}
+      />
+    }
+  </Preview>
 }

@@ -40,6 +40,11 @@ pub fn Bill.closing(self) -> Balance {
   }
 }
 
+pub fn Bill.closing_without(self, id: Str) -> Balance {
+  item = @items.get(id) else return @closing()
+  Balance { gold: @closing().gold - item.gold(), rupees: @closing().rupees - item.rupees() }
+}
+
 pub fn Bill.settlement(self, debtor: Party) -> Settlement {
   // Every milligram that's owed is in exactly one of three places.
   claim result.owed == result.in_metal + result.converted + result.outstanding

@@ -1,6 +1,8 @@
 // The screen on which a clerk works on one bill.
 import page
+import ../forms/conversion_form { ConversionForm }
 import ../forms/line_dialog { Target }
+import ../forms/payment_form { PaymentForm }
 import ../forms/piece_form { PieceForm }
 import ../rules/account { Account }
 import ../rules/bill { Bill }
@@ -36,6 +38,17 @@ pub view BillScreen(id: BillId, account: Account, bill: Bill) {
     <div class="beside screen-only"><Summary bill={bill}/></div>
   </main>
   if @editing is some((section, target)) {
-    <PieceForm target={target} is_sold={section is :ornaments} on.close={@editing = none}/>
+    <LineForm section={section} target={target} bill={bill} on.close={@editing = none}/>
+  }
+}
+
+view LineForm(section: Section, target: Target, bill: Bill, on.close) {
+  live rest = bill.closing_without(target.line)
+
+  match section {
+    :ornaments => <PieceForm target={target} is_sold={true} on.close={on.close()}/>
+    :old_gold => <PieceForm target={target} is_sold={false} on.close={on.close()}/>
+    :conversions => <ConversionForm target={target} rest={@rest} on.close={on.close()}/>
+    :payments => <PaymentForm target={target} rest={@rest} on.close={on.close()}/>
   }
 }

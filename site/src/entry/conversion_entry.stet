@@ -1,0 +1,49 @@
+// What has been typed about a conversion.
+import ../rules/item { Conversion, gold_bought_by }
+import ../rules/units { Grams, Weight }
+import ../wording/figures
+import ./typed { Problem }
+
+// A portion is agreed either as a weight, or as what a sum of money will pay for.
+pub table Measure | label: Str {
+  grams           | "g"
+  rupees          | "rupees' worth"
+}
+
+pub data ConversionEntry { portion: Text = "", measure: Measure = :grams, rate: Text = "" }
+
+pub fn ConversionEntry.from_conversion(agreed: Conversion) -> ConversionEntry {
+  ConversionEntry { portion: "{agreed.fine}", rate: figures.for_field(agreed.rate) }
+}
+
+fn ConversionEntry.fine(self) -> Weight {
+  if @measure is :grams { return typed.weight(@portion, :fine) }
+  bought = gold_bought_by(typed.amount(@portion, :fine), typed.rate(@rate, :rate))
+  Weight.of(bought)
+    else fail Problem { field: :fine, message: "That has to pay for between 0.001 g and 100 kg." }
+}
+
+// Whoever owes the gold `balance` is the one who pays for the portion.
+pub fn ConversionEntry.conversion(self, balance: Grams) -> Conversion {
+  if balance == 0 {
+    fail Problem { field: :fine, message: "No gold is outstanding on this bill." }
+  }
+
+  fine = @fine()
+  if fine > balance.abs() {
+    fail Problem { field: :fine, message: "Only {figures.grams(balance.abs())} is outstanding." }
+  }
+
+  Conversion {
+    fine,
+    rate: typed.rate(@rate, :rate),
+    payer: if balance > 0 { :customer } else { :shop },
+  }
+}
+
+test "a conversion that's opened and saved again keeps its weight and its rate" (
+  agreed: Conversion,
+) {
+  balance = if agreed.payer is :customer { agreed.fine } else { -agreed.fine }
+  expect ConversionEntry.from_conversion(agreed).conversion(balance) == agreed
+}

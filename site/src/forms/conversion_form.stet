@@ -1,0 +1,77 @@
+// The form that converts a portion of the outstanding gold to rupees, at an agreed rate.
+import ../entry/conversion_entry { ConversionEntry, Measure }
+import ../entry/typed { Problem }
+import ../rules/bill { Balance }
+import ../rules/item { Item }
+import ../rules/units { Grams }
+import ../wording/figures
+import ./line_dialog { BeforeAndAfter, LineDialog, Reading, Target }
+import ./parts { NumberField }
+
+fn entry_for(saved: Item?) -> ConversionEntry {
+  if saved is some(:conversion(agreed)) { return ConversionEntry.from_conversion(agreed) }
+  ConversionEntry {}
+}
+
+fn reading_of(entry: ConversionEntry, balance: Grams) -> Reading {
+  Reading.ready(:conversion(entry.conversion(balance))) catch problem { :unready(problem) }
+}
+
+// `rest` is the bill's balance without this line.
+pub view ConversionForm(target: Target, rest: Balance, on.close) {
+  var entry = entry_for(target.saved)
+  var problem: Problem? = none
+  live reading = reading_of(@entry, rest.gold)
+
+  fn choose(fine: Grams) {
+    (@entry.portion, @entry.measure, @problem) = ("{fine}", :grams, none)
+  }
+
+  <LineDialog
+    title="Convert gold to rupees"
+    target={target}
+    reading={@reading}
+    problem={edit @problem}
+    on.close={on.close()}
+  >
+    <p class="muted">
+      if rest.gold < 0 {
+        "The shop owes this gold, so its price is credited to the customer. "
+      }
+      "The portion keeps the rate that you agree here, whatever the day's price does."
+    </p>
+    <div class="fields">
+      <NumberField
+        label="Fine gold to convert"
+        text={edit @entry.portion}
+        field={:fine}
+        problem={@problem}
+      >
+        <select aria-label="Measured in" value={edit @entry.measure}>
+          for measure in Measure.all { <option value={measure.name}>{measure.label}</option> }
+        </select>
+      </NumberField>
+      <NumberField
+        label="Agreed rate"
+        before="₹"
+        after="per 10 g"
+        text={edit @entry.rate}
+        field={:rate}
+        problem={@problem}
+      />
+    </div>
+    if rest.gold != 0 {
+      all = rest.gold.abs()
+      <div class="row">
+        <button type="button" class="small" on.click={choose(all.div(4, :down))}>
+          "A quarter"
+        </button>
+        <button type="button" class="small" on.click={choose(all.div(2, :down))}>"Half"</button>
+        <button type="button" class="small" on.click={choose(all)}>
+          "All {figures.grams(all)}"
+        </button>
+      </div>
+    }
+    <BeforeAndAfter rest={rest} item={@reading.item()}/>
+  </LineDialog>
+}

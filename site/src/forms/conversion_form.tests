@@ -1,0 +1,57 @@
+import test_tabs { css, open_tab }
+import ../clerk { add_line, closing, complaints, fill, preview }
+
+with test_tabs
+
+test "all that's outstanding can be converted, and then no more" {
+  tab = open_tab("/")
+  add_line(tab, "Convert gold", [("Fine gold to convert", "25.113"), ("Agreed rate", "1,50,000")])
+  expect complaints(tab) == ["Only 25.112 g is outstanding."]
+  tab.click("A quarter")
+  expect tab.value("Fine gold to convert") == "6.278"
+  tab.click("Half")
+  expect preview(tab)
+    == ["25.112 g", "−12.556 g", "12.556 g", "₹1,69,058.00", "₹1,88,340.00", "₹3,57,398.00"]
+  tab.click("All 25.112 g")
+  tab.click("Add to the bill")
+  expect closing(tab) == ["0.000 g", "₹5,45,738.00"]
+  expect tab.texts(css(".balance.gold .caption")) == ["Fine gold · Settled"]
+  expect tab.count(css(".gold-bar [data-fate=outstanding]")) == 0
+
+  add_line(tab, "Convert gold", [("Fine gold to convert", "0.001"), ("Agreed rate", "1,50,000")])
+  expect complaints(tab) == ["No gold is outstanding on this bill."]
+}
+
+test "a portion can be as much as a sum of money pays for" {
+  tab = open_tab("/")
+  add_line(tab, "Convert gold", [
+    ("Measured in", "rupees' worth"),
+    ("Fine gold to convert", "2,00,000"),
+    ("Agreed rate", "142500"),
+  ])
+  expect closing(tab) == ["11.077 g", "₹3,69,056.75"]
+}
+
+test "a conversion that's being changed may use its own gold again" {
+  tab = open_tab("/")
+  tab.click("Change 10.000 g at ₹1,42,250 per 10 g")
+  tab.click("All 35.112 g")
+  tab.click("Save")
+  expect tab.texts(css("[data-section=conversions] .money")) == ["₹2,83,600.00", "₹4,99,468.20"]
+}
+
+test "the shop pays for gold that's handed in beyond what was owed" {
+  tab = open_tab("/")
+  for line in ["10.000 g at ₹1,42,250", "20.000 g at ₹1,41,800"] {
+    tab.click("Change {line} per 10 g")
+    tab.click("Remove from the bill")
+  }
+
+  add_line(tab, "Add old gold", [("Gross weight", "60"), ("Purity", "100")])
+  expect tab.texts(css(".balance.gold :is(.caption, strong)"))
+    == ["Fine gold · Shop owes", "4.888 g"]
+  add_line(tab, "Convert gold", [("Fine gold to convert", "4"), ("Agreed rate", "140000")])
+  expect closing(tab) == ["−0.888 g", "−₹3,12,792.00"]
+  expect tab.texts(css(".gold-card dd")) == ["90.910 g", "4.000 g", "0.888 g", "95.798 g"]
+  expect tab.is_visible("The shop owed")
+}
