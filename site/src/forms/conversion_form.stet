@@ -3,14 +3,15 @@ import ../entry/conversion_entry { ConversionEntry, Measure }
 import ../entry/typed { Problem }
 import ../rules/bill { Balance }
 import ../rules/item { Item }
-import ../rules/units { Grams }
+import ../rules/units { Grams, Rate }
+import ../state/day_price
 import ../wording/figures
 import ./line_dialog { BeforeAndAfter, LineDialog, Reading, Target }
 import ./parts { NumberField }
 
-fn entry_for(saved: Item?) -> ConversionEntry {
+fn entry_for(saved: Item?, price: Rate?) -> ConversionEntry {
   if saved is some(:conversion(agreed)) { return ConversionEntry.from_conversion(agreed) }
-  ConversionEntry {}
+  ConversionEntry { rate: price.map(rate => figures.for_field(rate)) else "" }
 }
 
 fn reading_of(entry: ConversionEntry, balance: Grams) -> Reading {
@@ -19,7 +20,7 @@ fn reading_of(entry: ConversionEntry, balance: Grams) -> Reading {
 
 // `rest` is the bill's balance without this line.
 pub view ConversionForm(target: Target, rest: Balance, on.close) {
-  var entry = entry_for(target.saved)
+  var entry = entry_for(target.saved, day_price.today)
   var problem: Problem? = none
   live reading = reading_of(@entry, rest.gold)
 

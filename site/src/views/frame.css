@@ -17,6 +17,7 @@ header {
   display: flex;
   align-items: center;
   gap: 0.3rem;
+  margin-inline-end: auto;
   font: 700 1.25rem var(--font-heading);
   color: inherit;
   text-decoration: none;

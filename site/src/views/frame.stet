@@ -1,12 +1,16 @@
 // The bar at the top of every screen.
+import widgets/toasts
 import ../state/book
+import ./price_field { PriceField }
 
 pub view Frame(children: view()) {
   <header class="screen-only">
     <a class="wordmark" href="/"><img src="/icon.svg" alt=""/>"Gold & Rupee Bill"</a>
+    <PriceField/>
   </header>
   if book.storage_problem is some(problem) {
     <p class="alert danger screen-only" role="alert">{problem}</p>
   }
   children()
+  <toasts.ToastList/>
 }

@@ -15,6 +15,8 @@ header { padding: 1rem 1.1rem 0.8rem }
 h2 { color: inherit }
 output { font-size: 2rem; font-weight: 700; letter-spacing: -0.02em; overflow-wrap: anywhere }
 .details { display: grid; gap: 0.8rem; padding: 1rem 1.1rem }
+.estimate { font-size: 0.8rem; color: var(--muted-foreground) }
+.estimate b { color: var(--foreground) }
 
 .gold-card header {
   color: #3d2900;

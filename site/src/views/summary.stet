@@ -1,6 +1,9 @@
 // The two balances, which stay in view beside the bill, each with how it came about.
 import ../rules/bill { Bill }
 import ../rules/breakdown { Breakdown }
+import ../rules/item { worth }
+import ../rules/units { Weight }
+import ../state/day_price
 import ../wording/figures
 import ./figure { Figure }
 import ./gold_bar { GoldBar, GoldLegend }
@@ -23,8 +26,21 @@ view GoldCard(bill: Bill) {
     <div class="details">
       <GoldBar bill={bill}/>
       <GoldLegend bill={bill}/>
+      if Weight.of(@gold.abs()) is some(outstanding) { <Estimate outstanding={outstanding}/> }
     </div>
   </section>
+}
+
+view Estimate(outstanding: Weight) {
+  <p class="estimate">
+    if day_price.today is some(rate) {
+      "At today's price the outstanding gold would be "
+      <b>{figures.rupees(worth(outstanding, rate))}</b>
+      ". It's owed as gold until it's converted."
+    } else {
+      "Set today's price to see what the outstanding gold is worth."
+    }
+  </p>
 }
 
 view RupeeCard(bill: Bill) {

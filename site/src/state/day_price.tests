@@ -1,0 +1,53 @@
+import test_tabs { BrowserTab, css, open_tab, wait }
+import ../clerk { add_line, closing, fill, sample_closing }
+
+with test_tabs
+
+fn enter_price(tab: BrowserTab, text: Str) {
+  fill(tab, [("Today's price", text)])
+  tab.press("enter")
+}
+
+test "a converted portion keeps its rate when the day's price changes" {
+  tab = open_tab("/")
+  enter_price(tab, "150000")
+  expect closing(tab) == sample_closing and tab.texts(css(".estimate b")) == ["₹3,76,680.00"]
+  add_line(tab, "Convert gold", [("Fine gold to convert", "5")])
+  before = tab.texts(css(".sheet"))
+  expect closing(tab) == ["20.112 g", "₹2,44,058.00"]
+
+  enter_price(tab, "100000")
+  expect tab.texts(css(".sheet")) == before and tab.texts(css(".estimate b")) == ["₹2,01,120.00"]
+
+  tab.reload()
+  tab.click("Change 5.000 g at ₹1,50,000 per 10 g")
+  fill(tab, [("Fine gold to convert", "6")])
+  tab.click("Save")
+  expect closing(tab) == ["19.112 g", "₹2,59,058.00"]
+}
+
+test "a price that another tab sets doesn't move the rate in an open form" {
+  (tab, other) = (open_tab("/"), open_tab("/"))
+  enter_price(tab, "150000")
+  tab.click("Convert gold")
+  enter_price(other, "160000")
+  expect tab.value("Agreed rate") == "1,50,000"
+}
+
+test "yesterday's price isn't offered as today's" {
+  tab = open_tab("/")
+  enter_price(tab, "150000")
+  wait(24h)
+  expect tab.value("Today's price") == ""
+  expect tab.attribute("Today's price", "placeholder") == "was 1,50,000"
+  tab.click("Convert gold")
+  expect tab.value("Agreed rate") == ""
+}
+
+test "a price that can't be read is turned down" {
+  tab = open_tab("/")
+  enter_price(tab, "150000")
+  enter_price(tab, "1.5 lakh")
+  expect tab.has_text(css(".toast"), "Today's price wasn't changed.")
+  expect tab.value("Today's price") == "1,50,000"
+}
