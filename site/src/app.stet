@@ -1,8 +1,12 @@
 // Chooses the screen. Addresses differ only in their query, so that any static host can serve them.
 import router
+import widgets/dialog
 import ./state/book { BillId }
 import ./views/bill_screen { BillScreen }
 import ./views/frame { Frame }
+import ./views/new_bill_button { NewBillButton }
+
+claim before book.delete_bill(_) { dialog.confirm returned true }
 
 view Page(account: Text? = none, bill: Int = 0) at "/" {
   <Frame>
@@ -24,7 +28,15 @@ view NewestBill() {
     if book.newest is some(id) { router.replace(id.address()) }
   }
 
-  <main></main>
+  <main class="flow">
+    if book.newest is none {
+      <div class="empty">
+        <h1>"No bills yet"</h1>
+        <p>"A bill keeps two totals for a customer, one in fine gold and one in rupees."</p>
+        <NewBillButton label="Start the first bill" class="primary"/>
+      </div>
+    }
+  </main>
 }
 
 view SavedBill(id: BillId) {

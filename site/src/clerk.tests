@@ -20,3 +20,14 @@ pub fn complaints(tab: BrowserTab) -> List<Text> { tab.texts(css("form [role=ale
 pub fn preview(tab: BrowserTab) -> List<Text> { tab.texts(css(".preview dd")) }
 
 pub const sample_closing: List<Text> = ["25.112 g", "₹1,69,058.00"]
+
+pub fn start_bill(tab: BrowserTab, entries: [(Str, Str)]) {
+  tab.click("New bill")
+  fill(tab, entries)
+  tab.click("Start the bill")
+}
+
+pub fn choose(tab: BrowserTab, item: Str) {
+  tab.click("More")
+  tab.click(item)
+}

@@ -6,6 +6,8 @@ import ./rules/item { Conversion, Item, Payment }
 import ./rules/piece { Charge, Ornament, Piece, Stone, StoneWeight }
 import ./rules/units { Price }
 
+pub const sample_customer = "Mehta Jewellers, Dadar"
+
 fn stone(name: Str, weight: StoneWeight, price: Price) -> Stone {
   Stone { name, weight, charge: Charge { price, basis: :by_weight } }
 }
@@ -36,5 +38,5 @@ pub fn sample_account(date: time.Date) -> Account {
     bill.put("sample-{index}", item) catch _ { panic("the sample converts only what's owed") }
   }
 
-  Account("Mehta Jewellers, Dadar", bill)
+  Account(sample_customer, bill)
 }

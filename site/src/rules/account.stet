@@ -5,15 +5,14 @@ import time
 import ./bill { Balance, Bill }
 import ./item { Item }
 
-pub type Change =
-  | put(id: Text, item: Item)
-  | remove(id: Text)
-  | set_heading(date: time.Date, opening: Balance)
+pub data Heading { customer: Text, date: time.Date, opening: Balance }
+
+pub type Change = put(id: Text, item: Item) | remove(id: Text) | set_heading(Heading)
 
 // The change would alter balances that have been carried from one bill to the next.
 pub data AlreadyCarried {}
 
-pub type Account { pub customer: Text, pub readonly bills: List<Bill> }
+pub type Account { pub readonly customer: Text, pub readonly bills: List<Bill> }
   claim @bills.size > 0
   claim every i in 1..@bills.size { @bills[i - 1].closes_at(@bills[i].opening) }
 
@@ -23,7 +22,7 @@ pub fn Account.new(customer: Str, first: Bill) -> Account { Account { customer, 
 
 pub fn Account.latest(self) -> read Bill { @bills[@bills.size - 1] }
 
-// Each method is told which bill the clerk had in view, since another tab may have started a newer.
+// `number` is the bill that the clerk had in view, since another tab may have started a newer.
 pub fn Account.change(edit self, number: Int, change: Change) {
   claim if number != old @latest().number { fails }
   claim if fails { identical(self, old self) }
@@ -36,22 +35,22 @@ pub fn Account.change(edit self, number: Int, change: Change) {
   match change {
     :put(id, item) => bill.put(id, item)
     :remove(id) => bill.remove(id)
-    :set_heading(date, opening) => {
-      if last > 0 and opening != bill.opening { fail AlreadyCarried {} }
-      bill.set_opening(opening)
-      bill.set_date(date)
+    :set_heading(heading) => {
+      if last > 0 and heading.opening != bill.opening { fail AlreadyCarried {} }
+      bill.set_opening(heading.opening)
+      bill.set_date(heading.date)
+      @customer = heading.customer
     }
   }
 }
 
-// Closes bill `number`, and carries both of its balances into a new one.
-pub fn Account.carry_forward(edit self, number: Int, new_number: Int, date: time.Date) {
-  claim succeeds == (number == old @latest().number)
+// Closes the latest bill, and carries both of its balances into a new one.
+pub fn Account.carry_forward(edit self, number: Int, date: time.Date) {
+  claim @bills.size == old @bills.size + 1
   claim @latest().closing() == old @latest().closing()
   claim every i, bill in old @bills { identical(@bills[i], bill) }
 
-  if number != @latest().number { fail AlreadyCarried {} }
-  @bills.push(Bill(new_number, date, opening: @latest().closing()))
+  @bills.push(Bill(number, date, opening: @latest().closing()))
 }
 
 // Returns the account without its latest bill, which opens the one before again. It's none if that

@@ -4,7 +4,7 @@ fn two_bills() -> Account {
   var account = Account("Mehta", Bill(1, day))
   account.change(1, :put("chain", sold(10, making: 300)))
   account.change(1, :put("cut", converted(4)))
-  account.carry_forward(1, 5, day)
+  account.carry_forward(5, day)
   account
 }
 
@@ -15,11 +15,15 @@ test "the next bill opens with both balances, and can settle them" {
   expect account.latest().closing() == Balance { gold: 0, rupees: 43_000 }
 }
 
-test "gold that's carried forward can't be settled on the old bill, or carried again" {
+test "gold that's carried forward can't be settled on the old bill, or wiped from the new" {
   var account = two_bills()
   expect account.change(1, :put("bar", handed_in(6))) fails AlreadyCarried {}
-  expect account.change(5, :set_heading(day, Balance {})) fails AlreadyCarried {}
-  expect account.carry_forward(1, 6, day) fails AlreadyCarried {}
+  expect account.change(5, :set_heading(Heading {
+    customer: "M",
+    date: day,
+    opening: Balance {},
+  })) fails AlreadyCarried {}
+
   expect account.without(1) fails AlreadyCarried {}
   expect account == two_bills()
 }

@@ -1,9 +1,11 @@
 // Every customer's account, saved in the browser and the same in each of its tabs.
+import page
 import storage
+import unicode
 import ../entry/typed { Problem }
-import ../rules/account { Account, AlreadyCarried, Change }
-import ../rules/bill { Overconverted }
-import ../sample { sample_account }
+import ../rules/account { Account, AlreadyCarried, Change, Heading }
+import ../rules/bill { Bill, Overconverted }
+import ../sample { sample_account, sample_customer }
 import ../wording/figures
 import ./calendar
 
@@ -32,6 +34,24 @@ task add_the_sample_once {
   @has_visited.set(true)
 }
 
+// Once it's been given another name, the sample is someone's real bill.
+pub fn is_sample(id: BillId) -> Bool {
+  account = @accounts.get(id.account) else return false
+  id.account == sample_key and account.customer == sample_customer and account.bills.size == 1
+}
+
+// Capitals or a stray space mustn't open a second account for the same customer.
+fn name_key(name: Str) -> Text { unicode.name_key(name.replace(" ", "")) }
+
+pub fn key_for(customer: Str) -> Text? {
+  wanted = name_key(customer)
+  for key, account in @accounts {
+    if name_key(account.customer) == wanted { return key }
+  }
+
+  none
+}
+
 pub live storage_problem: Text? = if @store.is_unavailable {
   "This browser won't let the page save anything, so bills will be lost when it's closed."
 } else if not @store.unreadable.is_empty() {
@@ -54,6 +74,10 @@ fn settled_twice(refusal: Overconverted) -> Problem {
 }
 
 pub fn change(id: BillId, wanted: Change) {
+  if wanted is :set_heading(heading) and (key_for(heading.customer) else id.account) != id.account {
+    fail Problem { field: :customer, message: "Another customer has that name." }
+  }
+
   var account = @accounts.get(id.account) else fail out_of_date
   account.change(id.number, wanted) catch refusal {
     match refusal {
@@ -63,4 +87,26 @@ pub fn change(id: BillId, wanted: Change) {
   }
 
   @store.set(id.account, account)
+}
+
+// A customer who has had a bill before gets its balances, whatever the heading says.
+pub fn start_bill(heading: Heading) -> BillId {
+  key = key_for(heading.customer) else "{page.uuid()}"
+  number = (@newest?.number else 0) + 1
+  if @accounts.has(key) {
+    @store.change(key, account => account.carry_forward(number, heading.date))
+  } else {
+    @store.set(key, Account(heading.customer, Bill(number, heading.date, opening: heading.opening)))
+  }
+
+  BillId { account: key, number }
+}
+
+pub fn delete_bill(id: BillId) {
+  account = @accounts.get(id.account) else fail out_of_date
+  left = account.without(id.number) catch _ { fail out_of_date }
+  match left {
+    some(rest) => @store.set(id.account, rest)
+    none => @store.remove(id.account)
+  }
 }

@@ -11,6 +11,7 @@ import ../state/book { BillId }
 import ./bill_table { BillTable }
 import ./sheet { Sheet }
 import ./summary { Summary }
+import ./toolbar { Toolbar }
 
 pub view BillScreen(id: BillId, account: Account, bill: Bill) {
   var editing: (Section, Target)? = none
@@ -27,6 +28,7 @@ pub view BillScreen(id: BillId, account: Account, bill: Bill) {
 
   <title>"Bill {bill.number} · {account.customer}"</title>
   <main>
+    <Toolbar id={id} account={account} bill={bill}/>
     <Sheet customer={account.customer} bill={bill}>
       <BillTable
         bill={bill}

@@ -1,16 +1,20 @@
 // The bar at the top of every screen.
+import widgets/dialog
 import widgets/toasts
 import ../state/book
+import ./new_bill_button { NewBillButton }
 import ./price_field { PriceField }
 
 pub view Frame(children: view()) {
   <header class="screen-only">
     <a class="wordmark" href="/"><img src="/icon.svg" alt=""/>"Gold & Rupee Bill"</a>
     <PriceField/>
+    <NewBillButton label="New bill" class="on-cloth"/>
   </header>
   if book.storage_problem is some(problem) {
     <p class="alert danger screen-only" role="alert">{problem}</p>
   }
   children()
+  <dialog.ConfirmDialog/>
   <toasts.ToastList/>
 }

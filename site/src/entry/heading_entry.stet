@@ -1,0 +1,52 @@
+// What has been typed about whose bill it is, and what it opens with.
+import time
+import unicode
+import ../rules/account { Heading }
+import ../rules/bill { Balance }
+import ../rules/item { Party }
+import ../rules/units { Grams, Rupees }
+import ../wording/figures
+import ./typed { Problem }
+
+pub data HeadingEntry {
+  customer: Text = "",
+  date: time.Date?,
+  gold: Text = "",
+  gold_debtor: Party = :customer,
+  rupees: Text = "",
+  rupee_debtor: Party = :customer,
+}
+
+pub fn HeadingEntry.from_heading(heading: Heading) -> HeadingEntry {
+  (gold, rupees) = (heading.opening.gold, heading.opening.rupees)
+  HeadingEntry {
+    customer: heading.customer,
+    date: heading.date,
+    gold: "{gold.abs()}",
+    gold_debtor: if gold < 0 { :shop } else { :customer },
+    rupees: figures.for_field(rupees.abs()),
+    rupee_debtor: if rupees < 0 { :shop } else { :customer },
+  }
+}
+
+fn is_nothing(text: Str) -> Bool { text.is_blank() or Grams.read(text.trim()) == some(0) }
+
+fn HeadingEntry.opening(self) -> Balance {
+  gold: Grams = if is_nothing(@gold) { 0 } else { typed.weight(@gold, :opening_gold) }
+  rupees: Rupees = if is_nothing(@rupees) { 0 } else { typed.amount(@rupees, :opening_rupees) }
+  Balance {
+    gold: if @gold_debtor is :shop { -gold } else { gold },
+    rupees: if @rupee_debtor is :shop { -rupees } else { rupees },
+  }
+}
+
+// Balances that are `carried` from an earlier bill take the place of any that were typed.
+pub fn HeadingEntry.heading(self, carried: Balance?) -> Heading {
+  customer = unicode.trim(@customer)
+  if customer.is_empty() {
+    fail Problem { field: :customer, message: "Enter the customer's name." }
+  }
+
+  date = @date else fail Problem { field: :date, message: "Enter the bill's date." }
+  Heading { customer, date, opening: carried else @opening() }
+}

@@ -1,0 +1,149 @@
+// The forms that start a bill, and that change its customer's name, date and opening balances.
+import router
+import text_search
+import widgets/combobox
+import ../entry/heading_entry { HeadingEntry }
+import ../entry/typed { Problem }
+import ../rules/account { Account, Heading }
+import ../rules/bill { Balance, Bill }
+import ../rules/item { Party }
+import ../state/book { BillId }
+import ../state/calendar
+import ../wording/figures
+import ./parts { Complaint, FormDialog, NumberField }
+
+const max_suggestions = 8
+
+pub view NewBillForm(customer: Str = "", on.close) {
+  var entry = HeadingEntry { customer, date: calendar.today }
+  var problem: Problem? = none
+  live previous: Bill? = book.key_for(@entry.customer).map(key => copy book.accounts[key].latest())
+
+  fn start() {
+    id = book.start_bill(@entry.heading(@previous.map(bill => bill.closing()))) catch mistake {
+      @problem = mistake
+      return
+    }
+
+    router.push(id.address())
+    on.close()
+  }
+
+  <FormDialog
+    title="New bill"
+    save_label="Start the bill"
+    problem={edit @problem}
+    on.save={start()}
+    on.close={on.close()}
+  >
+    <NameAndDate
+      entry={edit @entry}
+      known={book.accounts.map((_, account) => copy account.customer)}
+      problem={@problem}
+    />
+    if @previous is some(bill) {
+      <p class="alert">
+        "{figures.grams(bill.closing().gold)} of fine gold and {figures.rupees(bill.closing().rupees)} "
+        "will be carried forward from bill {bill.number}, which then can't be changed."
+      </p>
+    } else {
+      <OpeningFields entry={edit @entry} problem={@problem}/>
+    }
+  </FormDialog>
+}
+
+pub view DetailsForm(id: BillId, account: Account, bill: Bill, on.close) {
+  var entry = HeadingEntry.from_heading(Heading {
+    customer: account.customer,
+    date: bill.date,
+    opening: bill.opening,
+  })
+
+  var problem: Problem? = none
+  live carried: Balance? = if account.bills[0].number == bill.number { none } else { bill.opening }
+
+  fn save() {
+    book.change(id, :set_heading(@entry.heading(@carried))) catch mistake {
+      @problem = mistake
+      return
+    }
+
+    on.close()
+  }
+
+  <FormDialog
+    title="Details of bill {bill.number}"
+    save_label="Save"
+    problem={edit @problem}
+    on.save={save()}
+    on.close={on.close()}
+  >
+    <NameAndDate entry={edit @entry} known={[]} problem={@problem}/>
+    if @carried is none {
+      <OpeningFields entry={edit @entry} problem={@problem}/>
+    } else {
+      <p class="muted">
+        "The name is on all of this customer's bills. The opening balances are carried from the bill before."
+      </p>
+    }
+  </FormDialog>
+}
+
+view NameAndDate(edit entry: HeadingEntry, known: [Text], problem: Problem?) {
+  live matches = known
+    .filter(name => name != @entry.customer and text_search.contains(name, @entry.customer))
+    .sorted()
+
+  <div class="fields">
+    <div>
+      <label>
+        "Customer"
+        <combobox.Combobox
+          aria-label="Customer"
+          autofocus={problem is some(found) and found.field is some(:customer)}
+          text={@entry.customer}
+          options={@matches[..min(@matches.size, max_suggestions)]}
+          on.input={@entry.customer = value}
+          on.pick={@entry.customer = value}
+        >
+          view row(name) { {name} }
+        </combobox.Combobox>
+      </label>
+      <Complaint field={:customer} problem={problem}/>
+    </div>
+    <div>
+      <label>"Date" <input type="date" value={edit @entry.date}/></label>
+      <Complaint field={:date} problem={problem}/>
+    </div>
+  </div>
+}
+
+view OpeningFields(edit entry: HeadingEntry, problem: Problem?) {
+  <p class="muted">"A customer's first bill can open with balances from your old books."</p>
+  <div class="fields wide-fields">
+    <NumberField
+      label="Opening fine gold"
+      after="g"
+      text={edit @entry.gold}
+      field={:opening_gold}
+      problem={problem}
+    >
+      <DebtorSelect label="Who owes the gold" debtor={edit @entry.gold_debtor}/>
+    </NumberField>
+    <NumberField
+      label="Opening rupees"
+      before="₹"
+      text={edit @entry.rupees}
+      field={:opening_rupees}
+      problem={problem}
+    >
+      <DebtorSelect label="Who owes the rupees" debtor={edit @entry.rupee_debtor}/>
+    </NumberField>
+  </div>
+}
+
+view DebtorSelect(label: Str, edit debtor: Party) {
+  <select aria-label={label} value={edit @debtor}>
+    for party in Party.all { <option value={party.name}>"{party.name} owes"</option> }
+  </select>
+}

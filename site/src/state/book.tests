@@ -1,0 +1,79 @@
+import test_tabs { css, open_tab }
+import ../clerk { add_line, choose, closing, complaints, fill, sample_closing }
+
+with test_tabs
+
+test "a new customer's bill opens with the balances that are typed, which can be corrected" {
+  tab = open_tab("/")
+  clerk.start_bill(tab, [
+    ("Opening fine gold", "3.5"),
+    ("Opening rupees", "900"),
+    ("Who owes the rupees", "shop owes"),
+  ])
+  expect complaints(tab) == ["Enter the customer's name."]
+  fill(tab, [("Customer", "Shah & Sons"), ("Date", "2027-02-14")])
+  tab.click("Start the bill")
+  expect tab.texts(css(".sheet h1, .reference p")) == ["Shah & Sons", "Bill 2", "14 Feb 2027"]
+  expect closing(tab) == ["3.500 g", "−₹900.00"]
+
+  choose(tab, "Name, date and opening balances")
+  fill(tab, [("Customer", "MEHTA Jewellers, Dadar"), ("Who owes the gold", "shop owes")])
+  tab.click("Save")
+  expect complaints(tab) == ["Another customer has that name."]
+  fill(tab, [("Customer", "Shah Bros"), ("Date", "2027-02-15")])
+  tab.click("Save")
+  tab.reload()
+  expect tab.texts(css(".sheet h1, .reference p")) == ["Shah Bros", "Bill 2", "15 Feb 2027"]
+  expect closing(tab) == ["−3.500 g", "−₹900.00"]
+}
+
+test "a customer's next bill takes over both balances, and closes the last" {
+  tab = open_tab("/")
+  clerk.start_bill(tab, [("Opening fine gold", "99"), ("Customer", " mehta  jewellers, dadar ")])
+  expect tab.texts(css(".total:first-child :is(.gold, .money)")) == sample_closing
+  add_line(tab, "Add old gold", [("Gross weight", "25"), ("Purity", "100")])
+  expect closing(tab) == ["0.112 g", "₹1,69,058.00"]
+
+  tab.click("Brought from bill 1")
+  expect closing(tab) == sample_closing and tab.count(css(".bill-table button")) == 0
+
+  tab.click("Carried to bill 2")
+  choose(tab, "Delete this bill")
+  tab.click("Delete")
+  expect tab.is_visible("Change Diamond ring")
+}
+
+test "the sample goes only if the clerk agrees, and doesn't come back" {
+  tab = open_tab("/")
+  tab.click("Delete it")
+  tab.press("escape")
+  expect closing(tab) == sample_closing
+  tab.click("Delete it")
+  tab.click("Delete")
+  tab.reload()
+  tab.click("Start the first bill")
+  fill(tab, [("Customer", "Shah")])
+  tab.press("enter")
+  expect tab.is_visible("Bill 1") and closing(tab) == ["0.000 g", "₹0.00"]
+}
+
+test "two tabs can't both settle the same gold" {
+  (first, second) = (open_tab("/"), open_tab("/"))
+  first.click("Add old gold")
+  fill(first, [("Gross weight", "20"), ("Purity", "100")])
+  add_line(second, "Convert gold", [("Fine gold to convert", "20"), ("Agreed rate", "100000")])
+  first.click("Add to the bill")
+  expect complaints(first)[0].starts_with("That would leave 14.888 g more converted")
+  for tab in [first, second] { expect closing(tab) == ["5.112 g", "₹3,69,058.00"] }
+}
+
+test "a form that's still open can't change a bill that another tab has carried forward" {
+  (first, second) = (open_tab("/"), open_tab("/"))
+  first.click("Add payment")
+  fill(first, [("Amount", "500")])
+  choose(second, "Carry forward to a new bill")
+  second.click("Start the bill")
+  first.click("Add to the bill")
+  expect complaints(first) == [out_of_date.message]
+  for tab in [first, second] { expect closing(tab) == sample_closing }
+}

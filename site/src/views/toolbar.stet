@@ -1,0 +1,76 @@
+// The row above a bill: links along the customer's bills, and what can be done with this one.
+import icons { Icon }
+import router
+import widgets/dialog
+import widgets/menus
+import widgets/toasts
+import ../forms/heading_forms { DetailsForm, NewBillForm }
+import ../rules/account { Account }
+import ../rules/bill { Bill }
+import ../state/book { BillId }
+
+type OpenForm = details | next_bill
+
+pub view Toolbar(id: BillId, account: Account, bill: Bill) {
+  var open_form: OpenForm? = none
+  live earlier = account.bills.last_where(it => it.number < bill.number)?.number
+  live later = account.bills.first_where(it => it.number > bill.number)?.number
+
+  <div class="bill-tools screen-only">
+    <p class="standing">
+      if book.is_sample(id) {
+        <span>
+          "A sample to try things on. "
+          <button class="link" on.click={ask_to_delete(id, @earlier)}>"Delete it"</button>
+        </span>
+      }
+      if @earlier is some(number) {
+        <a href={BillId { ..id, number }.address()}>
+          <Icon name={icons.arrow_left}/>"Brought from bill {number}"
+        </a>
+      }
+      if @later is some(number) {
+        <span class="badge"><Icon name={icons.lock}/>"Closed"</span>
+        <a href={BillId { ..id, number }.address()}>
+          "Carried to bill {number}"<Icon name={icons.arrow_right}/>
+        </a>
+      }
+    </p>
+    <div class="actions">
+      <menus.Menu class="ghost">
+        view label() { "More" <Icon name={icons.chevron_down}/> }
+        if @later is none {
+          <menus.MenuItem on.click={@open_form = :details}>
+            "Name, date and opening balances"
+          </menus.MenuItem>
+          <menus.MenuItem on.click={@open_form = :next_bill}>
+            "Carry forward to a new bill"
+          </menus.MenuItem>
+          <menus.MenuItem on.click={ask_to_delete(id, @earlier)}>"Delete this bill"</menus.MenuItem>
+        }
+      </menus.Menu>
+    </div>
+  </div>
+  if @open_form is some(:details) {
+    <DetailsForm id={id} account={account} bill={bill} on.close={@open_form = none}/>
+  }
+  if @open_form is some(:next_bill) {
+    <NewBillForm customer={account.customer} on.close={@open_form = none}/>
+  }
+}
+
+action ask_to_delete(id: BillId, earlier: Int?) {
+  skip if running
+
+  reopens = if earlier is some(number) { " Bill {number} will be open again." } else { "" }
+  is_sure = await dialog.confirm(
+    "Delete bill {id.number}?",
+    detail: "This can't be undone.{reopens}",
+    accept: "Delete",
+    is_destructive: true,
+  )
+  if not is_sure { return }
+
+  book.delete_bill(id) catch problem { return toasts.show(problem.message, kind: :error) }
+  router.replace(if earlier is some(number) { BillId { ..id, number }.address() } else { "/" })
+}
