@@ -5,13 +5,16 @@ import ./state/book { BillId }
 import ./views/bill_screen { BillScreen }
 import ./views/frame { Frame }
 import ./views/new_bill_button { NewBillButton }
+import ./views/register { Register }
 
 claim before book.delete_bill(_) { dialog.confirm returned true }
 
-view Page(account: Text? = none, bill: Int = 0) at "/" {
+view Page(account: Text? = none, bill: Int = 0, show: Text = "") at "/" {
   <Frame>
     if book.is_loading {
       <main aria-busy="true"></main>
+    } else if show == "all" {
+      <Register/>
     } else if account is some(key) {
       <SavedBill id={BillId { account: key, number: bill }} key="{key} {bill}"/>
     } else {
@@ -48,6 +51,7 @@ view SavedBill(id: BillId) {
       <div class="empty">
         <h1>"That bill isn't here"</h1>
         <p>"It was deleted, or was made in another browser."</p>
+        <a href="/?show=all">"See the bills that are"</a>
       </div>
     </main>
   }

@@ -24,6 +24,7 @@ header {
 }
 
 .wordmark img { width: 2rem; height: 2rem }
+nav { display: flex; gap: 0.5rem }
 .on-cloth { color: inherit; background: #ffffff1f }
 .on-cloth:hover { background: #ffffff33 }
 :is(.on-cloth, .wordmark):focus-visible { outline-color: var(--gold) }

@@ -1,4 +1,5 @@
 // The bar at the top of every screen.
+import icons { Icon }
 import widgets/dialog
 import widgets/toasts
 import ../state/book
@@ -9,7 +10,10 @@ pub view Frame(children: view()) {
   <header class="screen-only">
     <a class="wordmark" href="/"><img src="/icon.svg" alt=""/>"Gold & Rupee Bill"</a>
     <PriceField/>
-    <NewBillButton label="New bill" class="on-cloth"/>
+    <nav>
+      <a class="button on-cloth" href="/?show=all"><Icon name={icons.book_open}/>"All bills"</a>
+      <NewBillButton label="New bill" class="on-cloth"/>
+    </nav>
   </header>
   if book.storage_problem is some(problem) {
     <p class="alert danger screen-only" role="alert">{problem}</p>

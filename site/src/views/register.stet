@@ -1,0 +1,103 @@
+// The list of every bill, under what's outstanding in all.
+import fields
+import time
+import extra/data_table
+import ../rules/account { Account }
+import ../rules/position { Position }
+import ../rules/units { Grams, Rupees }
+import ../state/book { BillId }
+import ../wording/figures
+
+data Listing {
+  number: Int,
+  account: Text,
+  customer: Text,
+  date: time.Date,
+  status: Text,
+  gold: Grams,
+  rupees: Rupees,
+}
+
+pub Listing is fields.Fields
+
+const open_status = "Open"
+
+fn listings(accounts: Map<Text, Account>) -> List<Listing> {
+  var all = List<Listing>()
+  for key, account in accounts {
+    for bill in account.bills {
+      closing = bill.closing()
+      all.push(Listing {
+        number: bill.number,
+        account: key,
+        customer: account.customer,
+        date: bill.date,
+        status: if bill.number == account.latest().number {
+          open_status
+        } else {
+          "Carried forward"
+        },
+        gold: closing.gold,
+        rupees: closing.rupees,
+      })
+    }
+  }
+
+  all
+}
+
+pub view Register() {
+  live position = Position(book.accounts)
+  live columns = [
+    data_table.column("customer", "Customer", cell_class: "wrap"),
+    data_table.column("number", "Bill"),
+    data_table.column("date", "Date"),
+    data_table.column("status", "Status", filter: true),
+    data_table.column("gold", "Fine gold", searchable: false),
+    data_table.column("rupees", "Rupees", searchable: false),
+  ]
+  live table = data_table.table(
+    listings(book.accounts),
+    it => "{it.account} {it.number}",
+    @columns,
+    default_sort: "-number",
+  )
+
+  <title>"All bills"</title>
+  <main class="flow">
+    <header><h1>"All bills"</h1></header>
+    <dl class="position">
+      <div class="gold">
+        <dt>"Fine gold to receive"</dt><dd>{figures.grams(@position.to_receive.gold)}</dd>
+      </div>
+      <div class="money">
+        <dt>"Rupees to receive"</dt><dd>{figures.rupees(@position.to_receive.rupees)}</dd>
+      </div>
+      <div class="gold">
+        <dt>"Fine gold to give"</dt><dd>{figures.grams(@position.to_give.gold)}</dd>
+      </div>
+      <div class="money">
+        <dt>"Rupees to pay"</dt><dd>{figures.rupees(@position.to_give.rupees)}</dd>
+      </div>
+    </dl>
+    <div class="paper">
+      <data_table.DataTable table={@table} label="Bills" empty="There are no bills yet.">
+        view cell(listing, field) { <Cell listing={listing} field={field}/> }
+      </data_table.DataTable>
+    </div>
+  </main>
+}
+
+view Cell(listing: Listing, field: Str) {
+  live is_open = listing.status == open_status
+  live id = BillId { account: listing.account, number: listing.number }
+
+  match field {
+    "customer" => <a class="row-link" href={@id.address()}>{listing.customer}</a>
+    "number" => "{listing.number}"
+    "date" => "{figures.date(listing.date)}"
+    "status" => <span class="badge" class.success={@is_open}>{listing.status}</span>
+    "gold" => <span class.muted={not @is_open}>{figures.grams(listing.gold)}</span>
+    else => <span class.muted={not @is_open}>{figures.rupees(listing.rupees)}</span>
+  }
+}
