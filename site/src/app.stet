@@ -10,17 +10,15 @@ import ./views/register { Register }
 claim before book.delete_bill(_) { dialog.confirm returned true }
 
 view Page(account: Text? = none, bill: Int = 0, show: Text = "") at "/" {
-  <Frame>
-    if book.is_loading {
-      <main aria-busy="true"></main>
-    } else if show == "all" {
-      <Register/>
-    } else if account is some(key) {
-      <SavedBill id={BillId { account: key, number: bill }} key="{key} {bill}"/>
-    } else {
-      <NewestBill/>
-    }
-  </Frame>
+  if book.is_loading {
+    <Frame><main aria-busy="true"></main></Frame>
+  } else if show == "all" {
+    <Frame><Register/></Frame>
+  } else if account is some(key) {
+    <SavedBill id={BillId { account: key, number: bill }} key="{key} {bill}"/>
+  } else {
+    <Frame><NewestBill/></Frame>
+  }
 }
 
 // Moves to the newest bill's own address, so that it stays in view when another tab starts a newer.
@@ -47,12 +45,16 @@ view SavedBill(id: BillId) {
       and account.bills.first_where(it => it.number == id.number) is some(bill) {
     <BillScreen id={id} account={account} bill={bill}/>
   } else {
-    <main class="flow">
-      <div class="empty">
-        <h1>"That bill isn't here"</h1>
-        <p>"It was deleted, or was made in another browser."</p>
-        <a href="/?show=all">"See the bills that are"</a>
-      </div>
-    </main>
+    <Frame><MissingBill/></Frame>
   }
+}
+
+view MissingBill() {
+  <main class="flow">
+    <div class="empty">
+      <h1>"That bill isn't here"</h1>
+      <p>"It was deleted, or was made in another browser."</p>
+      <a href="/?show=all">"See the saved bills"</a>
+    </div>
+  </main>
 }

@@ -2,6 +2,7 @@
 import page
 import storage
 import unicode
+import extra/undo
 import ../entry/typed { Problem }
 import ../rules/account { Account, AlreadyCarried, Change, Heading }
 import ../rules/bill { Bill, Overconverted }
@@ -16,8 +17,13 @@ pub data BillId { account: Text, number: Int }
 
 pub fn BillId.address(self) -> Href { "/?account={@account}&bill={@number}" }
 
-live store = storage.records<Account>("accounts")
+live store = storage.records<Account>("accounts", on.outside_change: @history.clear())
 live has_visited = storage.slot("has-visited", false)
+
+// The earlier versions of the account that was last changed. They're forgotten whenever a bill is
+// started or deleted, or another tab saves, since going back would then erase that work.
+var history = undo.History<Account>.new(max_steps: 100)
+var last_changed: BillId? = none
 
 pub live is_loading = @store.is_loading
 pub live accounts = @store.all
@@ -78,7 +84,8 @@ pub fn change(id: BillId, wanted: Change) {
     fail Problem { field: :customer, message: "Another customer has that name." }
   }
 
-  var account = @accounts.get(id.account) else fail out_of_date
+  before = copy (@accounts.get(id.account) else fail out_of_date)
+  var account = copy before
   account.change(id.number, wanted) catch refusal {
     match refusal {
       Overconverted(excess) => fail settled_twice(excess)
@@ -86,13 +93,33 @@ pub fn change(id: BillId, wanted: Change) {
     }
   }
 
+  if account == before { return }
+  if @last_changed != id { @history.clear() }
+  @last_changed = id
+  @history.record(before)
   @store.set(id.account, account)
+}
+
+pub fn can_undo(id: BillId) -> Bool { @last_changed == id and @history.can_undo() }
+pub fn can_redo(id: BillId) -> Bool { @last_changed == id and @history.can_redo() }
+
+pub fn undo_change(id: BillId) {
+  if can_undo(id) {
+    @store.change(id.account, account => @history.undo(edit account))
+  }
+}
+
+pub fn redo_change(id: BillId) {
+  if can_redo(id) {
+    @store.change(id.account, account => @history.redo(edit account))
+  }
 }
 
 // A customer who has had a bill before gets its balances, whatever the heading says.
 pub fn start_bill(heading: Heading) -> BillId {
   key = key_for(heading.customer) else "{page.uuid()}"
   number = (@newest?.number else 0) + 1
+  @history.clear()
   if @accounts.has(key) {
     @store.change(key, account => account.carry_forward(number, heading.date))
   } else {
@@ -105,6 +132,7 @@ pub fn start_bill(heading: Heading) -> BillId {
 pub fn delete_bill(id: BillId) {
   account = @accounts.get(id.account) else fail out_of_date
   left = account.without(id.number) catch _ { fail out_of_date }
+  @history.clear()
   match left {
     some(rest) => @store.set(id.account, rest)
     none => @store.remove(id.account)

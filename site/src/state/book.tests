@@ -77,3 +77,31 @@ test "a form that's still open can't change a bill that another tab has carried 
   expect complaints(first) == [out_of_date.message]
   for tab in [first, second] { expect closing(tab) == sample_closing }
 }
+
+test "a removal can be undone and redone" {
+  tab = open_tab("/")
+  expect tab.is_disabled("Undo")
+  tab.click("Change Diamond ring")
+  tab.click("Remove from the bill")
+  tab.click("Undo")
+  expect closing(tab) == sample_closing and tab.is_disabled("Undo")
+  tab.click("Redo")
+  tab.reload()
+  expect closing(tab) == ["20.642 g", "₹1,11,858.00"]
+}
+
+test "Undo never erases another tab's work, a newer bill or another customer's" {
+  (first, second) = (open_tab("/"), open_tab("/"))
+  add_line(first, "Add payment", [("Amount", "50")])
+  add_line(second, "Add payment", [("Amount", "8")])
+  expect first.is_disabled("Undo") and second.is_enabled("Undo")
+
+  clerk.start_bill(second, [("Customer", sample_customer)])
+  expect second.is_disabled("Undo")
+
+  clerk.start_bill(second, [("Customer", "Shah")])
+  add_line(second, "Add payment", [("Amount", "1")])
+  second.back()
+  second.press("ctrl+z")
+  expect second.is_disabled("Undo") and closing(second) == ["25.112 g", "₹1,69,000.00"]
+}

@@ -1,5 +1,6 @@
 // The screen on which a clerk works on one bill.
 import page
+import widgets/shortcuts
 import ../forms/conversion_form { ConversionForm }
 import ../forms/line_dialog { Target }
 import ../forms/payment_form { PaymentForm }
@@ -9,12 +10,15 @@ import ../rules/bill { Bill }
 import ../rules/section { Section, section_of }
 import ../state/book { BillId }
 import ./bill_table { BillTable }
+import ./frame { Frame }
+import ./keys { KeyHints, Shortcut }
 import ./sheet { Sheet }
 import ./summary { Summary }
 import ./toolbar { Toolbar }
 
 pub view BillScreen(id: BillId, account: Account, bill: Bill) {
   var editing: (Section, Target)? = none
+  var listener = shortcuts.Listener()
   live is_open = bill.number == account.latest().number
 
   fn add_line(section: Section) {
@@ -26,19 +30,35 @@ pub view BillScreen(id: BillId, account: Account, bill: Bill) {
     @editing = (section_of(item), Target { bill: id, line, saved: item })
   }
 
+  fn run(shortcut: Shortcut) {
+    match shortcut {
+      :add(section) => add_line(section)
+      :undo => book.undo_change(id)
+      :redo => book.redo_change(id)
+    }
+  }
+
   <title>"Bill {bill.number} · {account.customer}"</title>
-  <main>
-    <Toolbar id={id} account={account} bill={bill}/>
-    <Sheet customer={account.customer} bill={bill}>
-      <BillTable
-        bill={bill}
-        is_open={@is_open}
-        on.add={add_line(value)}
-        on.pick={change_line(value)}
-      />
-    </Sheet>
-    <div class="beside screen-only"><Summary bill={bill}/></div>
-  </main>
+  <Frame
+    on.keydown={
+      if @is_open and @listener.press(event, keys.commands) is some(shortcut) { run(shortcut) }
+    }
+  >
+    <main>
+      <Toolbar id={id} account={account} bill={bill}/>
+      <Sheet customer={account.customer} bill={bill}>
+        <BillTable
+          bill={bill}
+          is_open={@is_open}
+          on.add={add_line(value)}
+          on.pick={change_line(value)}
+        />
+      </Sheet>
+      <div class="beside screen-only">
+        <Summary bill={bill}/> if @is_open { <KeyHints/> }
+      </div>
+    </main>
+  </Frame>
   if @editing is some((section, target)) {
     <LineForm section={section} target={target} bill={bill} on.close={@editing = none}/>
   }

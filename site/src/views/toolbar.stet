@@ -37,6 +37,14 @@ pub view Toolbar(id: BillId, account: Account, bill: Bill) {
       }
     </p>
     <div class="actions">
+      if @later is none {
+        <button class="ghost" disabled={not book.can_undo(id)} on.click={book.undo_change(id)}>
+          <Icon name={icons.undo_2}/>"Undo"
+        </button>
+        <button class="ghost" disabled={not book.can_redo(id)} on.click={book.redo_change(id)}>
+          <Icon name={icons.redo_2}/>"Redo"
+        </button>
+      }
       <menus.Menu class="ghost">
         view label() { "More" <Icon name={icons.chevron_down}/> }
         if @later is none {
