@@ -17,7 +17,7 @@
   --money-wash: light-dark(#e9f5ee, #1b2e27);
 }
 
-body {
+html, body {
   background: var(--desk);
   font-variant-numeric: lining-nums tabular-nums;
 }
@@ -37,3 +37,11 @@ h1, h2, h3, p, dl, dd { margin: 0 }
 .figures dd { white-space: nowrap }
 .figures > .sum { padding-top: 0.35rem; border-top: 1px solid var(--border); font-weight: 700 }
 .figures > .sum dt { color: inherit; font-weight: inherit }
+
+@page { margin: 12mm }
+
+@media print {
+  :root { font-size: 13px; print-color-adjust: exact }
+  html, body { background: none }
+  .screen-only { display: none !important }
+}

@@ -22,6 +22,15 @@ pub fn Account.new(customer: Str, first: Bill) -> Account { Account { customer, 
 
 pub fn Account.latest(self) -> read Bill { @bills[@bills.size - 1] }
 
+// The number of the bill that this one's balances came from, and of the one that they went to.
+pub fn Account.brought_from(self, number: Int) -> Int? {
+  @bills.last_where(it => it.number < number)?.number
+}
+
+pub fn Account.carried_to(self, number: Int) -> Int? {
+  @bills.first_where(it => it.number > number)?.number
+}
+
 // `number` is the bill that the clerk had in view, since another tab may have started a newer.
 pub fn Account.change(edit self, number: Int, change: Change) {
   claim if number != old @latest().number { fails }

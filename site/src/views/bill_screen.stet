@@ -46,7 +46,7 @@ pub view BillScreen(id: BillId, account: Account, bill: Bill) {
   >
     <main>
       <Toolbar id={id} account={account} bill={bill}/>
-      <Sheet customer={account.customer} bill={bill}>
+      <Sheet account={account} bill={bill}>
         <BillTable
           bill={bill}
           is_open={@is_open}

@@ -44,3 +44,7 @@ small { display: block; color: var(--muted-foreground); overflow-wrap: anywhere 
   .bill-table :global(:is(th, td)) { padding-inline: 0.35rem }
   .weighing { display: block }
 }
+
+@media print {
+  .bill-table :global(:is(tr, th, td):where(:not(.gold, .money))) { background: none }
+}

@@ -1,13 +1,22 @@
 // The bill as a sheet of paper, which is all that's printed.
+import ../rules/account { Account }
 import ../rules/bill { Bill }
+import ../state/shop
 import ../wording/figures
+import ../wording/message { carried_note }
 
-pub view Sheet(customer: Str, bill: Bill, children: view()) {
+pub view Sheet(account: Account, bill: Bill, children: view()) {
   <article class="sheet">
+    if shop.letterhead != (shop.Letterhead {}) {
+      <div class="letterhead">
+        <p class="shop">{shop.letterhead.name}</p>
+        <p class="muted">{shop.letterhead.address}</p>
+      </div>
+    }
     <header>
       <div>
         <p class="caption muted">"Bill to"</p>
-        <h1>{customer}</h1>
+        <h1>{account.customer}</h1>
       </div>
       <div class="reference">
         <p class="bill-number">"Bill {bill.number}"</p>
@@ -16,7 +25,12 @@ pub view Sheet(customer: Str, bill: Bill, children: view()) {
     </header>
     children()
     <Balances bill={bill}/>
+    if account.carried_to(bill.number) is some(next) { <p><b>{carried_note(next)}</b></p> }
     <GoldAccount bill={bill}/>
+    <p class="small-print">
+      "Stones are left out of every gold weight. Outstanding gold is owed as gold, with no rate fixed. This isn't a tax invoice."
+    </p>
+    <div class="signatures"><p>"Customer's signature"</p><p>"For the shop"</p></div>
   </article>
 }
 

@@ -5,16 +5,18 @@ import widgets/dialog
 import widgets/menus
 import widgets/toasts
 import ../forms/heading_forms { DetailsForm, NewBillForm }
+import ../forms/letterhead_form { LetterheadForm }
 import ../rules/account { Account }
 import ../rules/bill { Bill }
 import ../state/book { BillId }
+import ../wording/message { message_for }
 
-type OpenForm = details | next_bill
+type OpenForm = details | next_bill | letterhead
 
 pub view Toolbar(id: BillId, account: Account, bill: Bill) {
   var open_form: OpenForm? = none
-  live earlier = account.bills.last_where(it => it.number < bill.number)?.number
-  live later = account.bills.first_where(it => it.number > bill.number)?.number
+  live earlier = account.brought_from(bill.number)
+  live later = account.carried_to(bill.number)
 
   <div class="bill-tools screen-only">
     <p class="standing">
@@ -47,6 +49,10 @@ pub view Toolbar(id: BillId, account: Account, bill: Bill) {
       }
       <menus.Menu class="ghost">
         view label() { "More" <Icon name={icons.chevron_down}/> }
+        <menus.MenuItem on.click={copy_text(message_for(account, bill))}>
+          "Copy as a message"
+        </menus.MenuItem>
+        <menus.MenuItem on.click={@open_form = :letterhead}>"Shop's letterhead"</menus.MenuItem>
         if @later is none {
           <menus.MenuItem on.click={@open_form = :details}>
             "Name, date and opening balances"
@@ -57,13 +63,25 @@ pub view Toolbar(id: BillId, account: Account, bill: Bill) {
           <menus.MenuItem on.click={ask_to_delete(id, @earlier)}>"Delete this bill"</menus.MenuItem>
         }
       </menus.Menu>
+      <button class="primary" on.click={Window.print()}><Icon name={icons.printer}/>"Print"</button>
     </div>
   </div>
   if @open_form is some(:details) {
     <DetailsForm id={id} account={account} bill={bill} on.close={@open_form = none}/>
   }
+  if @open_form is some(:letterhead) { <LetterheadForm on.close={@open_form = none}/> }
   if @open_form is some(:next_bill) {
     <NewBillForm customer={account.customer} on.close={@open_form = none}/>
+  }
+}
+
+action copy_text(text: Text) {
+  skip if running
+
+  if await Clipboard.write(text) {
+    toasts.show("The bill is copied, ready to paste.", kind: :success)
+  } else {
+    toasts.show("This browser wouldn't copy the bill.", kind: :error)
   }
 }
 

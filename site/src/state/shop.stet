@@ -1,0 +1,12 @@
+// The shop's name and address, which head every bill.
+import json { Json }
+import storage
+
+pub data Letterhead { name: Text = "", address: Text = "" }
+Letterhead is Json
+
+live saved = storage.slot("letterhead", Letterhead {})
+
+pub live letterhead = @saved.value
+
+pub fn set_letterhead(wanted: Letterhead) { @saved.set(wanted) }

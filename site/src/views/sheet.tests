@@ -1,0 +1,59 @@
+import test_tabs { css, open_tab }
+import ../clerk { choose, fill, sample_closing }
+
+with test_tabs
+
+test "the printed bill has the letterhead and both balances, and nothing about the day's price" {
+  tab = open_tab("/")
+  fill(tab, [("Today's price", "150000")])
+  choose(tab, "Shop's letterhead")
+  fill(tab, [("Shop's name", "Kalbadevi Gold"), ("Address and phone", "Zaveri Bazaar")])
+  tab.click("Save")
+
+  screen_only = [css(".estimate b"), "Add ornament", "Print", "All bills"]
+  expect screen_only.all(target => tab.is_visible(target))
+  tab.set_printing(true)
+  expect not screen_only.any(target => tab.is_visible(target))
+  expect tab.texts(css(".letterhead p")) == ["Kalbadevi Gold", "Zaveri Bazaar"]
+  expect tab.texts(css(".balance strong")) == sample_closing
+  expect tab.is_visible("Temple necklace") and tab.is_visible("Customer's signature")
+}
+
+test "a bill is copied as a message" {
+  tab = open_tab("/")
+  choose(tab, "Copy as a message")
+  expect tab.copied() == """
+    Bill 1, 1 Mar 2027
+    Mehta Jewellers, Dadar
+
+    Opening balance: 12.500 g, ₹8,000.00
+
+    Ornaments
+    • Temple necklace (80.720 g net at 91.60%): 73.940 g, ₹78,008.00
+    • Diamond ring (5.960 g net at 75.00%): 4.470 g, ₹57,200.00
+
+    Gold handed in
+    • Old bangles (40.450 g net at 88.50%): −35.798 g
+
+    Converted to rupees
+    • 20.000 g at ₹1,41,800 per 10 g: −20.000 g, ₹2,83,600.00
+    • 10.000 g at ₹1,42,250 per 10 g: −10.000 g, ₹1,42,250.00
+
+    Payments
+    • Bank transfer: −₹4,00,000.00
+
+    Fine gold · Customer owes: 25.112 g
+    Rupees · Customer owes: ₹1,69,058.00
+    """
+}
+
+test "a closed bill says where its balances went, on the sheet and in a message" {
+  note = "Both balances were carried to bill 2, and are to be settled there."
+  tab = open_tab("/")
+  choose(tab, "Carry forward to a new bill")
+  tab.click("Start the bill")
+  expect not tab.is_visible(note)
+  tab.click("Brought from bill 1")
+  choose(tab, "Copy as a message")
+  expect tab.is_visible(note) and (tab.copied() else "").ends_with(note)
+}

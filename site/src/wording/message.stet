@@ -1,0 +1,32 @@
+// A bill as plain text, to paste into a message to the customer.
+import ../rules/account { Account }
+import ../rules/bill { Bill }
+import ../rules/section { Section }
+import ./figures { grams, rupees, who_owes }
+import ./lines { Line, lines_of }
+
+fn summary(line: Line) -> Text {
+  weighing = if line.net.is_empty() { "" } else { " ({line.net} g net at {line.purity})" }
+  totals = [line.gold, line.rupees].filter(total => not total.is_empty())
+  "• {line.title}{weighing}: {totals.join(", ")}"
+}
+
+// A copy of a closed bill says so, or its balances could be asked for twice.
+pub fn carried_note(next: Int) -> Text {
+  "Both balances were carried to bill {next}, and are to be settled there."
+}
+
+pub fn message_for(account: Account, bill: Bill) -> Text {
+  var text = "Bill {bill.number}, {figures.date(bill.date)}\n{account.customer}\n\n"
+  text.add("Opening balance: {grams(bill.opening.gold)}, {rupees(bill.opening.rupees)}\n\n")
+  for section in Section.all {
+    listed = lines_of(bill).filter(line => line.section == section).map(summary)
+    if not listed.is_empty() { text.add("{section.title}\n{listed.join("\n")}\n\n") }
+  }
+
+  closing = bill.closing()
+  text.add("Fine gold · {who_owes(closing.gold.units)}: {grams(closing.gold.abs())}\n")
+  text.add("Rupees · {who_owes(closing.rupees.units)}: {rupees(closing.rupees.abs())}")
+  if account.carried_to(bill.number) is some(next) { text.add("\n{carried_note(next)}") }
+  text
+}
