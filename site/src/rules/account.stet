@@ -14,6 +14,7 @@ pub data AlreadyCarried {}
 
 pub type Account { pub readonly customer: Text, pub readonly bills: List<Bill> }
   claim @bills.size > 0
+  claim every i in 1..@bills.size { @bills[i - 1].number < @bills[i].number }
   claim every i in 1..@bills.size { @bills[i - 1].closes_at(@bills[i].opening) }
 
 pub Account is Json
@@ -55,6 +56,7 @@ pub fn Account.change(edit self, number: Int, change: Change) {
 
 // Closes the latest bill, and carries both of its balances into a new one.
 pub fn Account.carry_forward(edit self, number: Int, date: time.Date) {
+  require number > @latest().number
   claim @bills.size == old @bills.size + 1
   claim @latest().closing() == old @latest().closing()
   claim every i, bill in old @bills { identical(@bills[i], bill) }

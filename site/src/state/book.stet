@@ -138,3 +138,9 @@ pub fn delete_bill(id: BillId) {
     none => @store.remove(id.account)
   }
 }
+
+pub fn replace_all(restored: Map<Text, Account>) {
+  @history.clear()
+  for key in @accounts.keys() { @store.remove(key) }
+  for key, account in restored { @store.set(key, account) }
+}

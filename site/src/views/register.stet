@@ -1,10 +1,13 @@
 // The list of every bill, under what's outstanding in all.
 import fields
+import icons { Icon }
 import time
+import uploads
 import extra/data_table
 import ../rules/account { Account }
 import ../rules/position { Position }
 import ../rules/units { Grams, Rupees }
+import ../state/backup
 import ../state/book { BillId }
 import ../wording/figures
 
@@ -65,7 +68,7 @@ pub view Register() {
 
   <title>"All bills"</title>
   <main class="flow">
-    <header><h1>"All bills"</h1></header>
+    <header><h1>"All bills"</h1><BackupButtons/></header>
     <dl class="position">
       <div class="gold">
         <dt>"Fine gold to receive"</dt><dd>{figures.grams(@position.to_receive.gold)}</dd>
@@ -86,6 +89,19 @@ pub view Register() {
       </data_table.DataTable>
     </div>
   </main>
+}
+
+view BackupButtons() {
+  <div class="row">
+    <button on.click={backup.download()}><Icon name={icons.download}/>"Back up"</button>
+    <uploads.FileButton
+      accept=".json"
+      multiple={false}
+      on.files={for file in value { backup.restore(file) }}
+    >
+      <Icon name={icons.upload}/>"Restore"
+    </uploads.FileButton>
+  </div>
 }
 
 view Cell(listing: Listing, field: Str) {

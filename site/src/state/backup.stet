@@ -1,0 +1,36 @@
+// A file of every account, since a browser's storage is easily cleared.
+import browser
+import json { Json }
+import widgets/dialog
+import widgets/toasts
+import ../rules/account { Account }
+import ./book
+import ./calendar
+
+data Backup { accounts: Map<Text, Account> }
+Backup is Json { is_saved = true }
+
+fn count_of_bills(accounts: Map<Text, Account>) -> Text {
+  accounts.map((_, account) => account.bills.size).sum().with_noun("bill", "bills")
+}
+
+pub fn download() {
+  text = json.encode(Backup { accounts: book.accounts })
+  Files.download(File([text], "bills-{calendar.today}.json"))
+}
+
+pub action restore(file: File) {
+  skip if running
+
+  text = await Files.read_text(file)
+  backup = json.try_decode<Backup>(text else "")
+    else return toasts.show("That file isn't a backup of these bills, or is damaged.", kind: :error)
+
+  is_sure = await dialog.confirm(
+    "Replace the {count_of_bills(book.accounts)} here with the backup's {count_of_bills(backup.accounts)}?",
+    detail: "Anything that was entered after the backup was made will be lost.",
+    accept: "Replace",
+    is_destructive: true,
+  )
+  if is_sure { book.replace_all(backup.accounts) }
+}

@@ -1,0 +1,42 @@
+import test_tabs { BrowserTab, css, open_tab }
+import ../clerk { start_bill }
+
+with test_tabs
+
+fn backup_of_two_bills() -> Text {
+  tab = open_tab("/", browser: "old computer")
+  clerk.choose(tab, "Carry forward to a new bill")
+  tab.click("Start the bill")
+  tab.click("All bills")
+  tab.click("Back up")
+  tab.downloads()[0].text()
+}
+
+fn offer(tab: BrowserTab, text: Str) {
+  tab.click("All bills")
+  tab.add_file("bills.json", "application/json", text.bytes)
+  tab.type(css("input[type=file]"), "bills.json")
+}
+
+fn customers(tab: BrowserTab) -> List<Text> { tab.texts(css("td[data-label=Customer]")) }
+
+test "a backup replaces another browser's bills, once the clerk agrees" {
+  text = backup_of_two_bills()
+  tab = open_tab("/")
+  start_bill(tab, [("Customer", "Shah")])
+  offer(tab, text)
+  tab.press("escape")
+  expect customers(tab) == ["Shah", "Mehta Jewellers, Dadar"]
+
+  offer(tab, text)
+  tab.click("Replace")
+  tab.reload()
+  expect customers(tab) == ["Mehta Jewellers, Dadar", "Mehta Jewellers, Dadar"]
+}
+
+test "a backup that's cut short, or has lost a milligram between two bills, is refused" {
+  text = backup_of_two_bills()
+  tab = open_tab("/")
+  offer(tab, if each(true, false) { text[..100] } else { text.replace("25.112", "25.111") })
+  expect tab.has_text(css(".toast"), "is damaged") and customers(tab).size == 1
+}
