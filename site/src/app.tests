@@ -1,4 +1,5 @@
 import test_tabs { css, open_tab }
+import ./clerk { add_line, closing, start_bill }
 
 with test_tabs
 
@@ -72,4 +73,40 @@ test "a saved bill that settles gold twice isn't believed" {
   tab.reload()
   expect tab.is_visible("1 saved account couldn't be read, so some bills are missing.")
   expect tab.is_visible("That bill isn't here")
+}
+
+test "an empty bill says what each section lacks" {
+  set_time_limit(120s)
+  tab = open_tab("/")
+  start_bill(tab, [("Customer", "Shah")])
+  expect tab.count(css(".nothing")) == 4 and tab.is_visible("No money paid.")
+  add_line(tab, "Add payment", [("Amount", "5")])
+  expect tab.count(css(".nothing")) == 3 and not tab.is_visible("No money paid.")
+}
+
+test "a bill that's longer than a table's page shows every line" {
+  set_time_limit(120s)
+  tab = open_tab("/")
+  for _ in 0..24 { add_line(tab, "Add payment", [("Amount", "1")]) }
+  expect tab.count(css(".line")) == 30 and closing(tab) == ["25.112 g", "₹1,69,034.00"]
+}
+
+test "the bill, its forms and the list fit a phone, with both balances in view" {
+  set_time_limit(120s)
+  tab = open_tab("/")
+  tab.resize(360, 740)
+  expect tab.texts(css(".strip b")) == clerk.sample_closing
+  expect tab.bounding_box(css(".strip")).y < 740.0
+  expect not tab.overflows_horizontally(css("html"))
+  expect not tab.overflows_horizontally(css(".bill-table"))
+  tab.click("Change Temple necklace")
+  expect not tab.overflows_horizontally(css("dialog"))
+  tab.press("escape")
+  tab.click("All bills")
+  expect not tab.overflows_horizontally(css("html"))
+}
+
+test "clicking and typing at random never breaks the page" {
+  set_time_limit(120s)
+  open_tab("/").run_random_steps(150)
 }

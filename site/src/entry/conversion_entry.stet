@@ -6,7 +6,7 @@ import ./typed { Problem }
 
 // A portion is agreed either as a weight, or as what a sum of money will pay for.
 pub table Measure | label: Str {
-  grams           | "g"
+  grams           | "grams"
   rupees          | "rupees' worth"
 }
 

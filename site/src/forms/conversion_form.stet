@@ -41,7 +41,7 @@ pub view ConversionForm(target: Target, rest: Balance, on.close) {
       }
       "The portion keeps the rate that you agree here, whatever the day's price does."
     </p>
-    <div class="fields">
+    <div class="fields wide-fields">
       <NumberField
         label="Fine gold to convert"
         text={edit @entry.portion}

@@ -13,14 +13,16 @@ h2 { font: 700 1.4rem var(--font-heading) }
 
 form :global(.fields) {
   display: grid;
-  grid-template-columns: repeat(auto-fit, minmax(9rem, 1fr));
+  grid-template-columns: repeat(auto-fit, minmax(var(--field-width, 9rem), 1fr));
   gap: 0.75rem;
   align-items: start;
 }
 
+form :global(.wide-fields) { --field-width: 16rem }
+
 .input { flex-wrap: nowrap; white-space: nowrap }
 .input input { width: 100%; min-width: 0 }
-.input :global(select) { flex: none; width: auto; margin-inline-end: -0.6rem; padding-inline-end: 1.9rem }
+.input :global(select) { flex: none; width: auto; padding-inline-end: 1.9rem; text-align: end }
 small { display: block; margin-top: 0.25rem }
 
 .buttons { display: flex; flex-wrap: wrap; gap: 0.5rem }

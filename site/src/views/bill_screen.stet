@@ -13,7 +13,7 @@ import ./bill_table { BillTable }
 import ./frame { Frame }
 import ./keys { KeyHints, Shortcut }
 import ./sheet { Sheet }
-import ./summary { Summary }
+import ./summary { BalanceStrip, Summary }
 import ./toolbar { Toolbar }
 
 pub view BillScreen(id: BillId, account: Account, bill: Bill) {
@@ -58,6 +58,7 @@ pub view BillScreen(id: BillId, account: Account, bill: Bill) {
         <Summary bill={bill}/> if @is_open { <KeyHints/> }
       </div>
     </main>
+    <BalanceStrip balance={bill.closing()}/>
   </Frame>
   if @editing is some((section, target)) {
     <LineForm section={section} target={target} bill={bill} on.close={@editing = none}/>

@@ -31,6 +31,10 @@ h2 { font: 700 1.15rem var(--font-heading); color: var(--primary-text) }
 
 .total:last-child th { font-weight: 700; color: inherit }
 
+/* Each section says when it's empty, so the table's own notice isn't needed. */
+.bill-table :global(table ~ *) { display: none }
+.bill-table .nothing { white-space: normal; font-style: italic }
+
 .title { font-weight: 600; overflow-wrap: anywhere }
 button.title { display: inline; width: auto; padding: 0; text-align: start; white-space: normal }
 button.title:hover { color: var(--primary-text); text-decoration: underline }
@@ -41,10 +45,14 @@ small { display: block; color: var(--muted-foreground); overflow-wrap: anywhere 
 /* On a narrow screen, the four columns of weights become a line under the piece's name. */
 @media screen and (width < 46rem) {
   .bill-table :global(:is(td.weight, thead th:nth-child(n + 2):nth-child(-n + 5))) { display: none }
-  .bill-table :global(:is(th, td)) { padding-inline: 0.35rem }
+  .bill-table :global(table :is(th, td)) { min-width: 0; padding-inline: 0.35rem }
   .weighing { display: block }
 }
 
 @media print {
   .bill-table :global(:is(tr, th, td):where(:not(.gold, .money))) { background: none }
+}
+
+@media (width >= 46rem) {
+  .total :is(.gold, .money) { min-width: 6.5rem }
 }

@@ -27,9 +27,12 @@ pub view BillTable(bill: Bill, is_open: Bool, on.add: Section, on.pick: Text) {
       <TotalRow label="Opening balance" total={bill.opening}/>
       for section in Section.all {
         <HeadingRow section={section} is_open={is_open} on.add={on.add(section)}/>
-        for position in @table.positions {
+        if not @table.records.any(line => line.section == section) { <EmptyRow section={section}/> }
+        // A bill isn't in pages, so this goes through all the records and not just the table's
+        // page.
+        for position, record in @table.records key record.id {
+          if record.section != section { continue }
           row = @table.row_at(position) else continue
-          if row.record.section != section { continue }
           <data_table.TableRow
             table={@table}
             index={position}
@@ -80,6 +83,22 @@ view HeadingRow(section: Section, is_open: Bool, on.add) {
         }
       </div>
     </th>
+    <Gap/>
+    <td class="gold"></td>
+    <td class="money"></td>
+  </tr>
+}
+
+table when_empty(section: Section) -> Str {
+  :ornaments   => "No ornaments taken."
+  :old_gold    => "No old gold or bullion handed in."
+  :conversions => "No rate fixed for any of the gold."
+  :payments    => "No money paid."
+}
+
+view EmptyRow(section: Section) {
+  <tr>
+    <td class="nothing muted">{when_empty(section)}</td>
     <Gap/>
     <td class="gold"></td>
     <td class="money"></td>

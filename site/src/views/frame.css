@@ -29,3 +29,13 @@ nav { display: flex; gap: 0.5rem }
 .on-cloth:hover { background: #ffffff33 }
 :is(.on-cloth, .wordmark):focus-visible { outline-color: var(--gold) }
 .alert { margin: 1rem }
+
+/* On a phone, the two buttons are just icons beside the name, and the price has the second row. */
+@media (width < 50rem) {
+  header { column-gap: 0.5rem }
+  header > :global(label) { order: 1; width: 100% }
+}
+
+@media (width < 32rem) {
+  .on-cloth > :global(span) { position: absolute; width: 1px; overflow: hidden; clip-path: inset(50%) }
+}

@@ -13,7 +13,9 @@ pub view Frame(children: view(), ...div) {
       <a class="wordmark" href="/"><img src="/icon.svg" alt=""/>"Gold & Rupee Bill"</a>
       <PriceField/>
       <nav>
-        <a class="button on-cloth" href="/?show=all"><Icon name={icons.book_open}/>"All bills"</a>
+        <a class="button on-cloth" href="/?show=all">
+          <Icon name={icons.book_open}/><span>"All bills"</span>
+        </a>
         <NewBillButton label="New bill" class="on-cloth"/>
       </nav>
     </header>

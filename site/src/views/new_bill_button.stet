@@ -7,7 +7,7 @@ pub view NewBillButton(label: Str, ...button) {
   var is_open = false
 
   <button disabled={book.is_loading} on.click={@is_open = true} ...>
-    <Icon name={icons.plus}/>{label}
+    <Icon name={icons.plus}/><span>{label}</span>
   </button>
   if @is_open { <NewBillForm on.close={@is_open = false}/> }
 }

@@ -25,7 +25,7 @@ pub view PriceField() {
         value={day_price.today.map(rate => figures.for_field(rate)) else ""}
         on.change={set_price(value)}
       />
-      "per 10 g fine"
+      <span>"per 10 g fine"</span>
     </span>
   </label>
 }

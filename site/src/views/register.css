@@ -1,4 +1,9 @@
-.position { display: grid; grid-template-columns: repeat(auto-fit, minmax(10rem, 1fr)); gap: 0.75rem }
+.position {
+  display: grid;
+  grid-template-columns: repeat(auto-fit, minmax(10rem, 1fr));
+  gap: 0.75rem;
+  margin-bottom: 1rem;
+}
 
 .position > div, .paper {
   padding: 1rem;
@@ -11,4 +16,4 @@
 .position > .gold { color: var(--gold-ink); border-color: var(--gold) }
 .position > .money { color: var(--money-ink); border-color: var(--money) }
 dd { font-size: clamp(1.1rem, 2.2vw, 1.6rem); font-weight: 700; overflow-wrap: anywhere }
-.paper { --background: var(--paper) }
+.paper { background: var(--background) }

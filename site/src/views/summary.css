@@ -18,14 +18,23 @@ output { font-size: 2rem; font-weight: 700; letter-spacing: -0.02em; overflow-wr
 .estimate { font-size: 0.8rem; color: var(--muted-foreground) }
 .estimate b { color: var(--foreground) }
 
-.gold-card header {
+.ingot {
   color: #3d2900;
   background: linear-gradient(115deg, #e3b43d, #f9e39a 38%, #ecc356 62%, #d3a028);
 }
 
-.rupee-card header {
+.banknote {
   color: #f0fbf5;
   background:
     repeating-radial-gradient(circle at 105% 50%, #ffffff14 0 1px, transparent 2px 8px),
     linear-gradient(115deg, #124b39, #1f7057);
+}
+
+.strip { position: sticky; bottom: 0; display: grid; grid-template-columns: 1fr 1fr }
+.strip p { display: grid; padding: 0.35rem 0.75rem; line-height: 1.25 }
+.strip small { color: inherit }
+.strip b { font-size: 1.15rem }
+
+@media (width >= 70rem) {
+  .strip { display: none }
 }

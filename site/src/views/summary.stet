@@ -1,5 +1,5 @@
 // The two balances, which stay in view beside the bill, each with how it came about.
-import ../rules/bill { Bill }
+import ../rules/bill { Balance, Bill }
 import ../rules/breakdown { Breakdown }
 import ../rules/item { worth }
 import ../rules/units { Weight }
@@ -15,11 +15,25 @@ pub view Summary(bill: Bill) {
   </aside>
 }
 
+// Where there's no room for the cards beside the bill, this stays at the bottom of the window.
+pub view BalanceStrip(balance: Balance) {
+  <div class="strip screen-only" aria-hidden="true">
+    <p class="ingot">
+      <small>{figures.who_owes(balance.gold.units)}</small>
+      <b>{figures.grams(balance.gold.abs())}</b>
+    </p>
+    <p class="banknote">
+      <small>{figures.who_owes(balance.rupees.units)}</small>
+      <b>{figures.rupees(balance.rupees.abs())}</b>
+    </p>
+  </div>
+}
+
 view GoldCard(bill: Bill) {
   live gold = bill.closing().gold
 
   <section class="gold-card">
-    <header>
+    <header class="ingot">
       <h2 class="caption">"Fine gold · {figures.who_owes(@gold.units)}"</h2>
       <output>{figures.grams(@gold.abs())}</output>
     </header>
@@ -48,7 +62,7 @@ view RupeeCard(bill: Bill) {
   live parts = Breakdown(bill)
 
   <section class="rupee-card">
-    <header>
+    <header class="banknote">
       <h2 class="caption">"Rupees · {figures.who_owes(@rupees.units)}"</h2>
       <output>{figures.rupees(@rupees.abs())}</output>
     </header>
