@@ -17,8 +17,6 @@ pub type Account { pub readonly customer: Text, pub readonly bills: List<Bill> }
   claim every i in 1..@bills.size { @bills[i - 1].number < @bills[i].number }
   claim every i in 1..@bills.size { @bills[i - 1].closes_at(@bills[i].opening) }
 
-pub Account is Json
-
 pub fn Account.new(customer: Str, first: Bill) -> Account { Account { customer, bills: [first] } }
 
 pub fn Account.latest(self) -> read Bill { @bills[@bills.size - 1] }
@@ -70,4 +68,25 @@ pub fn Account.without(self, number: Int) -> Account? {
   if number != @latest().number { fail AlreadyCarried {} }
   if @bills.size == 1 { return none }
   Account { customer: @customer, bills: @bills[..@bills.size - 1] }
+}
+
+// A saved account is read only if each of its bills follows on from the one before.
+pub data SavedAccount { customer: Text, bills: List<Bill> }
+pub SavedAccount is Json
+
+pub Account is StandIn {
+  As = SavedAccount
+
+  fn stand_in(self) -> SavedAccount { SavedAccount { customer: @customer, bills: @bills } }
+
+  fn from_stand_in(take value: SavedAccount) -> Account? {
+    SavedAccount { customer, bills } = take value
+    if bills.is_empty() { return none }
+    for i in 1..bills.size {
+      if bills[i].number <= bills[i - 1].number { return none }
+      if bills[i].opening != bills[i - 1].closing() { return none }
+    }
+
+    Account { customer, bills }
+  }
 }

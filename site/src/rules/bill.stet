@@ -20,8 +20,6 @@ pub type Bill {
 }
   claim nothing_is_settled_twice(@opening.gold, @items.values())
 
-pub Bill is Json
-
 pub fn Bill.new(number: Int, date: time.Date, opening: Balance = Balance {}) -> Bill {
   Bill { number, date, opening }
 }
@@ -107,3 +105,21 @@ pub fn Bill.set_opening(edit self, opening: Balance) {
 }
 
 pub fn Bill.set_date(edit self, date: time.Date) { @date = date }
+
+// A saved bill is checked again as it's read, since anyone may have edited it.
+pub data SavedBill { number: Int, date: time.Date, opening: Balance, items: Map<Text, Item> }
+pub SavedBill is Json
+
+pub Bill is StandIn {
+  As = SavedBill
+
+  fn stand_in(self) -> SavedBill {
+    SavedBill { number: @number, date: @date, opening: @opening, items: @items }
+  }
+
+  fn from_stand_in(take value: SavedBill) -> Bill? {
+    SavedBill { number, date, opening, items } = take value
+    refuse_overconversion(opening, items) catch _ { return none }
+    Bill { number, date, opening, items }
+  }
+}
