@@ -48,6 +48,13 @@ pub fn Bill.settlement(self, debtor: Party) -> Settlement {
   claim result.owed == result.in_metal + result.converted + result.outstanding
   claim result.in_metal >= 0 and result.converted >= 0 and result.outstanding >= 0
 
+  // What's owed and what's converted are just what the bill's lines say.
+  claim result.converted == @items.values().sum(item => tally.converted(item, debtor))
+  claim result.owed == match debtor {
+    :customer => max(@opening.gold, 0) + @items.values().sum(tally.taken)
+    :shop => max(-@opening.gold, 0) + @items.values().sum(tally.handed_in)
+  }
+
   // What's outstanding is the gold balance at the foot of the bill.
   claim result.outstanding == match debtor {
     :customer => max(@closing().gold, 0)
@@ -59,6 +66,11 @@ pub fn Bill.settlement(self, debtor: Party) -> Settlement {
 
 // Who still owes gold once the metal has been counted, before any is converted.
 pub fn Bill.debtor(self) -> Party {
+  // The other side's gold is all settled in metal, so showing just this side hides nothing.
+  claim every other: Party {
+    other == result or @settlement(other).in_metal == @settlement(other).owed
+  }
+
   if @settlement(:shop).owed > @settlement(:customer).owed { :shop } else { :customer }
 }
 

@@ -69,3 +69,16 @@ pub proof fn a_conversion_is_a_fair_trade(item: Item, agreed: Conversion) {
   claim item.gold() == if agreed.payer is :customer { -agreed.fine } else { agreed.fine }
   claim -5000 <= item.rupees().units * 10_000 + item.gold().units * agreed.rate.units <= 5000
 }
+
+// Money never settles gold, and a piece's gold never reaches the rupee total without a conversion.
+pub proof fn the_totals_are_kept_apart(item: Item) {
+  claim if item is :payment(_) { item.gold() == 0 }
+  claim if item is :old_gold(piece) {
+    item.gold() == -piece.fine() and item.rupees() == -piece.stone_value()
+  }
+
+  claim if item is :ornament(sold) {
+    item.gold() == sold.piece.fine()
+      and item.rupees() == sold.making_charge() + sold.piece.stone_value()
+  }
+}

@@ -6,15 +6,15 @@ import ./units { Grams }
 // All the fine gold on a bill, added up by kind.
 pub data Tally { taken: Grams, handed_in: Grams, customer_converted: Grams, shop_converted: Grams }
 
-fn taken(item: Item) -> Grams {
+pub fn taken(item: Item) -> Grams {
   if item is :ornament(ornament) { ornament.piece.fine() } else { 0 }
 }
 
-fn handed_in(item: Item) -> Grams {
+pub fn handed_in(item: Item) -> Grams {
   if item is :old_gold(piece) { piece.fine() } else { 0 }
 }
 
-fn converted(item: Item, payer: Party) -> Grams {
+pub fn converted(item: Item, payer: Party) -> Grams {
   if item is :conversion(conversion) and conversion.payer == payer { conversion.fine } else { 0 }
 }
 
