@@ -28,7 +28,12 @@ small { display: block; margin-top: 0.25rem }
 .buttons { display: flex; flex-wrap: wrap; gap: 0.5rem }
 .cancel { margin-inline-start: auto }
 
-.preview { display: grid; grid-template-columns: repeat(auto-fit, minmax(15rem, 1fr)); gap: 0.75rem }
+.preview {
+  display: grid;
+  grid-template-columns: repeat(auto-fit, minmax(15rem, 1fr));
+  gap: 0.75rem;
+}
+
 .preview dl { align-content: space-between; padding: 0.75rem 1rem; border-radius: 0.4rem }
 .gold { color: var(--gold-ink); background: var(--gold-wash) }
 .money { color: var(--money-ink); background: var(--money-wash) }

@@ -1,14 +1,14 @@
 // The form for an ornament, and for old gold, which is the same without a making charge.
-import icons { Icon }
 import widgets/combobox
-import ../entry/piece_entry { PieceEntry, StoneEntry, Unit }
+import ../entry/piece_entry { PieceEntry }
 import ../entry/typed { Problem }
 import ../rules/item { Item }
-import ../rules/piece { Basis, Piece, weight_of }
+import ../rules/piece { Piece, weight_of }
 import ../views/figure { Figure }
 import ../wording/figures { grams, rupees }
 import ./line_dialog { LineDialog, Reading, Target }
 import ./parts { Complaint, NumberField, Preview }
+import ./stones { BasisSelect, Stones }
 
 const usual_purities: List<Text> = ["22K", "18K", "14K", "995", "999"]
 
@@ -20,14 +20,12 @@ fn entry_for(saved: Item?) -> PieceEntry {
   }
 }
 
+fn item_of(entry: PieceEntry, is_sold: Bool) -> Item {
+  if is_sold { :ornament(entry.ornament()) } else { :old_gold(entry.piece("Old gold")) }
+}
+
 fn reading_of(entry: PieceEntry, is_sold: Bool) -> Reading {
-  {
-    Reading.ready(
-      if is_sold { :ornament(entry.ornament()) } else { :old_gold(entry.piece("Old gold")) }
-    )
-  } catch problem {
-    :unready(problem)
-  }
+  Reading.ready(item_of(entry, is_sold)) catch problem { :unready(problem) }
 }
 
 pub view PieceForm(target: Target, is_sold: Bool, on.close) {
@@ -91,83 +89,6 @@ view PurityField(edit text: Text, problem: Problem?) {
     </label>
     <Complaint field={:purity} problem={problem}/>
   </div>
-}
-
-view Stones(edit stones: List<StoneEntry>, is_sold: Bool, problem: Problem?) {
-  fn add() {
-    id = (@stones.last()?.id else 0) + 1
-    @stones.push(StoneEntry { id, unit: if is_sold { :carats } else { :grams } })
-    Window.focus("stone-{id}")
-  }
-
-  <div class="stones" role="group" aria-label="Stones" tabindex="-1">
-    for i, stone in @stones {
-      <StoneRow
-        number={i + 1}
-        stone={edit @stones[i]}
-        problem={problem}
-        on.remove={@stones.retain(other => other.id != stone.id)}
-      />
-    }
-    <div class="row">
-      <button type="button" class="small" on.click={add()}>
-        <Icon name={icons.gem}/>"Add stones"
-      </button>
-      <small class="muted">
-        if is_sold {
-          "Stones come off the weight, and are charged in rupees."
-        } else {
-          "Lac and thread go here too. Any price is credited in rupees."
-        }
-      </small>
-    </div>
-  </div>
-}
-
-view StoneRow(number: Int, edit stone: StoneEntry, problem: Problem?, on.remove) {
-  <div class="stone">
-    <div class="fields">
-      <label>"Stone {number}" <input id="stone-{@stone.id}" value={edit @stone.name}/></label>
-      <NumberField
-        label="Stone {number} weight"
-        text={edit @stone.weight}
-        field={:stone_weight(@stone.id)}
-        problem={problem}
-      >
-        <select aria-label="Stone {number} unit" value={edit @stone.unit}>
-          for unit in Unit.all { <option value={unit.name}>{unit.symbol}</option> }
-        </select>
-      </NumberField>
-      <NumberField
-        label="Stone {number} price"
-        before="₹"
-        text={edit @stone.price}
-        field={:stone_price(@stone.id)}
-        problem={problem}
-      >
-        <BasisSelect
-          label="Stone {number} is priced"
-          unit={@stone.unit.symbol}
-          basis={edit @stone.basis}
-        />
-      </NumberField>
-    </div>
-    <button
-      type="button"
-      class="ghost icon"
-      aria-label="Remove stone {number}"
-      on.click={on.remove()}
-    >
-      <Icon name={icons.x}/>
-    </button>
-  </div>
-}
-
-view BasisSelect(label: Str, unit: Str, edit basis: Basis) {
-  <select aria-label={label} value={edit @basis}>
-    <option value="by_weight">"per {unit}"</option>
-    <option value="lump_sum">"in all"</option>
-  </select>
 }
 
 view Working(item: Item?, is_sold: Bool) {

@@ -13,8 +13,15 @@
 
 .bill-table :global(th[scope="col"]) { background: none; border-block: 1px solid var(--foreground) }
 
-.bill-table :global(:is(td.gold, th:nth-child(6))) { color: var(--gold-ink); background: var(--gold-wash) }
-.bill-table :global(:is(td.money, th:nth-child(7))) { color: var(--money-ink); background: var(--money-wash) }
+.bill-table :global(:is(td.gold, th:nth-child(6))) {
+  color: var(--gold-ink);
+  background: var(--gold-wash);
+}
+
+.bill-table :global(:is(td.money, th:nth-child(7))) {
+  color: var(--money-ink);
+  background: var(--money-wash);
+}
 
 .bill-table .section-start > * { padding-block: 0.9rem 0.2rem }
 .section-start div { display: flex; flex-wrap: wrap; align-items: center; gap: 0.25rem 0.75rem }
@@ -38,7 +45,14 @@ h2 { font: 700 1.15rem var(--font-heading); color: var(--primary-text) }
 .title { font-weight: 600; overflow-wrap: anywhere }
 button.title { display: inline; width: auto; padding: 0; text-align: start; white-space: normal }
 button.title:hover { color: var(--primary-text); text-decoration: underline }
-.pencil { width: 0.8rem; height: 0.8rem; margin-inline-start: 0.4rem; color: var(--muted-foreground) }
+
+.pencil {
+  width: 0.8rem;
+  height: 0.8rem;
+  margin-inline-start: 0.4rem;
+  color: var(--muted-foreground);
+}
+
 small { display: block; color: var(--muted-foreground); overflow-wrap: anywhere }
 .weighing { display: none }
 

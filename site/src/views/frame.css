@@ -37,5 +37,10 @@ nav { display: flex; gap: 0.5rem }
 }
 
 @media (width < 32rem) {
-  .on-cloth > :global(span) { position: absolute; width: 1px; overflow: hidden; clip-path: inset(50%) }
+  .on-cloth > :global(span) {
+    position: absolute;
+    width: 1px;
+    overflow: hidden;
+    clip-path: inset(50%);
+  }
 }

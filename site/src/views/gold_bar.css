@@ -14,7 +14,13 @@
   .gold-bar span { transition: width 0.25s }
 }
 
-.swatch { display: inline-block; width: 0.75rem; height: 0.75rem; margin-inline-end: 0.5rem; border-radius: 3px }
+.swatch {
+  display: inline-block;
+  width: 0.75rem;
+  height: 0.75rem;
+  margin-inline-end: 0.5rem;
+  border-radius: 3px;
+}
 
 [data-fate="metal"] {
   background: linear-gradient(160deg, #fbe9a9, #e6b840 45%, #c38f17);

@@ -31,7 +31,13 @@ footer {
 .small-print { font-size: 0.8rem; color: var(--muted-foreground) }
 .small-print + .small-print { margin-top: -0.9rem }
 
-.letterhead { padding-bottom: 0.8rem; text-align: center; overflow-wrap: anywhere; border-bottom: 3px double var(--gold) }
+.letterhead {
+  padding-bottom: 0.8rem;
+  text-align: center;
+  overflow-wrap: anywhere;
+  border-bottom: 3px double var(--gold);
+}
+
 .shop { font: 700 1.9rem var(--font-heading); color: var(--primary-text) }
 .signatures { display: none }
 
@@ -39,6 +45,13 @@ footer {
   .sheet { display: block; padding: 0; background: none; box-shadow: none }
   .sheet > :global(* + *) { margin-top: 0.8rem }
   .small-print + .small-print { margin-top: 0 }
-  .sheet > .signatures { display: flex; justify-content: space-between; padding-top: 2.25rem; break-inside: avoid }
+
+  .sheet > .signatures {
+    display: flex;
+    justify-content: space-between;
+    padding-top: 2.25rem;
+    break-inside: avoid;
+  }
+
   .signatures p { width: 12rem; border-top: 1px solid; text-align: center; font-size: 0.8rem }
 }
