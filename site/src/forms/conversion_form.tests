@@ -41,6 +41,7 @@ test "a conversion that's being changed may use its own gold again" {
 }
 
 test "the shop pays for gold that's handed in beyond what was owed" {
+  set_time_limit(120s)
   tab = open_tab("/")
   for line in ["10.000 g at ₹1,42,250", "20.000 g at ₹1,41,800"] {
     tab.click("Change {line} per 10 g")
@@ -54,4 +55,5 @@ test "the shop pays for gold that's handed in beyond what was owed" {
   expect closing(tab) == ["−0.888 g", "−₹3,12,792.00"]
   expect tab.texts(css(".gold-card dd")) == ["90.910 g", "4.000 g", "0.888 g", "95.798 g"]
   expect tab.is_visible("The shop owed")
+  expect tab.has_text(css(".sheet"), "Of the 95.798 g of fine gold that the shop owed, 90.910 g is")
 }

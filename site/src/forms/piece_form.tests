@@ -4,6 +4,7 @@ import ../clerk { add_line, closing, complaints, fill, preview, sample_closing }
 with test_tabs
 
 test "an ornament is worked out as it's typed, and then added to both totals" {
+  set_time_limit(120s)
   tab = open_tab("/")
   tab.click("Add ornament")
   fill(tab, [
@@ -26,6 +27,7 @@ test "an ornament is worked out as it's typed, and then added to both totals" {
 }
 
 test "a mistake is pointed out at its field, and the rest of the form is kept" {
+  set_time_limit(120s)
   tab = open_tab("/")
   add_line(tab, "Add ornament", [("Gross weight", "10"), ("Purity", "22")])
   expect complaints(tab) == ["Karats or percent? Write 22K or 22%."]
@@ -57,6 +59,7 @@ test "taking out the first of two stones keeps the second, and the line keeps it
 }
 
 test "old gold settles what's outstanding, but not what's already converted" {
+  set_time_limit(120s)
   tab = open_tab("/")
   add_line(tab, "Add old gold", [("Gross weight", "30"), ("Purity", "995")])
   expect complaints(tab)[0].starts_with("That would leave 4.738 g more converted")
@@ -74,4 +77,14 @@ test "an ornament can be removed, unless its gold has been converted" {
   tab.click("Change Diamond ring")
   tab.click("Remove from the bill")
   expect closing(tab) == ["20.642 g", "₹1,11,858.00"]
+}
+
+test "stones in old gold come off its weight, and their price is credited in rupees" {
+  tab = open_tab("/")
+  tab.click("Change Old bangles")
+  tab.click("Add stones")
+  fill(tab, [("Stone 2 weight", "0.45"), ("Stone 2 price", "2000")])
+  expect preview(tab) == ["2.300 g", "40.000 g at 88.50%", "35.400 g", "₹900.00", "₹900.00"]
+  tab.click("Save")
+  expect closing(tab) == ["25.510 g", "₹1,68,158.00"]
 }

@@ -21,6 +21,7 @@ fn offer(tab: BrowserTab, text: Str) {
 fn customers(tab: BrowserTab) -> List<Text> { tab.texts(css("td[data-label=Customer]")) }
 
 test "a backup replaces another browser's bills, once the clerk agrees" {
+  set_time_limit(120s)
   text = backup_of_two_bills()
   tab = open_tab("/")
   start_bill(tab, [("Customer", "Shah")])

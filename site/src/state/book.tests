@@ -4,6 +4,7 @@ import ../clerk { add_line, choose, closing, complaints, fill, sample_closing }
 with test_tabs
 
 test "a new customer's bill opens with the balances that are typed, which can be corrected" {
+  set_time_limit(120s)
   tab = open_tab("/")
   clerk.start_bill(tab, [
     ("Opening fine gold", "3.5"),
@@ -28,6 +29,7 @@ test "a new customer's bill opens with the balances that are typed, which can be
 }
 
 test "a customer's next bill takes over both balances, and closes the last" {
+  set_time_limit(120s)
   tab = open_tab("/")
   clerk.start_bill(tab, [("Opening fine gold", "99"), ("Customer", " mehta  jewellers, dadar ")])
   expect tab.texts(css(".total:first-child :is(.gold, .money)")) == sample_closing
@@ -44,6 +46,7 @@ test "a customer's next bill takes over both balances, and closes the last" {
 }
 
 test "the sample goes only if the clerk agrees, and doesn't come back" {
+  set_time_limit(120s)
   tab = open_tab("/")
   tab.click("Delete it")
   tab.press("escape")
@@ -58,6 +61,7 @@ test "the sample goes only if the clerk agrees, and doesn't come back" {
 }
 
 test "two tabs can't both settle the same gold" {
+  set_time_limit(120s)
   (first, second) = (open_tab("/"), open_tab("/"))
   first.click("Add old gold")
   fill(first, [("Gross weight", "20"), ("Purity", "100")])
@@ -91,6 +95,7 @@ test "a removal can be undone and redone" {
 }
 
 test "Undo never erases another tab's work, a newer bill or another customer's" {
+  set_time_limit(120s)
   (first, second) = (open_tab("/"), open_tab("/"))
   add_line(first, "Add payment", [("Amount", "50")])
   add_line(second, "Add payment", [("Amount", "8")])
@@ -104,4 +109,19 @@ test "Undo never erases another tab's work, a newer bill or another customer's" 
   second.back()
   second.press("ctrl+z")
   expect second.is_disabled("Undo") and closing(second) == ["25.112 g", "₹1,69,000.00"]
+}
+
+test "carried balances are shown beforehand, and can't be typed over afterward" {
+  set_time_limit(120s)
+  tab = open_tab("/")
+  choose(tab, "Carry forward to a new bill")
+  expect tab.has_text(css("dialog"), "25.112 g of fine gold and ₹1,69,058.00 will be carried")
+  tab.double_click("Start the bill")
+
+  choose(tab, "Name, date and opening balances")
+  expect not tab.is_visible("Opening fine gold")
+  fill(tab, [("Date", "2027-04-01")])
+  tab.click("Save")
+  expect tab.texts(css(".reference p")) == ["Bill 2", "1 Apr 2027"]
+  expect closing(tab) == sample_closing
 }

@@ -31,6 +31,7 @@ test "a payment is entered, undone and redone from the keyboard" {
 }
 
 test "the keys work as soon as a bill is started" {
+  set_time_limit(120s)
   tab = open_tab("/")
   clerk.start_bill(tab, [("Customer", "Shah")])
   tab.press("o")

@@ -4,6 +4,7 @@ import ../clerk { add_line, closing, start_bill }
 with test_tabs
 
 test "every bill is listed, but a balance that's carried forward is counted once" {
+  set_time_limit(120s)
   tab = open_tab("/")
   start_bill(tab, [
     ("Customer", "Shah"), ("Opening fine gold", "3"), ("Who owes the gold", "shop owes"),

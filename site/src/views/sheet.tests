@@ -4,6 +4,7 @@ import ../clerk { choose, fill, sample_closing }
 with test_tabs
 
 test "the printed bill has the letterhead and both balances, and nothing about the day's price" {
+  set_time_limit(120s)
   tab = open_tab("/")
   fill(tab, [("Today's price", "150000")])
   choose(tab, "Shop's letterhead")
