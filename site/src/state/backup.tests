@@ -41,3 +41,14 @@ test "a backup that's cut short, or has lost a milligram between two bills, is r
   offer(tab, if each(true, false) { text[..100] } else { text.replace("25.112", "25.111") })
   expect tab.has_text(css(".toast"), "is damaged") and customers(tab).size == 1
 }
+
+test "Undo can't go back past a restore" {
+  tab = open_tab("/")
+  clerk.add_line(tab, "Add payment", [("Amount", "1")])
+  tab.click("All bills")
+  tab.click("Back up")
+  offer(tab, tab.downloads()[0].text())
+  tab.click("Replace")
+  tab.click("Mehta Jewellers, Dadar")
+  expect tab.is_disabled("Undo")
+}

@@ -125,3 +125,21 @@ test "carried balances are shown beforehand, and can't be typed over afterward" 
   expect tab.texts(css(".reference p")) == ["Bill 2", "1 Apr 2027"]
   expect closing(tab) == sample_closing
 }
+
+test "Undo never brings in another customer's bill, or one that was deleted" {
+  set_time_limit(120s)
+  tab = open_tab("/")
+  clerk.start_bill(tab, [("Customer", "Shah")])
+  add_line(tab, "Add payment", [("Amount", "1")])
+  tab.back()
+  add_line(tab, "Add payment", [("Amount", "2")])
+  tab.click("Undo")
+  expect tab.is_disabled("Undo") and closing(tab) == sample_closing
+
+  clerk.start_bill(tab, [("Customer", sample_customer)])
+  add_line(tab, "Add payment", [("Amount", "3")])
+  choose(tab, "Delete this bill")
+  tab.click("Delete")
+  clerk.start_bill(tab, [("Customer", sample_customer)])
+  expect tab.is_visible("Bill 3") and tab.is_disabled("Undo")
+}
