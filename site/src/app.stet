@@ -1,6 +1,7 @@
 // Chooses the screen. Addresses differ only in their query, so that any static host can serve them.
 import router
 import widgets/dialog
+import widgets/toasts
 import ./state/book { BillId }
 import ./views/bill_screen { BillScreen }
 import ./views/frame { Frame }
@@ -21,6 +22,8 @@ view Page(account: Text? = none, bill: Int = 0, show: Text = "") at "/" {
   } else {
     <Frame><NewestBill/></Frame>
   }
+  <dialog.ConfirmDialog/>
+  <toasts.ToastList/>
 }
 
 // Moves to the newest bill's own address, so that it stays in view when another tab starts a newer.

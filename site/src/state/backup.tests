@@ -14,6 +14,7 @@ fn backup_of_two_bills() -> Text {
 
 fn offer(tab: BrowserTab, text: Str) {
   tab.click("All bills")
+  tab.click("Restore")
   tab.add_file("bills.json", "application/json", text.bytes)
   tab.type(css("input[type=file]"), "bills.json")
 }
@@ -51,4 +52,14 @@ test "Undo can't go back past a restore" {
   tab.click("Replace")
   tab.click("Mehta Jewellers, Dadar")
   expect tab.is_disabled("Undo")
+}
+
+test "a backup can be restored on a list that was opened by its address" {
+  text = backup_of_two_bills()
+  tab = open_tab("/?show=all")
+  tab.click("Restore")
+  tab.add_file("bills.json", "application/json", text.bytes)
+  tab.type(css("input[type=file]"), "bills.json")
+  tab.click("Replace")
+  expect customers(tab).size == 2
 }

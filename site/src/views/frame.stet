@@ -1,8 +1,6 @@
 // The bar at the top of every screen. A screen's handlers go on the frame, so that its keys work
 // wherever the focus is.
 import icons { Icon }
-import widgets/dialog
-import widgets/toasts
 import ../state/book
 import ./new_bill_button { NewBillButton }
 import ./price_field { PriceField }
@@ -23,7 +21,5 @@ pub view Frame(children: view(), ...div) {
       <p class="alert danger screen-only" role="alert">{problem}</p>
     }
     children()
-    <dialog.ConfirmDialog/>
-    <toasts.ToastList/>
   </div>
 }
