@@ -22,10 +22,10 @@ test "the bill ends with both balances, in figures and in words" {
   expect tab.texts(css(".balance > *")) == [
     "Fine gold · Customer owes",
     "25.112 g",
-    "twenty-five grams and one hundred twelve milligrams",
+    "Twenty-five grams and one hundred twelve milligrams",
     "Rupees · Customer owes",
     "₹1,69,058.00",
-    "one lakh sixty-nine thousand fifty-eight rupees",
+    "One lakh sixty-nine thousand fifty-eight rupees",
   ]
 }
 

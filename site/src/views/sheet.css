@@ -27,7 +27,6 @@ footer {
 .gold { color: var(--gold-ink); background: var(--gold-wash); border-color: var(--gold) }
 .money { color: var(--money-ink); background: var(--money-wash); border-color: var(--money) }
 .words { font-size: 0.8rem }
-.words::first-letter { text-transform: uppercase }
 .small-print { font-size: 0.8rem; color: var(--muted-foreground) }
 .small-print + .small-print { margin-top: -0.9rem }
 

@@ -34,6 +34,8 @@ pub view Sheet(account: Account, bill: Bill, children: view()) {
   </article>
 }
 
+fn capitalized(words: Str) -> Text { "{words[..1].upper_ascii()}{words[1..]}" }
+
 view Balances(bill: Bill) {
   live closing = bill.closing()
 
@@ -41,12 +43,12 @@ view Balances(bill: Bill) {
     <div class="balance gold">
       <p class="caption">"Fine gold · {figures.who_owes(@closing.gold.units)}"</p>
       <strong>{figures.grams(@closing.gold.abs())}</strong>
-      <p class="words">{figures.grams_in_words(@closing.gold)}</p>
+      <p class="words">{capitalized(figures.grams_in_words(@closing.gold))}</p>
     </div>
     <div class="balance money">
       <p class="caption">"Rupees · {figures.who_owes(@closing.rupees.units)}"</p>
       <strong>{figures.rupees(@closing.rupees.abs())}</strong>
-      <p class="words">{figures.rupees_in_words(@closing.rupees)}</p>
+      <p class="words">{capitalized(figures.rupees_in_words(@closing.rupees))}</p>
     </div>
   </footer>
 }
