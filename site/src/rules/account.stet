@@ -23,10 +23,20 @@ pub fn Account.latest(self) -> read Bill { @bills[@bills.size - 1] }
 
 // The number of the bill that this one's balances came from, and of the one that they went to.
 pub fn Account.brought_from(self, number: Int) -> Int? {
+  claim if number == @bills[0].number { result is none }
+  claim every i in 1..@bills.size {
+    if number == @bills[i].number { result == @bills[i - 1].number }
+  }
+
   @bills.last_where(it => it.number < number)?.number
 }
 
 pub fn Account.carried_to(self, number: Int) -> Int? {
+  claim if number == @latest().number { result is none }
+  claim every i in 1..@bills.size {
+    if number == @bills[i - 1].number { result == @bills[i].number }
+  }
+
   @bills.first_where(it => it.number > number)?.number
 }
 
@@ -58,6 +68,8 @@ pub fn Account.carry_forward(edit self, number: Int, date: time.Date) {
   claim @bills.size == old @bills.size + 1
   claim @latest().closing() == old @latest().closing()
   claim every i, bill in old @bills { identical(@bills[i], bill) }
+  claim @latest().number == number and @latest().date == date and @latest().items.is_empty()
+  claim @customer == old @customer
 
   @bills.push(Bill(number, date, opening: @latest().closing()))
 }
@@ -65,6 +77,14 @@ pub fn Account.carry_forward(edit self, number: Int, date: time.Date) {
 // Returns the account without its latest bill, which opens the one before again. It's none if that
 // was the only bill.
 pub fn Account.without(self, number: Int) -> Account? {
+  claim succeeds == (number == @latest().number)
+  claim if succeeds { (result is none) == (@bills.size == 1) }
+
+  // Deleting one bill loses no other, nor anything that was settled on it.
+  claim if succeeds and result is some(rest) {
+    rest.customer == @customer and identical(rest.bills + [@latest()], @bills)
+  }
+
   if number != @latest().number { fail AlreadyCarried {} }
   if @bills.size == 1 { return none }
   Account { customer: @customer, bills: @bills[..@bills.size - 1] }

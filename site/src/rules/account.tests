@@ -34,3 +34,18 @@ test "deleting the latest bill opens the one before it" {
   expect account.latest().closing() == Balance { gold: 10, rupees: 3000 }
   expect account.without(1) is none
 }
+
+test "deleting a third bill keeps the second, with all that was settled on it" {
+  var account = two_bills()
+  account.change(5, :put("bar", handed_in(2)))
+  before = copy account
+  account.carry_forward(9, day)
+  expect account.without(9) == before
+}
+
+test "each bill names its neighbors, whatever numbers lie between them" {
+  var account = two_bills()
+  account.carry_forward(9, day)
+  expect [1, 5, 9].map(number => account.brought_from(number)) == [none, some(1), some(5)]
+  expect [1, 5, 9].map(number => account.carried_to(number)) == [some(5), some(9), none]
+}

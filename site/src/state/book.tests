@@ -45,6 +45,22 @@ test "a customer's next bill takes over both balances, and closes the last" {
   expect tab.is_visible("Change Diamond ring")
 }
 
+test "a third bill comes from the second, and deleting it opens the second as it was" {
+  set_time_limit(120s)
+  tab = open_tab("/")
+  clerk.start_bill(tab, [("Customer", sample_customer)])
+  add_line(tab, "Add old gold", [("Gross weight", "25"), ("Purity", "100")])
+  clerk.start_bill(tab, [("Customer", sample_customer)])
+  expect tab.texts(css(".standing a")) == ["Brought from bill 2"]
+
+  choose(tab, "Delete this bill")
+  expect tab.has_text(css("dialog"), "Bill 2 will be open again.")
+  tab.click("Delete")
+  tab.reload()
+  expect tab.is_visible("Bill 2") and tab.is_visible("Change Old gold")
+  expect closing(tab) == ["0.112 g", "₹1,69,058.00"]
+}
+
 test "the sample goes only if the clerk agrees, and doesn't come back" {
   set_time_limit(120s)
   tab = open_tab("/")
