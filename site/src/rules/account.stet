@@ -4,6 +4,7 @@ import json { Json }
 import time
 import ./bill { Balance, Bill }
 import ./item { Item }
+import ./tally { nothing_is_settled_twice }
 
 pub data Heading { customer: Text, date: time.Date, opening: Balance }
 
@@ -40,12 +41,50 @@ pub fn Account.carried_to(self, number: Int) -> Int? {
   @bills.first_where(it => it.number > number)?.number
 }
 
+spec fn Account.alters_what_is_carried(self, number: Int, change: Change) -> Bool {
+  number != @latest().number
+    or (change is :set_heading(heading)
+      and @bills.size > 1
+      and heading.opening != @latest().opening)
+}
+
+// Whether the bill would still settle no gold twice, if the change were made.
+spec fn settles_once(bill: Bill, change: Change) -> Bool {
+  match change {
+    :put(id, item) => bill.has_room_for(id, item)
+    :remove(id) => bill.can_spare(id)
+    :set_heading(heading) => nothing_is_settled_twice(heading.opening.gold, bill.items.values())
+  }
+}
+
 // `number` is the bill that the clerk had in view, since another tab may have started a newer.
 pub fn Account.change(edit self, number: Int, change: Change) {
   claim if number != old @latest().number { fails }
   claim if fails { identical(self, old self) }
   claim @bills.size == old @bills.size
   claim every i in 0..@bills.size - 1 { identical(@bills[i], (old @bills)[i]) }
+
+  // The change that was asked for is made, and no other.
+  spec before = old @latest()
+  claim if succeeds and change is :put(id, item) {
+    @latest().items.get(id) == item and @latest().differs_only_at(before, id)
+  }
+
+  claim if succeeds and change is :remove(id) {
+    not @latest().items.has(id) and @latest().differs_only_at(before, id)
+  }
+
+  claim if succeeds and change is :set_heading(heading) {
+    heading == Heading { customer: @customer, date: @latest().date, opening: @latest().opening }
+      and @latest().number == number
+      and identical(@latest().items, before.items)
+  }
+
+  claim change is :set_heading(_) or @customer == old @customer
+
+  // A change is refused only if it would alter carried balances or settle some gold twice.
+  claim succeeds
+    == (not old @alters_what_is_carried(number, change) and settles_once(before, change))
 
   if number != @latest().number { fail AlreadyCarried {} }
   last = @bills.size - 1

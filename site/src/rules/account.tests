@@ -49,3 +49,19 @@ test "each bill names its neighbors, whatever numbers lie between them" {
   expect [1, 5, 9].map(number => account.brought_from(number)) == [none, some(1), some(5)]
   expect [1, 5, 9].map(number => account.carried_to(number)) == [some(5), some(9), none]
 }
+
+test "each change reaches the latest bill, and leaves the rest of it alone" {
+  var account = two_bills()
+  for (id, item) in [("ring", sold(3)), ("cut", converted(2)), ("bar", handed_in(1))] {
+    account.change(5, :put(id, item))
+  }
+
+  next_day = day.plus_days(1) else panic("that is a date")
+  opening = account.latest().opening
+  account.change(5, :put("ring", sold(4)))
+  account.change(5, :remove("bar"))
+  account.change(5, :set_heading(Heading { customer: "Mehta & Sons", date: next_day, opening }))
+  expect account.latest().items.values() == [sold(4), converted(2)]
+  expect account.customer == "Mehta & Sons" and account.latest().date == next_day
+  expect account.bills[0] == two_bills().bills[0]
+}

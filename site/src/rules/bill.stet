@@ -21,6 +21,8 @@ pub type Bill {
   claim nothing_is_settled_twice(@opening.gold, @items.values())
 
 pub fn Bill.new(number: Int, date: time.Date, opening: Balance = Balance {}) -> Bill {
+  claim result.number == number and result.date == date and result.closing() == opening
+
   Bill { number, date, opening }
 }
 
@@ -75,12 +77,37 @@ pub fn Bill.debtor(self) -> Party {
 }
 
 fn refuse_overconversion(opening: Balance, items: Map<Text, Item>) {
+  claim succeeds == nothing_is_settled_twice(opening.gold, items.values())
+
   excess = Tally(opening.gold, items.values()).overconverted()
   if excess > 0 { fail Overconverted { excess } }
 }
 
+// Nothing but the line that has this id differs from `before`, so each other conversion keeps its
+// weight and its agreed rate.
+pub spec fn Bill.differs_only_at(self, before: Bill, id: Str) -> Bool {
+  @number == before.number
+    and @date == before.date
+    and @opening == before.opening
+    and every other: Text { other == id or @items.get(other) == before.items.get(other) }
+}
+
+spec fn Bill.settles_once_with(self, lines: [MapEntry<Text, Item>]) -> Bool {
+  nothing_is_settled_twice(@opening.gold, lines.map(line => line.value))
+}
+
+// Whether no gold would be settled twice with this line put in, or with that one taken out.
+pub spec fn Bill.has_room_for(self, id: Str, item: Item) -> Bool {
+  @settles_once_with(SpecMap.of(@items).with_entry(id, item).entry_list())
+}
+
+pub spec fn Bill.can_spare(self, id: Str) -> Bool {
+  @settles_once_with(SpecMap.of(@items).entry_list().filter(line => line.key != id))
+}
+
 // Adds a line, or replaces the one that has this id. So a form that's sent twice adds one line.
 pub fn Bill.put(edit self, id: Str, item: Item) {
+  claim succeeds == old @has_room_for(id, item)
   claim if fails { identical(self, old self) } else { @items.get(id) == item }
   claim identical(self, Bill { ..old self, items: @items })
 
@@ -99,17 +126,23 @@ pub fn Bill.put(edit self, id: Str, item: Item) {
 }
 
 pub fn Bill.remove(edit self, id: Str) {
+  claim succeeds == old @can_spare(id)
   claim if fails { identical(self, old self) } else { not @items.has(id) }
   claim identical(self, Bill { ..old self, items: @items })
   claim every other: Text { other == id or @items.get(other) == (old @items).get(other) }
 
   var items = copy @items
   items.retain((other, _) => other != id)
+  prove identical(
+    SpecMap.of(items).entry_list(),
+    SpecMap.of(@items).entry_list().filter(line => line.key != id),
+  )
   refuse_overconversion(@opening, items)
   @items = items
 }
 
 pub fn Bill.set_opening(edit self, opening: Balance) {
+  claim succeeds == nothing_is_settled_twice(opening.gold, @items.values())
   claim identical(self, Bill { ..old self, opening: if fails { old @opening } else { opening } })
 
   refuse_overconversion(opening, @items)
