@@ -129,6 +129,37 @@ pub fn Account.without(self, number: Int) -> Account? {
   Account { customer: @customer, bills: @bills[..@bills.size - 1] }
 }
 
+spec fn gold_on(bill: Bill) -> Int { bill.items.values().sum(item => item.gold()).units }
+spec fn rupees_on(bill: Bill) -> Int { bill.items.values().sum(item => item.rupees()).units }
+
+// However often a balance has been carried, each bill closes at what the first opened with and
+// every line since, counted once.
+pub proof fn every_line_is_counted_once(account: Account, last: Int) {
+  require 0 <= last < account.bills.size
+
+  spec opening = account.bills[0].opening
+  spec bills = account.bills[..last + 1]
+  claim account.bills[last].closing().gold.units == opening.gold.units + bills.sum(gold_on)
+  claim account.bills[last].closing().rupees.units == opening.rupees.units + bills.sum(rupees_on)
+
+  prove identical(bills, account.bills[..last] + [account.bills[last]])
+  opens_with_every_earlier_line(account, last)
+}
+
+proof fn opens_with_every_earlier_line(account: Account, at: Int) {
+  require 0 <= at < account.bills.size
+
+  spec bills = account.bills
+  claim bills[at].opening.gold.units == bills[0].opening.gold.units + bills[..at].sum(gold_on)
+  claim bills[at].opening.rupees.units == bills[0].opening.rupees.units + bills[..at].sum(rupees_on)
+
+  if at > 0 {
+    opens_with_every_earlier_line(account, at - 1)
+    prove bills[at - 1].closes_at(bills[at].opening)
+    prove identical(bills[..at], bills[..at - 1] + [bills[at - 1]])
+  }
+}
+
 // A saved account is read only if each of its bills follows on from the one before.
 pub data SavedAccount { customer: Text, bills: List<Bill> }
 pub SavedAccount is Json
@@ -136,9 +167,24 @@ pub SavedAccount is Json
 pub Account is StandIn {
   As = SavedAccount
 
-  fn stand_in(self) -> SavedAccount { SavedAccount { customer: @customer, bills: @bills } }
+  fn stand_in(self) -> SavedAccount {
+    claim result.customer == @customer and identical(result.bills, @bills)
+
+    SavedAccount { customer: @customer, bills: @bills }
+  }
 
   fn from_stand_in(take value: SavedAccount) -> Account? {
+    spec saved = old value
+    spec follow_on = every i in 1..saved.bills.size {
+      saved.bills[i - 1].number < saved.bills[i].number
+        and saved.bills[i - 1].closes_at(saved.bills[i].opening)
+    }
+
+    claim (result is not none) == (saved.bills.size > 0 and follow_on)
+    claim if result is some(account) {
+      account.customer == saved.customer and identical(account.bills, saved.bills)
+    }
+
     SavedAccount { customer, bills } = take value
     if bills.is_empty() { return none }
     for i in 1..bills.size {

@@ -65,3 +65,15 @@ test "each change reaches the latest bill, and leaves the rest of it alone" {
   expect account.customer == "Mehta & Sons" and account.latest().date == next_day
   expect account.bills[0] == two_bills().bills[0]
 }
+
+fn read_back(bills: List<Bill>) -> Account? {
+  json.try_decode<Account>(json.encode(SavedAccount { customer: "Mehta", bills }))
+}
+
+test "a saved account is read only if it has bills, and each follows on from the last" {
+  (first, second) = (two_bills().bills[0], two_bills().bills[1])
+  expect read_back([first, second]) == two_bills()
+  expect read_back([]) is none
+  expect read_back([first, Bill(1, day, opening: second.opening)]) is none
+  expect read_back([first, Bill(5, day, opening: Balance { gold: 6, rupees: 42_999.99 })]) is none
+}

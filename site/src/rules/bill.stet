@@ -155,14 +155,27 @@ pub fn Bill.set_date(edit self, date: time.Date) { @date = date }
 pub data SavedBill { number: Int, date: time.Date, opening: Balance, items: Map<Text, Item> }
 pub SavedBill is Json
 
+spec fn Bill.is_saved_as(self, saved: SavedBill) -> Bool {
+  @number == saved.number
+    and @date == saved.date
+    and @opening == saved.opening
+    and identical(@items, saved.items)
+}
+
 pub Bill is StandIn {
   As = SavedBill
 
   fn stand_in(self) -> SavedBill {
+    claim @is_saved_as(result)
+
     SavedBill { number: @number, date: @date, opening: @opening, items: @items }
   }
 
   fn from_stand_in(take value: SavedBill) -> Bill? {
+    spec saved = old value
+    claim (result is not none) == nothing_is_settled_twice(saved.opening.gold, saved.items.values())
+    claim if result is some(bill) { bill.is_saved_as(saved) }
+
     SavedBill { number, date, opening, items } = take value
     refuse_overconversion(opening, items) catch _ { return none }
     Bill { number, date, opening, items }
