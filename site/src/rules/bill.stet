@@ -40,7 +40,14 @@ pub fn Bill.closing(self) -> Balance {
   }
 }
 
+// What a form starts from, so that a line that's being changed isn't counted twice.
 pub fn Bill.closing_without(self, id: Str) -> Balance {
+  claim match @items.get(id) {
+    none => result == @closing()
+    some(line) => result.gold + line.gold() == @closing().gold
+      and result.rupees + line.rupees() == @closing().rupees
+  }
+
   item = @items.get(id) else return @closing()
   Balance { gold: @closing().gold - item.gold(), rupees: @closing().rupees - item.rupees() }
 }

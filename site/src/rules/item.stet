@@ -70,6 +70,12 @@ pub proof fn a_conversion_is_a_fair_trade(item: Item, agreed: Conversion) {
   claim -5000 <= item.rupees().units * 10_000 + item.gold().units * agreed.rate.units <= 5000
 }
 
+// Money from the customer, or a discount, comes off what they owe. Money paid to them adds to it.
+pub proof fn a_payment_counts_in_full(item: Item, payment: Payment) {
+  require item == :payment(payment)
+  claim item.rupees() == if payment.method is :paid_out { payment.amount } else { -payment.amount }
+}
+
 // Money never settles gold, and a piece's gold never reaches the rupee total without a conversion.
 pub proof fn the_totals_are_kept_apart(item: Item) {
   claim if item is :payment(_) { item.gold() == 0 }
