@@ -5,6 +5,23 @@ test "a purity can be karats, parts in a thousand or a percentage" {
   expect purity("22%") == 22
 }
 
+test "karats mean their hallmark's purity" {
+  marks = [(24, 999), (23, 958), (22, 916), (20, 833), (18, 750), (14, 585), (9, 375)]
+  karats = each(0..=30)
+  if marks.first_where(mark => mark.0 == karats) is some((_, parts_in_a_thousand)) {
+    expect purity("{karats}K").units == parts_in_a_thousand * 10
+  } else {
+    expect purity("{karats}K") fails Problem { .. }
+  }
+}
+
+test "a bare number is refused wherever it could be karats, and is parts in a thousand above 100" {
+  expect purity(each("1", "9", "14", "23.99", "24")) fails Problem { .. }
+  expect purity("24.01") == 24.01
+  expect purity("101") == 10.1
+  expect purity("1000") == 100
+}
+
 test "a purity that's unclear or impossible is refused" {
   expect purity("22") fails Problem { message: "Karats or percent? Write 22K or 22%.", .. }
   expect purity(
@@ -28,6 +45,19 @@ test "rupees may have commas, but only where they belong" {
   }
 
   expect price(" ", :making) == 0
+}
+
+test "each field takes its limit, and nothing beyond" {
+  expect weight("100000", :gross) == 100_000
+  expect carats("100000", :stone_weight(0)) == 100_000
+  expect price("1,00,00,000", :making) == 10_000_000
+  expect rate("1,00,00,000", :rate) == 10_000_000
+  expect amount("10,00,00,00,000", :amount) == 10_000_000_000
+
+  expect carats(each("0", "100000.01"), :stone_weight(0)) fails Problem { .. }
+  expect price("1,00,00,000.01", :making) fails Problem { .. }
+  expect rate(each("", "0", "1,00,00,000.01"), :rate) fails Problem { .. }
+  expect amount("10,00,00,00,000.01", :amount) fails Problem { .. }
 }
 
 test "any amount reads back as it's shown" (shown: Amount) {
