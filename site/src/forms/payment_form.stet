@@ -1,25 +1,19 @@
 // The form for money that's paid, by the customer or to them.
+import ../entry/payment_entry { PaymentEntry }
 import ../entry/typed { Problem }
 import ../rules/bill { Balance }
-import ../rules/item { Item, Method, Payment }
+import ../rules/item { Item, Method }
 import ../wording/figures
 import ./line_dialog { BeforeAndAfter, LineDialog, Reading, Target }
 import ./parts { NumberField }
 
-data PaymentEntry { amount: Text = "", method: Method = :cash, note: Text = "" }
-
 fn entry_for(saved: Item?) -> PaymentEntry {
   some(:payment(payment)) = saved else return PaymentEntry {}
-  PaymentEntry {
-    amount: figures.for_field(payment.amount),
-    method: payment.method,
-    note: payment.note,
-  }
+  PaymentEntry.from_payment(payment)
 }
 
 fn reading_of(entry: PaymentEntry) -> Reading {
-  amount = typed.amount(entry.amount, :amount) catch problem { return :unready(problem) }
-  :ready(:payment(Payment { amount, method: entry.method, note: entry.note.trim() }))
+  Reading.ready(:payment(entry.payment())) catch problem { :unready(problem) }
 }
 
 // `rest` is the bill's balance without this line.

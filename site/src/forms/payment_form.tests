@@ -28,3 +28,28 @@ test "a payment that's changed is counted once" {
   tab.click("Save")
   expect closing(tab) == ["25.112 g", "₹0.00"] and tab.is_visible("RTGS 4471")
 }
+
+test "a payment of any kind is the same once it's opened and saved untouched" {
+  set_time_limit(120s)
+  tab = open_tab("/")
+  tab.click("Change Bank transfer")
+  for method in Method.all {
+    fill(tab, [("Kind", method.label)])
+    tab.click("Save")
+    tab.click("Change {method.label}")
+    tab.click("Save")
+    expect tab.texts(css("[data-section=payments] :is(.title, .working)"))
+      == [method.label, "RTGS 4471"]
+    expect closing(tab)[1] == if method is :paid_out { "₹9,69,058.00" } else { "₹1,69,058.00" }
+    tab.click("Change {method.label}")
+  }
+}
+
+test "settling in full takes money from a customer who owes it, whatever kind was chosen" {
+  tab = open_tab("/")
+  tab.click("Add payment")
+  fill(tab, [("Kind", "Paid to the customer")])
+  tab.click("All ₹1,69,058.00")
+  tab.click("Add to the bill")
+  expect closing(tab) == ["25.112 g", "₹0.00"] and tab.is_visible("Change Cash")
+}

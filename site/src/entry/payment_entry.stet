@@ -1,0 +1,27 @@
+// What has been typed about a payment.
+import ../rules/item { Method, Payment }
+import ../wording/figures
+import ./typed
+
+pub data PaymentEntry { amount: Text = "", method: Method = :cash, note: Text = "" }
+
+pub fn PaymentEntry.from_payment(payment: Payment) -> PaymentEntry {
+  claim result.method == payment.method and result.note == payment.note
+
+  PaymentEntry {
+    amount: figures.for_field(payment.amount),
+    method: payment.method,
+    note: payment.note,
+  }
+}
+
+pub fn PaymentEntry.payment(self) -> Payment {
+  claim if succeeds { result.method == @method }
+
+  Payment { amount: typed.amount(@amount, :amount), method: @method, note: @note.trim() }
+}
+
+test "a payment that's opened and saved again is the same" (entered: Payment) {
+  saved = Payment { ..entered, note: entered.note.trim() }
+  expect PaymentEntry.from_payment(saved).payment() == saved
+}
