@@ -1,6 +1,6 @@
 // What has been typed about a conversion.
-import ../rules/item { Conversion, gold_bought_by }
-import ../rules/units { Grams, Weight }
+import ../rules/item { Conversion, Item, gold_bought_by }
+import ../rules/units { Grams, Rate, Weight }
 import ../wording/figures
 import ./typed { Problem }
 
@@ -16,6 +16,14 @@ pub fn ConversionEntry.from_conversion(agreed: Conversion) -> ConversionEntry {
   ConversionEntry { portion: "{agreed.fine}", rate: figures.for_field(agreed.rate) }
 }
 
+// What the form opens with. The day's `price` is offered only for a new conversion.
+pub fn ConversionEntry.opened(saved: Item?, price: Rate?) -> ConversionEntry {
+  claim if saved is some(:conversion(agreed)) { result == ConversionEntry.from_conversion(agreed) }
+
+  if saved is some(:conversion(agreed)) { return ConversionEntry.from_conversion(agreed) }
+  ConversionEntry { rate: price.map(rate => figures.for_field(rate)) else "" }
+}
+
 fn ConversionEntry.fine(self) -> Weight {
   if @measure is :grams { return typed.weight(@portion, :fine) }
   bought = gold_bought_by(typed.amount(@portion, :fine), typed.rate(@rate, :rate))
@@ -25,6 +33,15 @@ fn ConversionEntry.fine(self) -> Weight {
 
 // Whoever owes the gold `balance` is the one who pays for the portion.
 pub fn ConversionEntry.conversion(self, balance: Grams) -> Conversion {
+  // The rate is the one in its field, whatever is typed for the portion.
+  claim if succeeds {
+    typed.rate(@rate, :rate) returns rate and result.rate == rate
+  }
+
+  claim if succeeds {
+    result.fine <= if result.payer is :customer { balance } else { -balance }
+  }
+
   if balance == 0 {
     fail Problem { field: :fine, message: "No gold is outstanding on this bill." }
   }
@@ -43,7 +60,14 @@ pub fn ConversionEntry.conversion(self, balance: Grams) -> Conversion {
 
 test "a conversion that's opened and saved again keeps its weight and its rate" (
   agreed: Conversion,
+  price: Rate?,
 ) {
   balance = if agreed.payer is :customer { agreed.fine } else { -agreed.fine }
-  expect ConversionEntry.from_conversion(agreed).conversion(balance) == agreed
+  expect ConversionEntry.opened(:conversion(agreed), price).conversion(balance) == agreed
+}
+
+test "a new conversion is at the day's price, and has no rate if there's none" (price: Rate) {
+  offered = ConversionEntry { ..ConversionEntry.opened(none, price), portion: "1" }
+  expect offered.conversion(5) == Conversion { fine: 1, rate: price, payer: :customer }
+  expect ConversionEntry.opened(none, none).rate == ""
 }

@@ -3,16 +3,11 @@ import ../entry/conversion_entry { ConversionEntry, Measure }
 import ../entry/typed { Problem }
 import ../rules/bill { Balance }
 import ../rules/item { Item }
-import ../rules/units { Grams, Rate }
+import ../rules/units { Grams }
 import ../state/day_price
 import ../wording/figures
 import ./line_dialog { BeforeAndAfter, LineDialog, Reading, Target }
 import ./parts { NumberField }
-
-fn entry_for(saved: Item?, price: Rate?) -> ConversionEntry {
-  if saved is some(:conversion(agreed)) { return ConversionEntry.from_conversion(agreed) }
-  ConversionEntry { rate: price.map(rate => figures.for_field(rate)) else "" }
-}
 
 fn reading_of(entry: ConversionEntry, balance: Grams) -> Reading {
   Reading.ready(:conversion(entry.conversion(balance))) catch problem { :unready(problem) }
@@ -20,7 +15,7 @@ fn reading_of(entry: ConversionEntry, balance: Grams) -> Reading {
 
 // `rest` is the bill's balance without this line.
 pub view ConversionForm(target: Target, rest: Balance, on.close) {
-  var entry = entry_for(target.saved, day_price.today)
+  var entry = ConversionEntry.opened(target.saved, day_price.today)
   var problem: Problem? = none
   live reading = reading_of(@entry, rest.gold)
 

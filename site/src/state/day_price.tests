@@ -1,4 +1,4 @@
-import test_tabs { BrowserTab, css, open_tab, wait }
+import test_tabs { BrowserTab, css, open_blank_tab, open_tab, wait }
 import ../clerk { add_line, closing, fill, sample_closing }
 
 with test_tabs
@@ -32,6 +32,52 @@ test "a price that another tab sets doesn't move the rate in an open form" {
   tab.click("Convert gold")
   enter_price(other, "160000")
   expect tab.value("Agreed rate") == "1,50,000"
+}
+
+type PriceMove = rises | falls | is_cleared | lapses
+
+fn move_price(tab: BrowserTab, move: PriceMove) {
+  match move {
+    :rises => enter_price(tab, "199999.99")
+    :falls => enter_price(tab, "90000")
+    :is_cleared => enter_price(tab, "")
+    :lapses => wait(24h)
+  }
+}
+
+test "an agreed rate outlasts any move in the price, before its form is opened or while it's open" {
+  set_time_limit(120s)
+  move = each(PriceMove.rises, :falls, :is_cleared, :lapses)
+  is_open_first = each(true, false)
+  (tab, other) = (open_tab("/"), open_tab("/"))
+  enter_price(other, "150000")
+  add_line(tab, "Convert gold", [("Fine gold to convert", "5"), ("Agreed rate", "140000.50")])
+
+  if not is_open_first { move_price(other, move) }
+  tab.click("Change 5.000 g at ₹1,40,000.50 per 10 g")
+  if is_open_first { move_price(other, move) }
+
+  // None of the form's other controls may bring the day's price in.
+  fill(tab, [("Measured in", "rupees' worth"), ("Fine gold to convert", "1000")])
+  for share in ["A quarter", "All 25.112 g", "Half"] { tab.click(share) }
+  tab.click("Save")
+  expect tab.texts(css("[data-section=conversions] .title")) == [
+    "20.000 g at ₹1,41,800 per 10 g",
+    "10.000 g at ₹1,42,250 per 10 g",
+    "12.556 g at ₹1,40,000.50 per 10 g",
+  ]
+  expect closing(other) == ["12.556 g", "₹3,44,842.63"]
+}
+
+test "today's price lapses at midnight in Mumbai" {
+  tab = open_blank_tab()
+  tab.set_time_zone("Asia/Kolkata")
+  tab.visit("/")  // It's 14:30 there.
+  enter_price(tab, "150000")
+  wait(9h + 28m)
+  expect tab.value("Today's price") == "1,50,000"
+  wait(3m)
+  expect tab.value("Today's price") == ""
 }
 
 test "yesterday's price isn't offered as today's" {
