@@ -58,6 +58,29 @@ pub fn ConversionEntry.conversion(self, balance: Grams) -> Conversion {
   }
 }
 
+// Whatever the day's price is, and whatever portion is typed, a saved conversion keeps its rate
+// unless the clerk types over that too.
+pub proof fn an_agreed_rate_is_kept(
+  agreed: Conversion,
+  price: Rate?,
+  edited: ConversionEntry,
+  balance: Grams,
+) {
+  require edited.rate == ConversionEntry.opened(:conversion(agreed), price).rate
+  claim if edited.conversion(balance) returns saved { saved.rate == agreed.rate }
+
+  typed.a_rate_reads_back(agreed.rate, :rate)
+}
+
+// If nothing is typed, it's taken just as it was, so long as its gold is still owed.
+pub proof fn an_untouched_conversion_is_the_same(agreed: Conversion, price: Rate?, balance: Grams) {
+  require agreed.fine <= if agreed.payer is :customer { balance } else { -balance }
+  claim ConversionEntry.opened(:conversion(agreed), price).conversion(balance) == agreed
+
+  typed.a_rate_reads_back(agreed.rate, :rate)
+  typed.a_weight_reads_back(agreed.fine, :fine)
+}
+
 test "a conversion that's opened and saved again keeps its weight and its rate" (
   agreed: Conversion,
   price: Rate?,

@@ -21,6 +21,13 @@ pub fn PaymentEntry.payment(self) -> Payment {
   Payment { amount: typed.amount(@amount, :amount), method: @method, note: @note.trim() }
 }
 
+pub proof fn an_untouched_payment_is_the_same(saved: Payment) {
+  spec again = PaymentEntry.from_payment(saved).payment()
+  claim again.amount == saved.amount and again.method == saved.method
+
+  typed.an_amount_reads_back(saved.amount, :amount)
+}
+
 test "a payment that's opened and saved again is the same" (entered: Payment) {
   saved = Payment { ..entered, note: entered.note.trim() }
   expect PaymentEntry.from_payment(saved).payment() == saved

@@ -5,6 +5,8 @@ import ../rules/units {
 }
 import ../wording/figures
 
+part proofs/typed
+
 pub type Field =
   | customer
   | date
@@ -43,9 +45,9 @@ fn plain<D: Decimal>(text: Str) -> D? {
 // Commas have to mark lakhs or thousands, so that "12,50" isn't taken for 1,250.
 fn money(text: Str) -> Rupees? {
   written = text.replace("₹", "")
-  number = try plain<Rupees>(written.replace(",", ""))
   (whole, paise) = written.trim().cut('.')
-  if (paise else "").has(',') { return none }
+  if whole.is_empty() and paise is none { return none }
+  number = try plain<Rupees>("{whole.replace(",", "")}.{paise else "00"}")
   rupees = number.units / 100
   if whole.has(',') and whole != figures.in_lakhs(rupees) and whole != rupees.with_commas() {
     return none

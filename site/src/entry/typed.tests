@@ -47,6 +47,12 @@ test "rupees may have commas, but only where they belong" {
   expect price(" ", :making) == 0
 }
 
+test "paise may be left out or cut short, but there has to be a digit" {
+  expect amount(each("5", "5.", "5.0", "5.00"), :amount) == 5
+  expect amount(each(".5", "0.50"), :amount) == 0.5
+  expect price(each("₹", ".", ",", "5.0.0", "5 .50"), :making) fails Problem { .. }
+}
+
 test "each field takes its limit, and nothing beyond" {
   expect weight("100000", :gross) == 100_000
   expect carats("100000", :stone_weight(0)) == 100_000

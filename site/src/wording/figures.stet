@@ -2,6 +2,8 @@
 import time
 import ../rules/units { Grams, Rupees }
 
+part proofs/figures
+
 const month_names = "Jan Feb Mar Apr May Jun Jul Aug Sep Oct Nov Dec".words().list()
 
 const small_numbers: List<Text> = [
@@ -23,15 +25,25 @@ fn sign(units: Int) -> Str {
 
 pub fn grams(weight: Grams) -> Text { "{sign(weight.units)}{weight.abs()} g" }
 
+pub spec fn without_commas(text: [u8]) -> [u8] { text.filter(byte => byte != ',') }
+
 // The last three digits are one group, and the rest go in pairs, as in 1,23,45,678.
 pub fn in_lakhs(number: Int) -> Text {
+  claim if number >= 0 { without_commas(result) == decimal(number) }
+
+  proof digits_have_no_comma(number)
   if number < 1000 { return "{number}" }
+  proof last_three_digits(number)
   var text = (number % 1000).zero_pad(3), rest = number / 1000
   while rest >= 100 {
+    invariant rest > 0 and decimal(rest) + without_commas(text) == decimal(number)
+
+    proof last_two_digits(rest)
     text = "{(rest % 100).zero_pad(2)},{text}"
     rest /= 100
   }
 
+  proof digits_have_no_comma(rest)
   "{rest},{text}"
 }
 
@@ -44,7 +56,11 @@ pub fn rupees(amount: Rupees) -> Text {
 pub fn price(amount: Rupees) -> Text { rupees(amount).replace(".00", "") }
 
 // A field shows its own ₹.
-pub fn for_field(amount: Rupees) -> Text { price(amount).replace("₹", "") }
+pub fn for_field(amount: Rupees) -> Text {
+  paise = amount.units.abs()
+  whole = "{sign(amount.units)}{in_lakhs(paise / 100)}"
+  if paise % 100 == 0 { whole } else { "{whole}.{(paise % 100).zero_pad(2)}" }
+}
 
 // What the sign of a balance means, given its milligrams or its paise.
 pub fn who_owes(units: Int) -> Str {

@@ -23,3 +23,8 @@ test "balances are spelled out" {
   expect grams_in_words(21.105) == "twenty-one grams and one hundred five milligrams"
   expect grams_in_words(-1) == "one gram"
 }
+
+test "a field has a price as it's printed, less the ₹" (paise: i32) {
+  amount = Rupees.units(Int(paise) * each(1, 100))
+  expect for_field(amount) == price(amount).replace("₹", "")
+}

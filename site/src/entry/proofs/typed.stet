@@ -1,0 +1,52 @@
+// Proves that a figure which is put in a field is read back as it was.
+part of typed
+
+pub proof fn a_weight_reads_back(shown: Weight, field: Field) {
+  claim weight("{shown}", field) == shown
+}
+
+pub proof fn a_rate_reads_back(shown: Rate, field: Field) {
+  claim rate(figures.for_field(shown), field) == shown
+
+  money_reads_back(figures.for_field(shown), shown)
+}
+
+pub proof fn an_amount_reads_back(shown: Amount, field: Field) {
+  claim amount(figures.for_field(shown), field) == shown
+
+  money_reads_back(figures.for_field(shown), shown)
+}
+
+proof fn money_reads_back(text: Str, shown: Amount) {
+  require text == figures.for_field(shown)
+  claim money(text) == shown
+
+  spec whole = figures.in_lakhs(shown.units / 100)
+  spec paise = zero_padded(shown.units % 100, 2)
+  number_reads_back(shown.units % 100, 2)
+  has_only_digits_and_commas(whole, shown.units / 100)
+  prove text.bytes == if shown.units % 100 == 0 { whole.bytes } else { whole.bytes + ['.'] + paise }
+  needs_no_tidying(text)
+  cut_join(whole, '.', paise)
+  commas_are_dropped(whole)
+  is_plain("{whole.replace(",", "")}.{(shown.units % 100).zero_pad(2)}", shown)
+}
+
+proof fn has_only_digits_and_commas(text: [u8], number: Int) {
+  require number >= 0 and figures.without_commas(text) == decimal(number)
+  claim text.size > 0 and every byte in text { byte is '0'..='9' | ',' }
+}
+
+proof fn needs_no_tidying(text: [u8]) {
+  require every byte in text { byte is '0'..='9' | '.' | ',' }
+  claim text.replace("₹", "") == text and text.trim() == text
+}
+
+proof fn commas_are_dropped(text: [u8]) {
+  claim text.replace(",", "") == figures.without_commas(text)
+}
+
+proof fn is_plain(text: Str, number: Amount) {
+  require text == fixed_point_text(number.units, 2)
+  claim plain<Rupees>(text) == number
+}
