@@ -31,3 +31,10 @@ pub fn choose(tab: BrowserTab, item: Str) {
   tab.click("More")
   tab.click(item)
 }
+
+pub fn offer_backup(tab: BrowserTab, text: Str) {
+  tab.click("All bills")
+  tab.click("Restore")
+  tab.add_file("bills.json", "application/json", text.bytes)
+  tab.type(css("input[type=file]"), "bills.json")
+}

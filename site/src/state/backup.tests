@@ -1,5 +1,5 @@
 import test_tabs { BrowserTab, css, open_tab }
-import ../clerk { start_bill }
+import ../clerk { offer_backup, start_bill }
 
 with test_tabs
 
@@ -12,13 +12,6 @@ fn backup_of_two_bills() -> Text {
   tab.downloads()[0].text()
 }
 
-fn offer(tab: BrowserTab, text: Str) {
-  tab.click("All bills")
-  tab.click("Restore")
-  tab.add_file("bills.json", "application/json", text.bytes)
-  tab.type(css("input[type=file]"), "bills.json")
-}
-
 fn customers(tab: BrowserTab) -> List<Text> { tab.texts(css("td[data-label=Customer]")) }
 
 test "a backup replaces another browser's bills, once the clerk agrees" {
@@ -26,11 +19,11 @@ test "a backup replaces another browser's bills, once the clerk agrees" {
   text = backup_of_two_bills()
   tab = open_tab("/")
   start_bill(tab, [("Customer", "Shah")])
-  offer(tab, text)
+  offer_backup(tab, text)
   tab.press("escape")
   expect customers(tab) == ["Shah", "Mehta Jewellers, Dadar"]
 
-  offer(tab, text)
+  offer_backup(tab, text)
   tab.click("Replace")
   tab.reload()
   expect customers(tab) == ["Mehta Jewellers, Dadar", "Mehta Jewellers, Dadar"]
@@ -39,7 +32,7 @@ test "a backup replaces another browser's bills, once the clerk agrees" {
 test "a backup that's cut short, or has lost a milligram between two bills, is refused" {
   text = backup_of_two_bills()
   tab = open_tab("/")
-  offer(tab, if each(true, false) { text[..100] } else { text.replace("25.112", "25.111") })
+  offer_backup(tab, if each(true, false) { text[..100] } else { text.replace("25.112", "25.111") })
   expect tab.has_text(css(".toast"), "is damaged") and customers(tab).size == 1
 }
 
@@ -48,7 +41,7 @@ test "Undo can't go back past a restore" {
   clerk.add_line(tab, "Add payment", [("Amount", "1")])
   tab.click("All bills")
   tab.click("Back up")
-  offer(tab, tab.downloads()[0].text())
+  offer_backup(tab, tab.downloads()[0].text())
   tab.click("Replace")
   tab.click("Mehta Jewellers, Dadar")
   expect tab.is_disabled("Undo")

@@ -17,7 +17,9 @@ pub data BillId { account: Text, number: Int }
 
 pub fn BillId.address(self) -> Href { "/?account={@account}&bill={@number}" }
 
-live store = storage.records<Account>("accounts", on.outside_change: @history.clear())
+// The store's own notice of a failed save stays away once it's dismissed, however many more fail.
+// So `storage_problem` says it instead.
+live store = storage.records<Account>("accounts", shows_notice: false, on.outside_change: @history.clear())
 live has_visited = storage.slot("has-visited", false)
 
 // The earlier versions of the account that was last changed. They're forgotten whenever a bill is
@@ -60,6 +62,8 @@ pub fn key_for(customer: Str) -> Text? {
 
 pub live storage_problem: Text? = if @store.is_unavailable {
   "This browser won't let the page save anything, so bills will be lost when it's closed."
+} else if @store.has_failed {
+  "Your latest changes couldn't be saved, and will be lost if this tab is closed. Back up from All bills, and free some space on this device. The next change will try again."
 } else if not @store.unreadable.is_empty() {
   "{@store.unreadable.size.with_noun("saved account", "saved accounts")} couldn't be read, so some bills are missing."
 } else {

@@ -28,7 +28,9 @@ nav { display: flex; gap: 0.5rem }
 .on-cloth { color: inherit; background: #ffffff1f }
 .on-cloth:hover { background: #ffffff33 }
 :is(.on-cloth, .wordmark):focus-visible { outline-color: var(--gold) }
-.alert { margin: 1rem }
+
+/* A save can fail while the clerk is at the foot of a long bill. */
+.alert { position: sticky; top: 0.5rem; z-index: 5; margin: 1rem }
 
 /* On a phone, the two buttons are just icons beside the name, and the price has the second row. */
 @media (width < 50rem) {

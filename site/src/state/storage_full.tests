@@ -1,0 +1,91 @@
+// What the clerk sees, and what's kept, when the browser has no room to save.
+import test_tabs { BrowserTab, css, open_tab }
+import ../clerk { add_line, choose, closing, complaints, sample_closing }
+
+with test_tabs
+
+fn is_warned(tab: BrowserTab) -> Bool {
+  tab.count(css("[role=alert]"), showing: "couldn't be saved") > 0
+}
+
+fn pay(tab: BrowserTab, amount: Str) { add_line(tab, "Add payment", [("Amount", amount)]) }
+
+test "the clerk is told for as long as an entry is unsaved, and a later save catches up" {
+  set_time_limit(120s)
+  tab = open_tab("/")
+  tab.set_storage_full(true)
+  expect not is_warned(tab)
+  pay(tab, "50")
+  expect is_warned(tab) and closing(open_tab("/")) == sample_closing
+
+  // A notice that could be dismissed wouldn't come back for the next entry.
+  expect not tab.is_visible("Dismiss")
+  pay(tab, "8")
+  tab.click("All bills")
+  expect is_warned(tab)
+
+  tab.set_storage_full(false)
+  clerk.start_bill(tab, [("Customer", "Shah")])
+  expect not is_warned(tab)
+  expect closing(open_tab("/?account=sample&bill=1")) == ["25.112 g", "₹1,69,000.00"]
+}
+
+test "a new bill, a deletion and an undo are each reported if they aren't saved" {
+  set_time_limit(120s)
+  tab = open_tab("/")
+  clerk.start_bill(tab, [("Customer", "Mehta Jewellers, Dadar")])
+  pay(tab, "58")
+  tab.set_storage_full(true)
+  button = each("Start the bill", "Delete", "Undo")
+  if button == "Start the bill" { choose(tab, "Carry forward to a new bill") }
+  if button == "Delete" { choose(tab, "Delete this bill") }
+  tab.click(button)
+  expect is_warned(tab)
+}
+
+test "deleting a customer's only bill needs no room" {
+  tab = open_tab("/")
+  tab.set_storage_full(true)
+  tab.click("Delete it")
+  tab.click("Delete")
+  expect not is_warned(tab) and open_tab("/").is_visible("No bills yet")
+}
+
+test "the warning is in view at the foot of a long bill" {
+  set_time_limit(120s)
+  tab = open_tab("/")
+  tab.resize(each(360, 1280), 500)
+  tab.set_storage_full(true)
+  pay(tab, "58")
+  expect tab.bounding_box(css(".sheet")).y < 0.0
+  warning = tab.bounding_box(css("p.alert"))
+  expect warning.y >= 0.0 and warning.y + warning.height <= 500.0
+}
+
+test "a backup rescues an entry that couldn't be saved" {
+  set_time_limit(120s)
+  tab = open_tab("/")
+  tab.set_storage_full(true)
+  pay(tab, "58")
+  tab.click("All bills")
+  tab.click("Back up")
+
+  elsewhere = open_tab("/", browser: "another computer")
+  clerk.offer_backup(elsewhere, tab.downloads()[0].text())
+  elsewhere.click("Replace")
+  expect elsewhere.texts(css("td[data-label=Rupees]")) == ["₹1,69,000.00"]
+}
+
+test "a restore that can't be saved says so, and leaves the saved bills whole" {
+  set_time_limit(120s)
+  tab = open_tab("/")
+  tab.click("All bills")
+  tab.click("Back up")
+  clerk.start_bill(tab, [("Customer", "Shah")])
+  tab.set_storage_full(true)
+  clerk.offer_backup(tab, tab.downloads()[0].text())
+  tab.click("Replace")
+  expect is_warned(tab)
+  tab.reload()
+  expect tab.texts(css("td[data-label=Customer]")) == ["Shah", "Mehta Jewellers, Dadar"]
+}
