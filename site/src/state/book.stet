@@ -19,13 +19,26 @@ pub fn BillId.address(self) -> Href { "/?account={@account}&bill={@number}" }
 
 // The store's own notice of a failed save stays away once it's dismissed, however many more fail.
 // So `storage_problem` says it instead.
-live store = storage.records<Account>("accounts", shows_notice: false, on.outside_change: @history.clear())
+live store =
+  storage.records<Account>("accounts", shows_notice: false, on.outside_change: @history.clear())
+
 live has_visited = storage.slot("has-visited", false)
 
 // The earlier versions of the account that was last changed. They're forgotten whenever a bill is
 // started or deleted, or another tab saves, since going back would then erase that work.
 var history = undo.History<Account>.new(max_steps: 100)
 var last_changed: BillId? = none
+
+// A tab keeps its own version of an account that it couldn't save, and stores that at its next
+// change. If another tab has saved meanwhile, that could erase its work, so this one takes no more.
+var is_overtaken = false
+live other_tabs = storage.watch("accounts/", on.outside_change: hear_another_tab())
+
+fn hear_another_tab() {
+  if not @store.has_failed { return }
+  @is_overtaken = true
+  @history.clear()
+}
 
 pub live is_loading = @store.is_loading
 pub live accounts = @store.all
@@ -62,12 +75,19 @@ pub fn key_for(customer: Str) -> Text? {
 
 pub live storage_problem: Text? = if @store.is_unavailable {
   "This browser won't let the page save anything, so bills will be lost when it's closed."
+} else if @is_overtaken {
+  overtaken.message
 } else if @store.has_failed {
   "Your latest changes couldn't be saved, and will be lost if this tab is closed. Back up from All bills, and free some space on this device. The next change will try again."
 } else if not @store.unreadable.is_empty() {
   "{@store.unreadable.size.with_noun("saved account", "saved accounts")} couldn't be read, so some bills are missing."
 } else {
   none
+}
+
+const overtaken = Problem {
+  field: none,
+  message: "This tab's latest changes couldn't be saved, and another tab has saved since. Note them down, reload this tab, and enter them again.",
 }
 
 const out_of_date = Problem {
@@ -84,6 +104,7 @@ fn settled_twice(refusal: Overconverted) -> Problem {
 }
 
 pub fn change(id: BillId, wanted: Change) {
+  if @is_overtaken { fail overtaken }
   if wanted is :set_heading(heading) and (key_for(heading.customer) else id.account) != id.account {
     fail Problem { field: :customer, message: "Another customer has that name." }
   }
@@ -121,6 +142,7 @@ pub fn redo_change(id: BillId) {
 
 // A customer who has had a bill before gets its balances, whatever the heading says.
 pub fn start_bill(heading: Heading) -> BillId {
+  if @is_overtaken { fail overtaken }
   key = key_for(heading.customer) else "{page.uuid()}"
   number = (@newest?.number else 0) + 1
   @history.clear()
@@ -134,6 +156,7 @@ pub fn start_bill(heading: Heading) -> BillId {
 }
 
 pub fn delete_bill(id: BillId) {
+  if @is_overtaken { fail overtaken }
   account = @accounts.get(id.account) else fail out_of_date
   left = account.without(id.number) catch _ { fail out_of_date }
   @history.clear()
@@ -144,6 +167,7 @@ pub fn delete_bill(id: BillId) {
 }
 
 pub fn replace_all(restored: Map<Text, Account>) {
+  @is_overtaken = false
   @history.clear()
   for key in @accounts.keys() { @store.remove(key) }
   for key, account in restored { @store.set(key, account) }

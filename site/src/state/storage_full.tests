@@ -89,3 +89,44 @@ test "a restore that can't be saved says so, and leaves the saved bills whole" {
   tab.reload()
   expect tab.texts(css("td[data-label=Customer]")) == ["Shah", "Mehta Jewellers, Dadar"]
 }
+
+test "a tab with an unsaved entry never erases what another tab has settled since" {
+  set_time_limit(120s)
+  (first, second) = (open_tab("/"), open_tab("/"))
+  first.set_storage_full(true)
+  pay(first, "58")
+  first.set_storage_full(false)
+  add_line(second, "Add old gold", [("Gross weight", "25"), ("Purity", "100")])
+
+  pay(first, "1000")
+  expect closing(second) == ["0.112 g", "₹1,69,058.00"]
+  expect complaints(first)[0].contains("another tab has saved since")
+  first.click("Cancel")
+  expect is_warned(first) and first.is_disabled("Undo")
+
+  clerk.start_bill(first, [("Customer", "Shah")])
+  first.click("Cancel")
+  choose(first, "Delete this bill")
+  first.click("Delete")
+
+  first.reload()
+  pay(first, "58")
+  for tab in [first, second] {
+    expect closing(tab) == ["0.112 g", "₹1,69,000.00"] and not is_warned(tab)
+  }
+}
+
+test "an unsaved entry can still be saved after the clerk has only looked at another tab" {
+  set_time_limit(120s)
+  tab = open_tab("/")
+  tab.set_storage_full(true)
+  pay(tab, "50")
+  tab.hide()
+  tab.set_storage_full(false)
+  other = open_tab("/")
+  clerk.fill(other, [("Today's price", "150000")])
+  other.press("enter")
+  tab.show()
+  pay(tab, "8")
+  expect closing(other) == ["25.112 g", "₹1,69,000.00"] and not is_warned(tab)
+}
