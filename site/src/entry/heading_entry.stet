@@ -4,7 +4,7 @@ import unicode
 import ../rules/account { Heading }
 import ../rules/bill { Balance }
 import ../rules/item { Party }
-import ../rules/units { Grams, Rupees }
+import ../rules/units { Amount, Grams, Rupees, Weight }
 import ../wording/figures
 import ./typed { Problem }
 
@@ -49,4 +49,14 @@ pub fn HeadingEntry.heading(self, carried: Balance?) -> Heading {
 
   date = @date else fail Problem { field: :date, message: "Enter the bill's date." }
   Heading { customer, date, opening: carried else @opening() }
+}
+
+test "a heading that's opened and saved again is the same" (
+  gold: Weight,
+  rupees: Amount,
+  date: time.Date,
+) {
+  opening = Balance { gold: gold * each(-1, 0, 1), rupees: rupees * each(-1, 0, 1) }
+  heading = Heading { customer: "Shah", date, opening }
+  expect HeadingEntry.from_heading(heading).heading(none) == heading
 }

@@ -1,6 +1,6 @@
 // What has been typed about an ornament or some old gold, and the piece that it describes.
 import ../rules/piece { Basis, Charge, Ornament, Piece, Stone, weight_of }
-import ../rules/units { Price }
+import ../rules/units { Carats, Grams, Price }
 import ../wording/figures
 import ./typed { Problem }
 
@@ -31,7 +31,16 @@ fn name_or(name: Str, fallback: Str) -> Text {
   if name.is_blank() { fallback } else { name.trim() }
 }
 
+spec fn StoneEntry.weighs(self, stone: Stone) -> Bool {
+  match stone.weight {
+    :carats(carats) => @unit is :carats and Carats.read(@weight.trim()) == carats
+    :grams(grams) => @unit is :grams and Grams.read(@weight.trim()) == grams
+  }
+}
+
 fn StoneEntry.stone(self) -> Stone {
+  claim if succeeds { @weighs(result) }
+
   Stone {
     name: name_or(@name, "Stones"),
     weight: match @unit {
@@ -43,6 +52,12 @@ fn StoneEntry.stone(self) -> Stone {
 }
 
 pub fn PieceEntry.piece(self, unnamed: Str) -> Piece {
+  // A stone that was left out, or read in the wrong unit, would be weighed as gold.
+  claim if succeeds {
+    result.stones.size == @stones.size
+      and every i, entry in @stones { entry.weighs(result.stones[i]) }
+  }
+
   gross = typed.weight(@gross, :gross)
   purity = typed.purity(@purity)
   stones = @stones.map(entry => entry.stone())

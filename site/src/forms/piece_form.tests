@@ -88,3 +88,14 @@ test "stones in old gold come off its weight, and their price is credited in rup
   tab.click("Save")
   expect closing(tab) == ["25.510 g", "₹1,68,158.00"]
 }
+
+test "a piece that's opened and saved untouched is the same, and leaves nothing to undo" {
+  set_time_limit(120s)
+  tab = open_tab("/")
+  before = tab.texts(css(".sheet"))
+  for name in ["Temple necklace", "Diamond ring", "Old bangles"] {
+    tab.click("Change {name}")
+    tab.click("Save")
+    expect tab.texts(css(".sheet")) == before and tab.is_disabled("Undo")
+  }
+}
