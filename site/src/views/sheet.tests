@@ -58,3 +58,25 @@ test "a closed bill says where its balances went, on the sheet and in a message"
   choose(tab, "Copy as a message")
   expect tab.is_visible(note) and (tab.copied() else "").ends_with(note)
 }
+
+test "each balance says who owes it, when one is the shop's and the other the customer's" {
+  set_time_limit(120s)
+  tab = open_tab("/")
+  clerk.start_bill(tab, [
+    ("Customer", "Shah"), ("Opening fine gold", "3"), ("Who owes the gold", "shop owes"),
+    ("Opening rupees", "10042"),
+  ])
+  clerk.add_line(tab, "Convert gold", [("Fine gold to convert", "1"), ("Agreed rate", "100000")])
+  expect tab.is_visible("The shop pays for gold in the customer's credit")
+
+  balances: List<Text> = ["Fine gold · Shop owes", "2.000 g", "Rupees · Customer owes", "₹42.00"]
+  expect tab.texts(css(".balance :is(.caption, strong)")) == balances
+  expect tab.texts(css("aside header > *")) == balances
+  choose(tab, "Copy as a message")
+  expect (tab.copied() else "").ends_with(
+    "Fine gold · Shop owes: 2.000 g\nRupees · Customer owes: ₹42.00"
+  )
+
+  tab.resize(360, 740)
+  expect tab.texts(css(".strip p > *")) == ["Shop owes", "2.000 g", "Customer owes", "₹42.00"]
+}

@@ -28,3 +28,41 @@ test "a field has a price as it's printed, less the ₹" (paise: i32) {
   amount = Rupees.units(Int(paise) * each(1, 100))
   expect for_field(amount) == price(amount).replace("₹", "")
 }
+
+// Reads words as a customer would. It has its own spelling of each, apart from the code's.
+fn value_of(words: Str) -> Int {
+  ones = "zero one two three four five six seven eight nine".words().list()
+  teens =
+    "ten eleven twelve thirteen fourteen fifteen sixteen seventeen eighteen nineteen".words().list()
+  twenty_up = "twenty thirty forty fifty sixty seventy eighty ninety".words().list()
+  var total = 0, group = 0
+  for word in words.replace("-", " ").words() {
+    if ones.find(word) is some(at) { group += at }
+    if teens.find(word) is some(at) { group += 10 + at }
+    if twenty_up.find(word) is some(at) { group += 20 + 10 * at }
+    (total, group) = match word {
+      "hundred" => (total + group * 100, 0)
+      "thousand" => (total + group * 1000, 0)
+      "lakh" => (total + group * 100_000, 0)
+      "crore" => ((total + group) * 10_000_000, 0)
+      else => (total, group)
+    }
+  }
+
+  total + group
+}
+
+test "a balance in words is the same as in figures" (large: u32) {
+  for number in 0..=100 {
+    expect value_of(rupees_in_words(Rupees.units(number * 100))) == number
+  }
+
+  expect value_of(rupees_in_words(Rupees.units(Int(large) * 100))) == large
+  expect value_of(grams_in_words(Grams.units(Int(large) * 1000))) == large
+}
+
+test who_owes {
+  1  => "Customer owes"
+  0  => "Settled"
+  -1 => "Shop owes"
+}
