@@ -159,3 +159,26 @@ test "Undo never brings in another customer's bill, or one that was deleted" {
   clerk.start_bill(tab, [("Customer", sample_customer)])
   expect tab.is_visible("Bill 3") and tab.is_disabled("Undo")
 }
+
+test "a yes doesn't delete a bill that another tab has carried forward meanwhile" {
+  set_time_limit(120s)
+  (first, second) = (open_tab("/"), open_tab("/"))
+  choose(first, "Delete this bill")
+  clerk.start_bill(second, [("Customer", sample_customer)])
+  first.click("Delete")
+  expect first.has_text(css(".toast"), out_of_date.message)
+  expect second.is_visible("Brought from bill 1") and closing(second) == sample_closing
+}
+
+test "deleting a customer's only bill leaves the others, and a new one follows the highest" {
+  set_time_limit(120s)
+  tab = open_tab("/")
+  for name in ["Shah", "Zaveri", sample_customer] { clerk.start_bill(tab, [("Customer", name)]) }
+  tab.click("All bills")
+  tab.click("Shah")
+  choose(tab, "Delete this bill")
+  tab.click("Delete")
+  clerk.start_bill(tab, [("Customer", "Parekh")])
+  tab.visit("/?show=all")
+  expect tab.texts(css("td[data-label=Bill]")) == ["5", "4", "3", "1"]
+}
