@@ -78,7 +78,6 @@ pub proof fn an_untouched_conversion_is_the_same(agreed: Conversion, price: Rate
   claim ConversionEntry.opened(:conversion(agreed), price).conversion(balance) == agreed
 
   typed.a_rate_reads_back(agreed.rate, :rate)
-  typed.a_weight_reads_back(agreed.fine, :fine)
 }
 
 test "a conversion that's opened and saved again keeps its weight and its rate" (

@@ -142,7 +142,6 @@ pub proof fn every_line_is_counted_once(account: Account, last: Int) {
   claim account.bills[last].closing().gold.units == opening.gold.units + bills.sum(gold_on)
   claim account.bills[last].closing().rupees.units == opening.rupees.units + bills.sum(rupees_on)
 
-  prove identical(bills, account.bills[..last] + [account.bills[last]])
   opens_with_every_earlier_line(account, last)
 }
 
@@ -153,11 +152,7 @@ proof fn opens_with_every_earlier_line(account: Account, at: Int) {
   claim bills[at].opening.gold.units == bills[0].opening.gold.units + bills[..at].sum(gold_on)
   claim bills[at].opening.rupees.units == bills[0].opening.rupees.units + bills[..at].sum(rupees_on)
 
-  if at > 0 {
-    opens_with_every_earlier_line(account, at - 1)
-    prove bills[at - 1].closes_at(bills[at].opening)
-    prove identical(bills[..at], bills[..at - 1] + [bills[at - 1]])
-  }
+  if at > 0 { opens_with_every_earlier_line(account, at - 1) }
 }
 
 // A saved account is read only if each of its bills follows on from the one before.

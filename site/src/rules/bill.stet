@@ -140,10 +140,6 @@ pub fn Bill.remove(edit self, id: Str) {
 
   var items = copy @items
   items.retain((other, _) => other != id)
-  prove identical(
-    SpecMap.of(items).entry_list(),
-    SpecMap.of(@items).entry_list().filter(line => line.key != id),
-  )
   refuse_overconversion(@opening, items)
   @items = items
 }

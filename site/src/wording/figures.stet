@@ -31,7 +31,6 @@ pub spec fn without_commas(text: [u8]) -> [u8] { text.filter(byte => byte != ','
 pub fn in_lakhs(number: Int) -> Text {
   claim if number >= 0 { without_commas(result) == decimal(number) }
 
-  proof digits_have_no_comma(number)
   if number < 1000 { return "{number}" }
   proof last_three_digits(number)
   var text = (number % 1000).zero_pad(3), rest = number / 1000

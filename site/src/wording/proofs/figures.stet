@@ -21,12 +21,9 @@ proof fn last_three_digits(number: Int) {
   last_two_digits(number)
   three_digits(number % 1000)
   prove number % 1000 / 100 == number / 100 % 10 and number % 1000 % 100 == number % 100
-  prove decimal(number / 100) == decimal(number / 1000) + decimal(number / 100 % 10)
 }
 
 proof fn three_digits(number: Int) {
   require 0 <= number < 1000
   claim zero_padded(number, 3) == decimal(number / 100) + zero_padded(number % 100, 2)
-
-  if number >= 100 { last_two_digits(number) }
 }
