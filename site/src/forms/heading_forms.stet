@@ -4,7 +4,7 @@ import text_search
 import widgets/combobox
 import ../entry/heading_entry { HeadingEntry }
 import ../entry/typed { Problem }
-import ../rules/account { Account, Heading }
+import ../rules/account { Account }
 import ../rules/bill { Balance, Bill }
 import ../rules/item { Party }
 import ../state/book { BillId }
@@ -53,17 +53,13 @@ pub view NewBillForm(customer: Str = "", on.close) {
 }
 
 pub view DetailsForm(id: BillId, account: Account, bill: Bill, on.close) {
-  var entry = HeadingEntry.from_heading(Heading {
-    customer: account.customer,
-    date: bill.date,
-    opening: bill.opening,
-  })
-
+  var seen = account.heading()
+  var entry = HeadingEntry.from_heading(@seen)
   var problem: Problem? = none
   live carried: Balance? = if account.bills[0].number == bill.number { none } else { bill.opening }
 
   fn save() {
-    book.change(id, :set_heading(@entry.heading(@carried))) catch mistake {
+    book.change(id, :set_heading(@entry.heading(@carried), @seen)) catch mistake {
       @problem = mistake
       return
     }

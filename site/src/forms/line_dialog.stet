@@ -37,7 +37,7 @@ pub view LineDialog(
 
   fn save() {
     match reading {
-      :ready(item) => make(:put(target.line, item))
+      :ready(item) => make(:put(target.line, item, target.saved))
       :unready(mistake) => @problem = mistake
     }
   }
@@ -51,8 +51,10 @@ pub view LineDialog(
   >
     children()
     view buttons() {
-      if target.saved is not none {
-        <button type="button" on.click={make(:remove(target.line))}>"Remove from the bill"</button>
+      if target.saved is some(seen) {
+        <button type="button" on.click={make(:remove(target.line, seen))}>
+          "Remove from the bill"
+        </button>
       }
     }
   </FormDialog>

@@ -8,7 +8,11 @@ import ./tally { nothing_is_settled_twice }
 
 pub data Heading { customer: Text, date: time.Date, opening: Balance }
 
-pub type Change = put(id: Text, item: Item) | remove(id: Text) | set_heading(Heading)
+// `seen` is what the clerk's form opened with, which is none for a new line.
+pub type Change =
+  | put(id: Text, item: Item, seen: Item?)
+  | remove(id: Text, seen: Item)
+  | set_heading(heading: Heading, seen: Heading)
 
 // The change would alter balances that have been carried from one bill to the next.
 pub data AlreadyCarried {}
@@ -21,6 +25,10 @@ pub type Account { pub readonly customer: Text, pub readonly bills: List<Bill> }
 pub fn Account.new(customer: Str, first: Bill) -> Account { Account { customer, bills: [first] } }
 
 pub fn Account.latest(self) -> read Bill { @bills[@bills.size - 1] }
+
+pub fn Account.heading(self) -> Heading {
+  Heading { customer: @customer, date: @latest().date, opening: @latest().opening }
+}
 
 // The number of the bill that this one's balances came from, and of the one that they went to.
 pub fn Account.brought_from(self, number: Int) -> Int? {
@@ -43,7 +51,7 @@ pub fn Account.carried_to(self, number: Int) -> Int? {
 
 spec fn Account.alters_what_is_carried(self, number: Int, change: Change) -> Bool {
   number != @latest().number
-    or (change is :set_heading(heading)
+    or (change is :set_heading(heading, _)
       and @bills.size > 1
       and heading.opening != @latest().opening)
 }
@@ -51,9 +59,9 @@ spec fn Account.alters_what_is_carried(self, number: Int, change: Change) -> Boo
 // Whether the bill would still settle no gold twice, if the change were made.
 spec fn settles_once(bill: Bill, change: Change) -> Bool {
   match change {
-    :put(id, item) => bill.has_room_for(id, item)
-    :remove(id) => bill.can_spare(id)
-    :set_heading(heading) => nothing_is_settled_twice(heading.opening.gold, bill.items.values())
+    :put(id, item, _) => bill.has_room_for(id, item)
+    :remove(id, _) => bill.can_spare(id)
+    :set_heading(heading, _) => nothing_is_settled_twice(heading.opening.gold, bill.items.values())
   }
 }
 
@@ -66,21 +74,31 @@ pub fn Account.change(edit self, number: Int, change: Change) {
 
   // The change that was asked for is made, and no other.
   spec before = old @latest()
-  claim if succeeds and change is :put(id, item) {
+  claim if succeeds and change is :put(id, item, _) {
     @latest().items.get(id) == item and @latest().differs_only_at(before, id)
   }
 
-  claim if succeeds and change is :remove(id) {
+  claim if succeeds and change is :remove(id, _) {
     not @latest().items.has(id) and @latest().differs_only_at(before, id)
   }
 
-  claim if succeeds and change is :set_heading(heading) {
+  claim if succeeds and change is :set_heading(heading, _) {
     heading == Heading { customer: @customer, date: @latest().date, opening: @latest().opening }
       and @latest().number == number
       and identical(@latest().items, before.items)
   }
 
-  claim change is :set_heading(_) or @customer == old @customer
+  claim change is :set_heading(_, _) or @customer == old @customer
+
+  // Nothing is replaced, removed or brought back but what the clerk saw.
+  claim if succeeds {
+    match change {
+      :put(id, _, seen) => before.items.get(id) == seen
+      :remove(id, seen) => before.items.get(id) == seen
+      :set_heading(_, seen) => seen
+        == Heading { customer: old @customer, date: before.date, opening: before.opening }
+    }
+  }
 
   // A change is refused only if it would alter carried balances or settle some gold twice.
   claim succeeds
@@ -90,9 +108,9 @@ pub fn Account.change(edit self, number: Int, change: Change) {
   last = @bills.size - 1
   edit bill = @bills[last]
   match change {
-    :put(id, item) => bill.put(id, item)
-    :remove(id) => bill.remove(id)
-    :set_heading(heading) => {
+    :put(id, item, _) => bill.put(id, item)
+    :remove(id, _) => bill.remove(id)
+    :set_heading(heading, _) => {
       if last > 0 and heading.opening != bill.opening { fail AlreadyCarried {} }
       bill.set_opening(heading.opening)
       bill.set_date(heading.date)

@@ -105,7 +105,8 @@ fn settled_twice(refusal: Overconverted) -> Problem {
 
 pub fn change(id: BillId, wanted: Change) {
   if @is_overtaken { fail overtaken }
-  if wanted is :set_heading(heading) and (key_for(heading.customer) else id.account) != id.account {
+  if wanted is :set_heading(heading, _)
+      and (key_for(heading.customer) else id.account) != id.account {
     fail Problem { field: :customer, message: "Another customer has that name." }
   }
 
