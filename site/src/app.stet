@@ -9,7 +9,7 @@ import ./views/new_bill_button { NewBillButton }
 import ./views/register { Register }
 
 // A bill is erased only once the clerk has said yes.
-claim before book.delete_bill(_) { dialog.confirm returned true }
+claim before book.delete_bill(_, _) { dialog.confirm returned true }
 claim before book.replace_all(_) { dialog.confirm returned true }
 
 view Page(account: Text? = none, bill: Int = 0, show: Text = "") at "/" {

@@ -3,11 +3,17 @@ import ../state/shop { Letterhead }
 import ./parts { FormDialog }
 
 pub view LetterheadForm(on.close) {
+  var seen = shop.letterhead
   var entry = shop.letterhead
   var problem: Problem? = none
 
   fn save() {
-    shop.set_letterhead(Letterhead { name: @entry.name.trim(), address: @entry.address.trim() })
+    wanted = Letterhead { name: @entry.name.trim(), address: @entry.address.trim() }
+    shop.set_letterhead(wanted, @seen) catch refusal {
+      @problem = refusal
+      return
+    }
+
     on.close()
   }
 

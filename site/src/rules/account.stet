@@ -17,6 +17,9 @@ pub type Change =
 // The change would alter balances that have been carried from one bill to the next.
 pub data AlreadyCarried {}
 
+// What the change would replace is no longer what the clerk saw.
+pub data ChangedMeanwhile {}
+
 pub type Account { pub readonly customer: Text, pub readonly bills: List<Bill> }
   claim @bills.size > 0
   claim every i in 1..@bills.size { @bills[i - 1].number < @bills[i].number }
@@ -54,6 +57,14 @@ spec fn Account.alters_what_is_carried(self, number: Int, change: Change) -> Boo
     or (change is :set_heading(heading, _)
       and @bills.size > 1
       and heading.opening != @latest().opening)
+}
+
+fn Account.is_as_seen(self, change: Change) -> Bool {
+  match change {
+    :put(id, _, seen) => @latest().items.get(id) == seen
+    :remove(id, seen) => @latest().items.get(id) == seen
+    :set_heading(_, seen) => @heading() == seen
+  }
 }
 
 // Whether the bill would still settle no gold twice, if the change were made.
@@ -100,11 +111,14 @@ pub fn Account.change(edit self, number: Int, change: Change) {
     }
   }
 
-  // A change is refused only if it would alter carried balances or settle some gold twice.
+  // A change is refused only for that, or if it would alter carried balances or settle gold twice.
   claim succeeds
-    == (not old @alters_what_is_carried(number, change) and settles_once(before, change))
+    == (old @is_as_seen(change)
+      and not old @alters_what_is_carried(number, change)
+      and settles_once(before, change))
 
   if number != @latest().number { fail AlreadyCarried {} }
+  if not @is_as_seen(change) { fail ChangedMeanwhile {} }
   last = @bills.size - 1
   edit bill = @bills[last]
   match change {

@@ -4,7 +4,7 @@ import storage
 import unicode
 import extra/undo
 import ../entry/typed { Problem }
-import ../rules/account { Account, AlreadyCarried, Change, Heading }
+import ../rules/account { Account, AlreadyCarried, Change, ChangedMeanwhile, Heading }
 import ../rules/bill { Bill, Overconverted }
 import ../sample { sample_account, sample_customer }
 import ../wording/figures
@@ -95,6 +95,11 @@ const out_of_date = Problem {
   message: "This bill has been carried forward or deleted, so it can't be changed.",
 }
 
+pub const changed_meanwhile = Problem {
+  field: none,
+  message: "Another tab has changed this since the form was opened. Cancel, and look at it again.",
+}
+
 fn settled_twice(refusal: Overconverted) -> Problem {
   excess = figures.grams(refusal.excess)
   Problem {
@@ -116,6 +121,7 @@ pub fn change(id: BillId, wanted: Change) {
     match refusal {
       Overconverted(excess) => fail settled_twice(excess)
       AlreadyCarried(_) => fail out_of_date
+      ChangedMeanwhile(_) => fail changed_meanwhile
     }
   }
 
@@ -156,10 +162,18 @@ pub fn start_bill(heading: Heading) -> BillId {
   BillId { account: key, number }
 }
 
-pub fn delete_bill(id: BillId) {
+// `seen` is the account as it was when the clerk was asked.
+pub fn delete_bill(id: BillId, seen: Account) {
   if @is_overtaken { fail overtaken }
   account = @accounts.get(id.account) else fail out_of_date
   left = account.without(id.number) catch _ { fail out_of_date }
+  if account != seen {
+    fail Problem {
+      field: none,
+      message: "Another tab has changed this bill, so it wasn't deleted.",
+    }
+  }
+
   @history.clear()
   match left {
     some(rest) => @store.set(id.account, rest)

@@ -23,7 +23,7 @@ pub view Toolbar(id: BillId, account: Account, bill: Bill) {
       if book.is_sample(id) {
         <span>
           "A sample to try things on. "
-          <button class="link" on.click={ask_to_delete(id, @earlier)}>"Delete it"</button>
+          <button class="link" on.click={ask_to_delete(id, account)}>"Delete it"</button>
         </span>
       }
       if @earlier is some(number) {
@@ -60,7 +60,7 @@ pub view Toolbar(id: BillId, account: Account, bill: Bill) {
           <menus.MenuItem on.click={@open_form = :next_bill}>
             "Carry forward to a new bill"
           </menus.MenuItem>
-          <menus.MenuItem on.click={ask_to_delete(id, @earlier)}>"Delete this bill"</menus.MenuItem>
+          <menus.MenuItem on.click={ask_to_delete(id, account)}>"Delete this bill"</menus.MenuItem>
         }
       </menus.Menu>
       <button class="primary" on.click={Window.print()}><Icon name={icons.printer}/>"Print"</button>
@@ -85,9 +85,10 @@ action copy_text(text: Text) {
   }
 }
 
-action ask_to_delete(id: BillId, earlier: Int?) {
+action ask_to_delete(id: BillId, account: Account) {
   skip if running
 
+  earlier = account.brought_from(id.number)
   reopens = if earlier is some(number) { " Bill {number} will be open again." } else { "" }
   is_sure = await dialog.confirm(
     "Delete bill {id.number}?",
@@ -97,6 +98,6 @@ action ask_to_delete(id: BillId, earlier: Int?) {
   )
   if not is_sure { return }
 
-  book.delete_bill(id) catch problem { return toasts.show(problem.message, kind: :error) }
+  book.delete_bill(id, account) catch problem { return toasts.show(problem.message, kind: :error) }
   router.replace(if earlier is some(number) { BillId { ..id, number }.address() } else { "/" })
 }
