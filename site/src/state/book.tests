@@ -1,4 +1,4 @@
-import test_tabs { css, open_tab }
+import test_tabs { css, open_tab, role }
 import ../clerk { add_line, choose, closing, complaints, fill, sample_closing }
 
 with test_tabs
@@ -181,4 +181,14 @@ test "deleting a customer's only bill leaves the others, and a new one follows t
   clerk.start_bill(tab, [("Customer", "Parekh")])
   tab.visit("/?show=all")
   expect tab.texts(css("td[data-label=Bill]")) == ["5", "4", "3", "1"]
+}
+
+test "a name that's pasted with a no-break space or hidden marks finds its customer" {
+  set_time_limit(120s)
+  tab = open_tab("/")
+  tab.click("New bill")
+  pasted = each("Mehta\u{a0}Jewellers, Dadar", "\u{202a}Mehta Jewellers, Dadar\u{202c}")
+  tab.paste(role(:field, "Customer"), pasted)
+  tab.press("enter")
+  expect tab.is_visible("Bill 2") and closing(tab) == sample_closing
 }
