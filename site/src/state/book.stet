@@ -1,11 +1,11 @@
 // Every customer's account, saved in the browser and the same in each of its tabs.
 import page
 import storage
-import unicode
 import extra/undo
 import ../entry/typed { Problem }
 import ../rules/account { Account, AlreadyCarried, Change, ChangedMeanwhile, Heading }
 import ../rules/bill { Bill, Overconverted }
+import ../rules/names { name_key }
 import ../sample { sample_account, sample_customer }
 import ../wording/figures
 import ./calendar
@@ -60,9 +60,6 @@ pub fn is_sample(id: BillId) -> Bool {
   account = @accounts.get(id.account) else return false
   id.account == sample_key and account.customer == sample_customer and account.bills.size == 1
 }
-
-// Capitals or a stray space mustn't open a second account for the same customer.
-fn name_key(name: Str) -> Text { unicode.name_key(name.replace(" ", "")) }
 
 pub fn key_for(customer: Str) -> Text? {
   wanted = name_key(customer)
