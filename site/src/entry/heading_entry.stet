@@ -4,6 +4,7 @@ import unicode
 import ../rules/account { Heading }
 import ../rules/bill { Balance }
 import ../rules/item { Party }
+import ../rules/names { name_key }
 import ../rules/units { Amount, Grams, Rupees, Weight }
 import ../wording/figures
 import ./typed { Problem }
@@ -43,7 +44,7 @@ fn HeadingEntry.opening(self) -> Balance {
 // Balances that are `carried` from an earlier bill take the place of any that were typed.
 pub fn HeadingEntry.heading(self, carried: Balance?) -> Heading {
   customer = unicode.trim(@customer)
-  if customer.is_empty() {
+  if name_key(customer).is_empty() {
     fail Problem { field: :customer, message: "Enter the customer's name." }
   }
 
@@ -59,4 +60,9 @@ test "a heading that's opened and saved again is the same" (
   opening = Balance { gold: gold * each(-1, 0, 1), rupees: rupees * each(-1, 0, 1) }
   heading = Heading { customer: "Shah", date, opening }
   expect HeadingEntry.from_heading(heading).heading(none) == heading
+}
+
+test "a name has to have something to print" (date: time.Date) {
+  entry = HeadingEntry { customer: each("", " \u{a0}", "\u{200b}"), date }
+  expect entry.heading(none) fails Problem { message: "Enter the customer's name.", .. }
 }

@@ -1,6 +1,7 @@
 // Every customer's account, saved in the browser and the same in each of its tabs.
 import page
 import storage
+import unicode
 import extra/undo
 import ../entry/typed { Problem }
 import ../rules/account { Account, AlreadyCarried, Change, ChangedMeanwhile, Heading }
@@ -61,7 +62,13 @@ pub fn is_sample(id: BillId) -> Bool {
   id.account == sample_key and account.customer == sample_customer and account.bills.size == 1
 }
 
+// Saved or restored accounts may have names that match each other. An exact spelling comes first,
+// so that each of those still carries its own balances forward.
 pub fn key_for(customer: Str) -> Text? {
+  for key, account in @accounts {
+    if account.customer == unicode.trim(customer) { return key }
+  }
+
   wanted = name_key(customer)
   for key, account in @accounts {
     if name_key(account.customer) == wanted { return key }

@@ -192,3 +192,17 @@ test "a name that's pasted with a no-break space or hidden marks finds its custo
   tab.press("enter")
   expect tab.is_visible("Bill 2") and closing(tab) == sample_closing
 }
+
+test "two saved accounts whose names look alike each carry their own balances forward" {
+  set_time_limit(120s)
+  tab = open_tab("/")
+  saved = tab.stored_file("accounts/sample") else panic("the sample is saved")
+  twin = saved.text().replace("Mehta ", "Mehta\u{a0}").replace(`"gold":12.500`, `"gold":13.500`)
+  tab.store_file("accounts/twin", twin.bytes)
+  for (key, gold) in [("twin", "26.112 g"), ("sample", "25.112 g")] {
+    tab.visit("/?account={key}&bill=1")
+    choose(tab, "Carry forward to a new bill")
+    tab.click("Start the bill")
+    expect tab.is_visible("Brought from bill 1") and closing(tab)[0] == gold
+  }
+}
