@@ -124,9 +124,22 @@ test "an unsaved entry can still be saved after the clerk has only looked at ano
   tab.hide()
   tab.set_storage_full(false)
   other = open_tab("/")
-  clerk.fill(other, [("Today's price", "150000")])
-  other.press("enter")
+  set_price(other, "150000")
   tab.show()
   pay(tab, "8")
   expect closing(other) == ["25.112 g", "₹1,69,000.00"] and not is_warned(tab)
+}
+
+fn set_price(tab: BrowserTab, price: Str) {
+  clerk.fill(tab, [("Today's price", price)])
+  tab.press("enter")
+}
+
+test "a second price that can't be saved is reported as the first was" {
+  tab = open_tab("/")
+  tab.set_storage_full(true)
+  set_price(tab, "150000")
+  if tab.is_visible("Dismiss") { tab.click("Dismiss") }
+  set_price(tab, "160000")
+  expect is_warned(tab)
 }
