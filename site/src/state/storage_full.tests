@@ -143,3 +143,35 @@ test "a second price that can't be saved is reported as the first was" {
   set_price(tab, "160000")
   expect is_warned(tab)
 }
+
+// Everything that a clerk can enter and the page keeps.
+type Kept = bill | price | letterhead
+
+fn enter(tab: BrowserTab, kept: Kept, text: Str) {
+  match kept {
+    :bill => pay(tab, text)
+    :price => set_price(tab, text)
+    :letterhead => {
+      choose(tab, "Shop's letterhead")
+      clerk.fill(tab, [("Shop's name", text)])
+      tab.click("Save")
+    }
+  }
+}
+
+fn shown(tab: BrowserTab) -> (Text, List<Text>) {
+  (tab.value("Today's price"), tab.texts(css(".sheet")))
+}
+
+test "whatever is entered, a tab warns exactly while it shows something that a new tab wouldn't" {
+  set_time_limit(120s)
+  tab = open_tab("/")
+  kept = each(Kept.all)
+  for step, is_full in [true, true, false] {
+    tab.set_storage_full(is_full)
+    enter(tab, kept, "{step + 1}")
+    if tab.is_visible("Dismiss") { tab.click("Dismiss") }
+    expect is_warned(tab) == is_full
+    expect (shown(tab) != shown(open_tab("/"))) == is_full
+  }
+}
