@@ -18,8 +18,6 @@ pub data BillId { account: Text, number: Int }
 
 pub fn BillId.address(self) -> Href { "/?account={@account}&bill={@number}" }
 
-// The store's own notice of a failed save stays away once it's dismissed, however many more fail.
-// So `storage_problem` says it instead.
 live store =
   storage.records<Account>("accounts", shows_notice: false, on.outside_change: @history.clear())
 

@@ -8,7 +8,13 @@ import ./calendar
 data Quote { rate: Rate? = none, day: time.Date? = none }
 Quote is Json
 
-live quote = storage.slot("day-price", Quote {})
+live quote = storage.slot("day-price", Quote {}, shows_notice: false)
+
+pub live storage_problem: Text? = if @quote.has_failed {
+  "Today's price couldn't be saved, so a reload or another tab won't have it. Free some space on this device, and enter it again."
+} else {
+  none
+}
 
 pub live last_known: Rate? = @quote.value.rate
 

@@ -6,7 +6,13 @@ import ./book
 pub data Letterhead { name: Text = "", address: Text = "" }
 Letterhead is Json
 
-live saved = storage.slot("letterhead", Letterhead {})
+live saved = storage.slot("letterhead", Letterhead {}, shows_notice: false)
+
+pub live storage_problem: Text? = if @saved.has_failed {
+  "The letterhead couldn't be saved, so a reload or another tab won't have it. Free some space on this device, and save it again."
+} else {
+  none
+}
 
 pub live letterhead = @saved.value
 

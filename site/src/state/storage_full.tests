@@ -175,3 +175,15 @@ test "whatever is entered, a tab warns exactly while it shows something that a n
     expect (shown(tab) != shown(open_tab("/"))) == is_full
   }
 }
+
+test "entering the same price or letterhead again saves it, as the warning says" {
+  set_time_limit(120s)
+  tab = open_tab("/")
+  kept = each(Kept.price, :letterhead)
+  for is_full in [true, false] {
+    tab.set_storage_full(is_full)
+    enter(tab, kept, "150000")
+  }
+
+  expect not is_warned(tab) and shown(tab) == shown(open_tab("/"))
+}

@@ -30,7 +30,8 @@ nav { display: flex; gap: 0.5rem }
 :is(.on-cloth, .wordmark):focus-visible { outline-color: var(--gold) }
 
 /* A save can fail while the clerk is at the foot of a long bill. */
-.alert { position: sticky; top: 0.5rem; z-index: 5; margin: 1rem }
+.warnings { position: sticky; top: 0.5rem; z-index: 5 }
+.alert { margin: 1rem }
 
 /* On a phone, the two buttons are just icons beside the name, and the price has the second row. */
 @media (width < 50rem) {

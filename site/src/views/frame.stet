@@ -2,6 +2,8 @@
 // wherever the focus is.
 import icons { Icon }
 import ../state/book
+import ../state/day_price
+import ../state/shop
 import ./new_bill_button { NewBillButton }
 import ./price_field { PriceField }
 
@@ -17,9 +19,19 @@ pub view Frame(children: view(), ...div) {
         <NewBillButton label="New bill" class="on-cloth"/>
       </nav>
     </header>
-    if book.storage_problem is some(problem) {
-      <p class="alert danger screen-only" role="alert">{problem}</p>
-    }
+    <StorageWarnings/>
     children()
+  </div>
+}
+
+// These take the place of storage's own notice of a failed save, which stays away once it's
+// dismissed, however many more fail.
+view StorageWarnings() {
+  live problems = [book.storage_problem, day_price.storage_problem, shop.storage_problem]
+
+  <div class="warnings screen-only">
+    for i, problem in @problems key i {
+      if problem is some(words) { <p class="alert danger" role="alert">{words}</p> }
+    }
   </div>
 }
