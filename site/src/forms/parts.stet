@@ -1,4 +1,5 @@
 // The parts that every form is made of.
+import router
 import widgets/dialog
 import ../entry/typed { Field, Problem }
 
@@ -13,8 +14,20 @@ pub view FormDialog(
   children: view(),
   buttons: view(),
 ) {
+  var has_typing = false
+
+  task keep_typing {
+    run while @has_typing
+
+    await router.ask_before_leaving("Leave without saving this form?")
+  }
+
   <dialog.AlertDialog aria-label={title} class="form-dialog" on.close={on.close()}>
-    <form autocomplete="off" on.submit={on.save()} on.input={@problem = none}>
+    <form
+      autocomplete="off"
+      on.submit={on.save()}
+      on.input={(@problem, @has_typing) = (none, true)}
+    >
       <h2>{title}</h2>
       children()
       if @problem is some(problem) and problem.field is none {

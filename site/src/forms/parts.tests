@@ -1,5 +1,5 @@
 import test_tabs { open_tab }
-import ../clerk { fill }
+import ../clerk { add_line, fill, start_bill }
 
 with test_tabs
 
@@ -9,4 +9,31 @@ test "a reload asks before it loses a half-entered ornament" {
   fill(tab, [("Gross weight", "86.42")])
   tab.reload()
   expect tab.browser_messages() == ["Leave site?"]
+}
+
+test "Back asks too, and a no keeps what was typed" {
+  set_time_limit(120s)
+  tab = open_tab("/")
+  start_bill(tab, [("Customer", "Shah")])
+  tab.set_allowed(:dialogs, false)
+  tab.click("Add payment")
+  fill(tab, [("Amount", "500")])
+  tab.back()
+  expect tab.browser_messages() == ["Leave without saving this form?"]
+  tab.click("Add to the bill")
+  expect tab.is_visible("Bill 2") and clerk.closing(tab) == ["0.000 g", "−₹500.00"]
+}
+
+test "nothing is asked about a form that's saved, canceled or untouched" {
+  set_time_limit(120s)
+  tab = open_tab("/")
+  start_bill(tab, [("Customer", "Shah")])
+  add_line(tab, "Add payment", [("Amount", "500")])
+  tab.click("Add payment")
+  fill(tab, [("Amount", "5")])
+  tab.click("Cancel")
+  tab.click("Change Cash")
+  tab.back()
+  tab.reload()
+  expect tab.is_visible("Bill 1") and tab.browser_messages().is_empty()
 }
