@@ -56,3 +56,16 @@ test "a backup can be restored on a list that was opened by its address" {
   tab.click("Replace")
   expect customers(tab).size == 2
 }
+
+test "a restore ends the warning about an account that can't be read" {
+  set_time_limit(120s)
+  text = backup_of_two_bills()
+  tab = open_tab("/")
+  tab.store_file("accounts/damaged", `{"customer":"Shah",`.bytes)
+  tab.reload()
+  warning = "1 saved account couldn't be read, so some bills are missing."
+  expect tab.is_visible(warning)
+  offer_backup(tab, text)
+  tab.click("Replace")
+  expect not tab.is_visible(warning)
+}
