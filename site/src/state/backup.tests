@@ -69,3 +69,20 @@ test "a restore ends the warning about an account that can't be read" {
   tab.click("Replace")
   expect not tab.is_visible(warning)
 }
+
+test "whatever was saved before, a restore leaves just what the backup holds" {
+  set_time_limit(120s)
+  text = backup_of_two_bills()
+  tab = open_tab("/")
+  whole = (tab.stored_file("accounts/sample") else panic("the sample is saved")).text()
+  before: Text = each(whole, whole[..100], whole.replace(`"fine":20.000`, `"fine":50.000`))
+  for key in ["accounts/sample", "accounts/other"] { tab.store_file(key, before.bytes) }
+  tab.reload()
+  offer_backup(tab, text)
+  tab.click("Replace")
+
+  tab.reload()
+  tab.click("Back up")
+  expect tab.downloads()[0].text() == text
+  expect tab.stored_file("accounts/other") is none and tab.count(css("p.alert")) == 0
+}
