@@ -26,9 +26,10 @@ pub action restore(file: File) {
   backup = json.try_decode<Backup>(text else "")
     else return toasts.show("That file isn't a backup of these bills, or is damaged.", kind: :error)
 
+  also_lost = if book.has_unreadable { " So will any account that couldn't be read." } else { "" }
   is_sure = await dialog.confirm(
     "Replace the {count_of_bills(book.accounts)} here with the backup's {count_of_bills(backup.accounts)}?",
-    detail: "Anything that was entered after the backup was made will be lost.",
+    detail: "Anything that was entered after the backup was made will be lost.{also_lost}",
     accept: "Replace",
     is_destructive: true,
   )

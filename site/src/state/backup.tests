@@ -66,6 +66,7 @@ test "a restore ends the warning about an account that can't be read" {
   warning = "1 saved account couldn't be read, so some bills are missing."
   expect tab.is_visible(warning)
   offer_backup(tab, text)
+  expect tab.has_text(css("dialog"), "So will any account that couldn't be read.")
   tab.click("Replace")
   expect not tab.is_visible(warning)
 }

@@ -41,6 +41,7 @@ fn hear_another_tab() {
 
 pub live is_loading = @store.is_loading
 pub live accounts = @store.all
+pub live has_unreadable = not @store.unreadable.is_empty()
 
 pub live newest = @accounts
   .map((key, account) => BillId { account: key, number: account.latest().number })
@@ -81,7 +82,7 @@ pub live storage_problem: Text? = if @store.is_unavailable {
   overtaken.message
 } else if @store.has_failed {
   "Your latest changes couldn't be saved, and will be lost if this tab is closed. Back up from All bills, and free some space on this device. The next change will try again."
-} else if not @store.unreadable.is_empty() {
+} else if @has_unreadable {
   "{@store.unreadable.size.with_noun("saved account", "saved accounts")} couldn't be read, so some bills are missing."
 } else {
   none
@@ -186,6 +187,6 @@ pub fn delete_bill(id: BillId, seen: Account) {
 pub fn replace_all(restored: Map<Text, Account>) {
   @is_overtaken = false
   @history.clear()
-  for key in @accounts.keys() { @store.remove(key) }
+  for key in @accounts.keys() + @store.unreadable { @store.remove(key) }
   for key, account in restored { @store.set(key, account) }
 }
