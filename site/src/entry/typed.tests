@@ -70,3 +70,7 @@ test "any amount reads back as it's shown" (shown: Amount) {
   expect amount(figures.rupees(shown), :amount) == shown
   expect amount(figures.price(shown), :amount) == shown
 }
+
+test "two amounts that are pasted side by side aren't run together" {
+  expect amount("₹500₹500", :amount) fails Problem { .. }
+}
