@@ -74,3 +74,16 @@ test "any amount reads back as it's shown" (shown: Amount) {
 test "two amounts that are pasted side by side aren't run together" {
   expect amount("₹500₹500", :amount) fails Problem { .. }
 }
+
+test "no field reads past anything that comes between two digits" (drawn: Char) {
+  stray = each(drawn, '₹', ' ', '%', 'k', 'e', '_', '-', '/')
+  if stray is '0'..='9' | '.' { return }
+
+  text = "5{stray}0"
+  expect amount(text, :amount) fails Problem { .. }
+  expect price(text, :making) fails Problem { .. }
+  expect rate(text, :rate) fails Problem { .. }
+  expect weight(text, :gross) fails Problem { .. }
+  expect carats(text, :stone_weight(0)) fails Problem { .. }
+  expect purity(text) fails Problem { .. }
+}
