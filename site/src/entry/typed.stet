@@ -42,10 +42,11 @@ fn plain<D: Decimal>(text: Str) -> D? {
   D.read(text.trim())
 }
 
+fn without_rupee_sign(text: Str) -> Str { text.trim().trim_prefix("₹").trim_suffix("₹").trim() }
+
 // Commas have to mark lakhs or thousands, so that "12,50" isn't taken for 1,250.
 fn money(text: Str) -> Rupees? {
-  written = text.replace("₹", "")
-  (whole, paise) = written.trim().cut('.')
+  (whole, paise) = without_rupee_sign(text).cut('.')
   if whole.is_empty() and paise is none { return none }
   number = try plain<Rupees>("{whole.replace(",", "")}.{paise else "00"}")
   rupees = number.units / 100

@@ -39,7 +39,8 @@ test "a weight is never rounded or guessed" {
 }
 
 test "rupees may have commas, but only where they belong" {
-  expect amount(each("142500", "1,42,500", "142,500.00", "₹ 1,42,500"), :amount) == 142_500
+  expect amount(each("142500", "1,42,500", "142,500.00", "₹ 1,42,500", " 142500 ₹ "), :amount)
+    == 142_500
   expect amount(each("", "0", "12,50", "1,4,2500", "1.2,5", "1.005", "-5"), :amount) fails Problem {
     ..,
   }

@@ -37,9 +37,9 @@ proof fn has_only_digits_and_commas(text: [u8], number: Int) {
   claim text.size > 0 and every byte in text { byte is '0'..='9' | ',' }
 }
 
-proof fn needs_no_tidying(text: [u8]) {
-  require every byte in text { byte is '0'..='9' | '.' | ',' }
-  claim text.replace("₹", "") == text and text.trim() == text
+proof fn needs_no_tidying(text: Str) {
+  require every byte in text.bytes { byte is '0'..='9' | '.' | ',' }
+  claim without_rupee_sign(text) == text
 }
 
 proof fn commas_are_dropped(text: [u8]) {
