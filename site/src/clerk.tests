@@ -38,3 +38,15 @@ pub fn offer_backup(tab: BrowserTab, text: Str) {
   tab.add_file("bills.json", "application/json", text.bytes)
   tab.type(css("input[type=file]"), "bills.json")
 }
+
+pub fn rename(tab: BrowserTab, customer: Str) {
+  choose(tab, "Name, date and opening balances")
+  fill(tab, [("Customer", customer)])
+  tab.click("Save")
+}
+
+// Opens All bills, and returns the gold and rupees to receive, and then those to give.
+pub fn totals(tab: BrowserTab) -> List<Text> {
+  tab.click("All bills")
+  tab.texts(css(".position dd"))
+}

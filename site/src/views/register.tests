@@ -1,5 +1,5 @@
 import test_tabs { css, open_tab, wait }
-import ../clerk { add_line, closing, start_bill }
+import ../clerk { add_line, choose, closing, rename, start_bill, totals }
 
 with test_tabs
 
@@ -34,4 +34,40 @@ test "the list says when it's empty" {
   tab.click("All bills")
   expect tab.is_visible("There are no bills yet.")
   expect tab.texts(css(".position dd")) == ["0.000 g", "₹0.00", "0.000 g", "₹0.00"]
+}
+
+test "the sample and the bills carried from it are marked, and count only once it's renamed" {
+  set_time_limit(120s)
+  tab = open_tab("/")
+  start_bill(tab, [("Customer", "Shah"), ("Opening fine gold", "10"), ("Opening rupees", "5000")])
+  just_shah: List<Text> = ["10.000 g", "₹5,000.00", "0.000 g", "₹0.00"]
+  expect totals(tab) == just_shah
+
+  tab.click("Mehta Jewellers, Dadar")
+  choose(tab, "Carry forward to a new bill")
+  tab.click("Start the bill")
+  add_line(tab, "Add payment", [("Amount", "58")])
+  expect tab.has_text(css(".standing"), "A sample") and tab.is_visible("Delete it")
+  tab.click("Brought from bill 1")
+  expect tab.has_text(css(".standing"), "A sample") and not tab.is_visible("Delete it")
+
+  note = "The sample isn't counted in these totals."
+  expect totals(tab) == just_shah and tab.is_visible(note)
+  expect tab.texts(css("td[data-label=Status] .badge"))
+    == ["Open", "Sample", "Open", "Carried forward", "Sample"]
+
+  tab.visit("/?account=sample&bill=3")
+  rename(tab, "Soni")
+  expect not tab.has_text(css(".standing"), "A sample")
+  expect totals(tab) == ["35.112 g", "₹1,74,000.00", "0.000 g", "₹0.00"]
+  expect not tab.is_visible(note) and not tab.is_visible("Sample")
+}
+
+test "a real customer who has the sample's name is counted" {
+  set_time_limit(120s)
+  tab = open_tab("/")
+  tab.click("Delete it")
+  tab.click("Delete")
+  start_bill(tab, [("Customer", "Mehta Jewellers, Dadar"), ("Opening rupees", "7")])
+  expect totals(tab) == ["0.000 g", "₹7.00", "0.000 g", "₹0.00"] and not tab.is_visible("Sample")
 }
