@@ -3,10 +3,22 @@ import time
 import ./rules/account { Account }
 import ./rules/bill { Balance, Bill }
 import ./rules/item { Conversion, Item, Payment }
+import ./rules/names { name_key }
 import ./rules/piece { Charge, Ornament, Piece, Stone, StoneWeight }
 import ./rules/units { Price }
 
+pub const sample_key = "sample"
 pub const sample_customer = "Mehta Jewellers, Dadar"
+
+// Every bill in the sample's account is a sample, until its customer is given another name.
+pub fn is_sample(key: Str, account: Account) -> Bool {
+  claim if key == sample_key and account.customer == sample_customer { result }
+
+  // An account that the clerk opened is real, whatever it's called.
+  claim if key != sample_key { not result }
+
+  key == sample_key and name_key(account.customer) == name_key(sample_customer)
+}
 
 fn stone(name: Str, weight: StoneWeight, price: Price) -> Stone {
   Stone { name, weight, charge: Charge { price, basis: :by_weight } }
@@ -39,4 +51,10 @@ pub fn sample_account(date: time.Date) -> Account {
   }
 
   Account(sample_customer, bill)
+}
+
+test "capitals and spaces don't make another name" (date: time.Date) {
+  first = Bill(1, date)
+  expect is_sample(sample_key, Account("MEHTA  jewellers,Dadar", first))
+  expect not is_sample(sample_key, Account("Mehta Jewellers", first))
 }

@@ -1,4 +1,5 @@
 // What's outstanding across all customers. One customer's credit never offsets another's debt.
+import ../sample { is_sample }
 import ./account { Account }
 import ./bill { Balance }
 
@@ -7,7 +8,15 @@ pub data Position { to_receive: Balance, to_give: Balance }
 // Only each customer's latest bill counts, since the earlier ones have been carried into it.
 fn open_balances(accounts: Map<Text, Account>) -> List<Balance> {
   claim result.size == accounts.size
-  claim every i, account in accounts.values() { account.latest().closes_at(result[i]) }
+
+  // Every real customer is counted once, and nobody owes what's on the sample.
+  claim every i, entry in SpecMap.of(accounts).entry_list() {
+    if is_sample(entry.key, entry.value) {
+      result[i] == Balance {}
+    } else {
+      entry.value.latest().closes_at(result[i])
+    }
+  }
 
   accounts.map((_, account) => account.latest().closing())
 }

@@ -7,11 +7,9 @@ import ../entry/typed { Problem }
 import ../rules/account { Account, AlreadyCarried, Change, ChangedMeanwhile, Heading }
 import ../rules/bill { Bill, Overconverted }
 import ../rules/names { name_key }
-import ../sample { sample_account, sample_customer }
+import ../sample { sample_account, sample_customer, sample_key }
 import ../wording/figures
 import ./calendar
-
-const sample_key = "sample"
 
 // Which account a bill is in, and its number.
 pub data BillId { account: Text, number: Int }
