@@ -18,7 +18,11 @@ fn open_balances(accounts: Map<Text, Account>) -> List<Balance> {
     }
   }
 
-  accounts.map((_, account) => account.latest().closing())
+  accounts.map((key, account) => if is_sample(key, account) {
+    Balance {}
+  } else {
+    account.latest().closing()
+  })
 }
 
 pub fn Position.new(accounts: Map<Text, Account>) -> Position {

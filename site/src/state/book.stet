@@ -7,7 +7,7 @@ import ../entry/typed { Problem }
 import ../rules/account { Account, AlreadyCarried, Change, ChangedMeanwhile, Heading }
 import ../rules/bill { Bill, Overconverted }
 import ../rules/names { name_key }
-import ../sample { sample_account, sample_customer, sample_key }
+import ../sample { sample_account, sample_key }
 import ../wording/figures
 import ./calendar
 
@@ -51,12 +51,6 @@ task add_the_sample_once {
   if @has_visited.value { return }
   if @accounts.is_empty() { @store.set(sample_key, sample_account(calendar.today)) }
   @has_visited.set(true)
-}
-
-// Once it's been given another name, the sample is someone's real bill.
-pub fn is_sample(id: BillId) -> Bool {
-  account = @accounts.get(id.account) else return false
-  id.account == sample_key and account.customer == sample_customer and account.bills.size == 1
 }
 
 // Saved or restored accounts may have names that match each other. An exact spelling comes first,

@@ -1,5 +1,6 @@
 import test_tabs { css, open_tab, role }
 import ../clerk { add_line, choose, closing, complaints, fill, sample_closing }
+import ../sample { sample_customer }
 
 with test_tabs
 

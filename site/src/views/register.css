@@ -16,4 +16,5 @@
 .position > .gold { color: var(--gold-ink); border-color: var(--gold) }
 .position > .money { color: var(--money-ink); border-color: var(--money) }
 dd { font-size: clamp(1.1rem, 2.2vw, 1.6rem); font-weight: 700; overflow-wrap: anywhere }
+.left-out { margin-block: -0.25rem 1rem }
 .paper { background: var(--background) }

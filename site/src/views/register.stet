@@ -7,6 +7,7 @@ import extra/data_table
 import ../rules/account { Account }
 import ../rules/position { Position }
 import ../rules/units { Grams, Rupees }
+import ../sample { is_sample }
 import ../state/backup
 import ../state/book { BillId }
 import ../wording/figures
@@ -17,6 +18,7 @@ data Listing {
   customer: Text,
   date: time.Date,
   status: Text,
+  is_sample: Bool,
   gold: Grams,
   rupees: Rupees,
 }
@@ -40,6 +42,7 @@ fn listings(accounts: Map<Text, Account>) -> List<Listing> {
         } else {
           "Carried forward"
         },
+        is_sample: is_sample(key, account),
         gold: closing.gold,
         rupees: closing.rupees,
       })
@@ -83,6 +86,9 @@ pub view Register() {
         <dt>"Rupees to pay"</dt><dd>{figures.rupees(@position.to_give.rupees)}</dd>
       </div>
     </dl>
+    if book.accounts.any((key, account) => is_sample(key, account)) {
+      <p class="left-out muted">"The sample isn't counted in these totals."</p>
+    }
     <div class="paper">
       <data_table.DataTable table={@table} label="Bills" empty="There are no bills yet.">
         view cell(listing, field) { <Cell listing={listing} field={field}/> }
@@ -106,14 +112,18 @@ view BackupButtons() {
 
 view Cell(listing: Listing, field: Str) {
   live is_open = listing.status == open_status
+  live is_counted = @is_open and not listing.is_sample
   live id = BillId { account: listing.account, number: listing.number }
 
   match field {
     "customer" => <a class="row-link" href={@id.address()}>{listing.customer}</a>
     "number" => "{listing.number}"
     "date" => "{figures.date(listing.date)}"
-    "status" => <span class="badge" class.success={@is_open}>{listing.status}</span>
-    "gold" => <span class.muted={not @is_open}>{figures.grams(listing.gold)}</span>
-    else => <span class.muted={not @is_open}>{figures.rupees(listing.rupees)}</span>
+    "status" => {
+      <span class="badge" class.success={@is_open}>{listing.status}</span>
+      if listing.is_sample { " " <span class="badge warning">"Sample"</span> }
+    }
+    "gold" => <span class.muted={not @is_counted}>{figures.grams(listing.gold)}</span>
+    else => <span class.muted={not @is_counted}>{figures.rupees(listing.rupees)}</span>
   }
 }

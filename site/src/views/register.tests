@@ -6,11 +6,12 @@ with test_tabs
 test "every bill is listed, but a balance that's carried forward is counted once" {
   set_time_limit(120s)
   tab = open_tab("/")
+  rename(tab, "Soni")
   start_bill(tab, [
     ("Customer", "Shah"), ("Opening fine gold", "3"), ("Who owes the gold", "shop owes"),
     ("Opening rupees", "42"),
   ])
-  start_bill(tab, [("Customer", "Mehta Jewellers, Dadar")])
+  start_bill(tab, [("Customer", "Soni")])
   add_line(tab, "Add payment", [("Amount", "1,70,000")])
 
   tab.click("All bills")

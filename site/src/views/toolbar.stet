@@ -8,6 +8,7 @@ import ../forms/heading_forms { DetailsForm, NewBillForm }
 import ../forms/letterhead_form { LetterheadForm }
 import ../rules/account { Account }
 import ../rules/bill { Bill }
+import ../sample { is_sample }
 import ../state/book { BillId }
 import ../wording/message { message_for }
 
@@ -20,10 +21,12 @@ pub view Toolbar(id: BillId, account: Account, bill: Bill) {
 
   <div class="bill-tools screen-only">
     <p class="standing">
-      if book.is_sample(id) {
+      if is_sample(id.account, account) {
         <span>
           "A sample to try things on. "
-          <button class="link" on.click={ask_to_delete(id, account)}>"Delete it"</button>
+          if @later is none {
+            <button class="link" on.click={ask_to_delete(id, account)}>"Delete it"</button>
+          }
         </span>
       }
       if @earlier is some(number) {
