@@ -50,3 +50,20 @@ pub fn totals(tab: BrowserTab) -> List<Text> {
   tab.click("All bills")
   tab.texts(css(".position dd"))
 }
+
+pub fn delete_bill(tab: BrowserTab) {
+  choose(tab, "Delete this bill")
+  tab.click("Delete")
+}
+
+// Returns what's in the file.
+pub fn back_up(tab: BrowserTab) -> Text {
+  tab.click("All bills")
+  tab.click("Back up")
+  (tab.downloads().last() else panic("a backup is downloaded")).text()
+}
+
+pub fn restore(tab: BrowserTab, text: Str) {
+  offer_backup(tab, text)
+  tab.click("Replace")
+}
