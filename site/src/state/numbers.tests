@@ -1,6 +1,8 @@
 // A real bill's number is never given to another.
+import random
 import test_tabs { BrowserTab, css, open_tab }
 import ../clerk { back_up, delete_bill, restore }
+import ../sample { sample_customer }
 
 with test_tabs
 
@@ -32,4 +34,73 @@ test "the sample's number is freed, and a backup takes a deleted one to another 
   elsewhere = open_tab("/", browser: "another computer")
   restore(elsewhere, back_up(tab))
   expect start(elsewhere, "Jain") == 3
+}
+
+// The numbering rule in the ticket's words, over a plain list of bills.
+data Listed { customer: Text, number: Int, address: Text }
+data Model { bills: List<Listed>, gone: List<Int> = [] }
+
+fn Model.next(self) -> Int { ((@bills.map(bill => bill.number) + @gone).max() else 0) + 1 }
+
+fn Model.lose(edit self, bill: Listed) {
+  if bill.address.contains("=sample&") and bill.customer == sample_customer { return }
+  @gone.push(bill.number)
+}
+
+fn Model.restore(edit self, backup: Model) {
+  for bill in copy @bills { @lose(bill) }
+  @gone.extend(backup.gone)
+  @bills = copy backup.bills
+}
+
+fn first_visit() -> Model {
+  Model {
+    bills: [Listed { customer: sample_customer, number: 1, address: "/?account=sample&bill=1" }],
+  }
+}
+
+type Step = start | delete | rename_sample | back_up | restore | reload | change_tab | move
+
+test "whatever has been done, a new bill follows those here and every real one that has gone" {
+  set_time_limit(120s)
+  var rng = random.new(each(0..8))
+  var tab = open_tab("/"), other = open_tab("/"), model = first_visit()
+  var file = back_up(tab), in_file = first_visit()
+  var steps: List<Step> = Step.all + [:start, :start, :start, :delete, :delete, :delete, :restore]
+  rng.shuffle(edit steps)
+  for step in steps + [:start] {
+    match step {
+      :start => {
+        customer = if rng.below(2) == 0 { "Shah" } else { sample_customer }
+        number = start(tab, customer)
+        expect number == model.next()
+        model.bills.push(Listed { customer, number, address: tab.address() })
+      }
+      :delete => if model.bills.pop() is some(bill) {
+        tab.visit(bill.address)
+        delete_bill(tab)
+        model.lose(bill)
+      }
+      :rename_sample => if model.bills.last_where(it => it.address.contains("=sample&"))
+          is some(bill) {
+        tab.visit(bill.address)
+        clerk.rename(tab, "Soni")
+        for edit it in model.bills {
+          if it.address.contains("=sample&") { it.customer = "Soni" }
+        }
+      }
+      :back_up => (file, in_file) = (back_up(tab), copy model)
+      :restore => {
+        restore(tab, file)
+        model.restore(in_file)
+      }
+      :reload => tab.reload()
+      :change_tab => (tab, other) = (other, tab)
+      :move => {
+        moved = back_up(tab)
+        (tab, other) = (open_tab("/", browser: "new"), open_tab("/", browser: "new"))
+        restore(tab, moved)
+      }
+    }
+  }
 }
