@@ -10,7 +10,7 @@ import ./views/register { Register }
 
 // A bill is erased only once the clerk has said yes.
 claim before book.delete_bill(_, _) { dialog.confirm returned true }
-claim before book.replace_all(_) { dialog.confirm returned true }
+claim before book.replace_all(_, _) { dialog.confirm returned true }
 
 view Page(account: Text? = none, bill: Int = 0, show: Text = "") at "/" {
   if book.is_loading {

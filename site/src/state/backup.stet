@@ -7,7 +7,9 @@ import ../rules/account { Account }
 import ./book
 import ./calendar
 
-data Backup { accounts: Map<Text, Account> }
+// `highest_number` is the highest that a real bill has had, even one that has gone. Older backups
+// don't have it.
+data Backup { accounts: Map<Text, Account>, highest_number: Int = 0 }
 Backup is Json { is_saved = true }
 
 fn count_of_bills(accounts: Map<Text, Account>) -> Text {
@@ -15,7 +17,7 @@ fn count_of_bills(accounts: Map<Text, Account>) -> Text {
 }
 
 pub fn download() {
-  text = json.encode(Backup { accounts: book.accounts })
+  text = json.encode(Backup { accounts: book.accounts, highest_number: book.highest_real })
   Files.download(File([text], "bills-{calendar.today}.json"))
 }
 
@@ -33,5 +35,9 @@ pub action restore(file: File) {
     accept: "Replace",
     is_destructive: true,
   )
-  if is_sure { book.replace_all(backup.accounts) }
+  if not is_sure { return }
+
+  book.replace_all(backup.accounts, backup.highest_number) catch problem {
+    toasts.show(problem.message, kind: :error)
+  }
 }

@@ -83,7 +83,9 @@ test "whatever was saved before, a restore leaves just what the backup holds" {
   tab.click("Replace")
 
   tab.reload()
-  tab.click("Back up")
-  expect tab.downloads()[0].text() == text
+
+  // A whole copy of the sample under another key was a real bill 1, so that number stays used.
+  highest = if before == whole { 1 } else { 0 }
+  expect clerk.back_up(tab) == text.replace(`"highest_number":0`, `"highest_number":` + "{highest}")
   expect tab.stored_file("accounts/other") is none and tab.count(css("p.alert")) == 0
 }

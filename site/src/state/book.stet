@@ -7,7 +7,8 @@ import ../entry/typed { Problem }
 import ../rules/account { Account, AlreadyCarried, Change, ChangedMeanwhile, Heading }
 import ../rules/bill { Bill, Overconverted }
 import ../rules/names { name_key }
-import ../sample { sample_account, sample_key }
+import ../rules/numbering
+import ../sample { is_sample, sample_account, sample_key }
 import ../wording/figures
 import ./calendar
 
@@ -45,6 +46,30 @@ pub live newest = @accounts
   .map((key, account) => BillId { account: key, number: account.latest().number })
   .max_by(id => id.number)
 
+// The highest number that a real bill has had, here or in a backup that was restored here. It's
+// saved while the bill is still here, so deleting one needs no room. Only `:unsent` outlasts a crash.
+live kept_number = storage.slot("highest-number", 0, area: :unsent, shows_notice: false)
+pub live highest_real = numbering.highest_real(@accounts, @kept_number.value)
+
+fn keep_number(number: Int) {
+  if number > @kept_number.value or @kept_number.has_failed {
+    @kept_number.change(kept => kept = max(kept, number))
+  }
+}
+
+// Each save of the bills is another try, if the number couldn't be saved.
+task keep_the_highest_number {
+  restart on @highest_real, @store.is_saved
+
+  keep_number(@highest_real)
+}
+
+// A real bill may go only once its number is safe, unless this browser saves nothing at all.
+fn secure_the_numbers() {
+  keep_number(@highest_real)
+  if @kept_number.has_failed and not @store.is_unavailable { fail number_not_saved }
+}
+
 task add_the_sample_once {
   run while not @store.is_loading
 
@@ -74,6 +99,8 @@ pub live storage_problem: Text? = if @store.is_unavailable {
   overtaken.message
 } else if @store.has_failed {
   "Your latest changes couldn't be saved, and will be lost if this tab is closed. Back up from All bills, and free some space on this device. The next change will try again."
+} else if @kept_number.has_failed {
+  "The latest bill number couldn't be saved. Free some space on this device, and the next change will try again."
 } else if @has_unreadable {
   "{@store.unreadable.size.with_noun("saved account", "saved accounts")} couldn't be read, so some bills are missing."
 } else {
@@ -83,6 +110,11 @@ pub live storage_problem: Text? = if @store.is_unavailable {
 const overtaken = Problem {
   field: none,
   message: "This tab's latest changes couldn't be saved, and another tab has saved since. Note them down, reload this tab, and enter them again.",
+}
+
+const number_not_saved = Problem {
+  field: none,
+  message: "Nothing was changed, since the latest bill number couldn't be saved and might be used again. Free some space on this device first.",
 }
 
 const out_of_date = Problem {
@@ -146,7 +178,7 @@ pub fn redo_change(id: BillId) {
 pub fn start_bill(heading: Heading) -> BillId {
   if @is_overtaken { fail overtaken }
   key = key_for(heading.customer) else "{page.uuid()}"
-  number = (@newest?.number else 0) + 1
+  number = numbering.next_number(@accounts, @kept_number.value)
   @history.clear()
   if @accounts.has(key) {
     @store.change(key, account => account.carry_forward(number, heading.date))
@@ -169,6 +201,7 @@ pub fn delete_bill(id: BillId, seen: Account) {
     }
   }
 
+  if not is_sample(id.account, account) { secure_the_numbers() }
   @history.clear()
   match left {
     some(rest) => @store.set(id.account, rest)
@@ -176,7 +209,9 @@ pub fn delete_bill(id: BillId, seen: Account) {
   }
 }
 
-pub fn replace_all(restored: Map<Text, Account>) {
+pub fn replace_all(restored: Map<Text, Account>, highest_number: Int) {
+  secure_the_numbers()
+  keep_number(max(@highest_real, highest_number))
   @is_overtaken = false
   @history.clear()
   for key in @accounts.keys() + @store.unreadable { @store.remove(key) }

@@ -36,6 +36,69 @@ test "the sample's number is freed, and a backup takes a deleted one to another 
   expect start(elsewhere, "Jain") == 3
 }
 
+test "a sample's number stays used once it has been real, even if the name is undone" {
+  set_time_limit(120s)
+  tab = open_tab("/")
+  clerk.rename(tab, "Soni")
+  tab.click("Undo")
+  tab.click("Delete it")
+  tab.click("Delete")
+  expect start(tab, "Shah") == 2
+}
+
+// An account as the page wrote it before it kept a highest number.
+const older_account = `{"customer":"Shah","bills":[{"number":7,"date":"2027-01-05","opening":{"gold":0.000,"rupees":0.00},"items":{}}]}`
+
+test "older backups and saved bills go on from their highest number, even once it's deleted" {
+  set_time_limit(120s)
+  tab = open_tab("/")
+  if each(true, false) {
+    restore(tab, `{"accounts":{"shah":` + older_account + "}}")
+  } else {
+    tab.store_file("accounts/shah", older_account.bytes)
+  }
+
+  tab.visit("/?account=shah&bill=7")
+  tab.set_storage_full(true)
+  delete_bill(tab)
+  tab.set_storage_full(false)
+  tab.visit("/?account=shah&bill=7")
+  expect tab.is_visible("That bill isn't here") and start(tab, "Zaveri") == 8
+}
+
+test "a bill that can no longer be read keeps its number" {
+  set_time_limit(120s)
+  tab = open_tab("/")
+  tab.store_file("accounts/shah", older_account.bytes)
+  tab.reload()
+  tab.store_file("accounts/shah", older_account[..20].bytes)
+  tab.reload()
+  expect start(tab, "Zaveri") == 8 and tab.has_text(css("p.alert"), "couldn't be read")
+}
+
+test "a real bill isn't deleted or replaced while its number can't be saved" {
+  set_time_limit(120s)
+  tab = open_tab("/")
+  text = back_up(tab)
+  tab.store_file("accounts/shah", older_account.bytes)
+  tab.reload()
+  tab.set_storage_full(true)
+  tab.store(:unsent, "highest-number", none)
+  tab.visit("/?account=shah&bill=7")
+  if each(true, false) { delete_bill(tab) } else { restore(tab, text) }
+  expect tab.has_text(css(".toast"), "Nothing was changed") and tab.downloads().size == 1
+  expect tab.has_text(css("p.alert"), "The latest bill number couldn't be saved")
+
+  tab.set_storage_full(false)
+  tab.click("All bills")
+  tab.click("Shah")
+  clerk.add_line(tab, "Add payment", [("Amount", "1")])
+  expect tab.count(css("p.alert")) == 0
+  delete_bill(tab)
+  tab.reload()
+  expect start(tab, "Zaveri") == 8
+}
+
 // The numbering rule in the ticket's words, over a plain list of bills.
 data Listed { customer: Text, number: Int, address: Text }
 data Model { bills: List<Listed>, gone: List<Int> = [] }
