@@ -1,5 +1,5 @@
 import test_tabs { BrowserTab, css, open_tab }
-import ../clerk { offer_backup, start_bill }
+import ../clerk { back_up, offer_backup, restore, start_bill }
 
 with test_tabs
 
@@ -86,6 +86,39 @@ test "whatever was saved before, a restore leaves just what the backup holds" {
 
   // A whole copy of the sample under another key was a real bill 1, so that number stays used.
   highest = if before == whole { 1 } else { 0 }
-  expect clerk.back_up(tab) == text.replace(`"highest_number":0`, `"highest_number":` + "{highest}")
+  expect back_up(tab) == text.replace(`"highest_number":0`, `"highest_number":` + "{highest}")
   expect tab.stored_file("accounts/other") is none and tab.count(css("p.alert")) == 0
+}
+
+test "a yes first downloads the bills that are here, and restoring that file brings them back" {
+  set_time_limit(120s)
+  tab = open_tab("/")
+  older = back_up(tab)
+  start_bill(tab, [("Customer", "Shah"), ("Opening fine gold", "10"), ("Opening rupees", "5000")])
+  offer_backup(tab, older)
+  tab.click("Cancel")
+  expect tab.downloads().size == 1
+
+  offer_backup(tab, older)
+  question = tab.texts(css("dialog")).join("")
+  tab.click("Replace")
+  expect customers(tab) == ["Mehta Jewellers, Dadar"]
+  expect tab.downloads().map(file => copy file.name)
+    == ["bills-2027-03-01.json", "bills-before-restore-2027-03-01.json"]
+  expect question.contains("will be downloaded first")
+
+  restore(tab, tab.downloads()[1].text())
+  tab.click("Shah")
+  expect tab.is_visible("Bill 2") and clerk.closing(tab) == ["10.000 g", "₹5,000.00"]
+}
+
+test "nothing is downloaded or promised where there are no bills to replace" {
+  set_time_limit(120s)
+  text = backup_of_two_bills()
+  tab = open_tab("/")
+  clerk.delete_bill(tab)
+  offer_backup(tab, text)
+  expect not tab.has_text(css("dialog"), "will be downloaded first")
+  tab.click("Replace")
+  expect customers(tab).size == 2 and tab.downloads().is_empty()
 }
