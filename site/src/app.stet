@@ -12,6 +12,9 @@ import ./views/register { Register }
 claim before book.delete_bill(_, _) { dialog.confirm returned true }
 claim before book.replace_all(_, _) { dialog.confirm returned true }
 
+// The clerk is handed a file before a restore erases any bill.
+claim before book.replace_all(_, _) { book.accounts.is_empty() or Files.download called }
+
 view Page(account: Text? = none, bill: Int = 0, show: Text = "") at "/" {
   if book.is_loading {
     <Frame><main aria-busy="true"></main></Frame>

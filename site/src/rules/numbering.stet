@@ -30,7 +30,8 @@ pub fn next_number(accounts: Map<Text, Account>, earlier: Int) -> Int {
   }
 
   // No number is skipped.
-  claim result == earlier + 1 or any _, account in accounts { account.latest().number + 1 == result }
+  claim result == earlier + 1
+    or any _, account in accounts { account.latest().number + 1 == result }
 
   var highest = earlier
   for _, account in accounts { highest = max(highest, account.latest().number) }

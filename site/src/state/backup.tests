@@ -122,3 +122,38 @@ test "nothing is downloaded or promised where there are no bills to replace" {
   tab.click("Replace")
   expect customers(tab).size == 2 and tab.downloads().is_empty()
 }
+
+// How the bills can stand when the clerk says yes.
+type Standing = saved | changed_while_asking | unsaved | overtaken | beside_an_unreadable_one
+
+test "a restore either changes nothing, or first hands over the readable bills that it replaces" {
+  set_time_limit(120s)
+  standing = each(Standing.all)
+  (tab, other) = (open_tab("/"), open_tab("/"))
+  older = back_up(tab)
+  tab.click("Mehta Jewellers, Dadar")
+  tab.set_storage_full(standing is :unsaved | :overtaken)
+  clerk.add_line(tab, "Add payment", [("Amount", "58")])
+  tab.set_storage_full(false)
+  if standing is :overtaken { clerk.add_line(other, "Add payment", [("Amount", "7")]) }
+  if standing is :beside_an_unreadable_one { tab.store_file("accounts/damaged", "[".bytes) }
+  var newest = if standing is :unsaved { back_up(tab) } else { back_up(other) }
+
+  offer_backup(tab, older)
+  if standing is :changed_while_asking {
+    start_bill(other, [("Customer", "Shah")])
+    newest = back_up(other)
+  }
+
+  earlier = tab.downloads().size
+  tab.click("Replace")
+  handed_over = tab.downloads()[earlier..].map(file => file.text())
+  if standing is :overtaken {
+    // This tab hasn't the other's payment to hand over.
+    expect back_up(other) == newest and handed_over.is_empty()
+    expect tab.has_text(css(".toast"), "another tab has saved since")
+  } else {
+    expect handed_over == [newest]
+    expect other.texts(css("td[data-label=Rupees]")) == ["₹1,69,058.00"]
+  }
+}

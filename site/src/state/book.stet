@@ -47,7 +47,8 @@ pub live newest = @accounts
   .max_by(id => id.number)
 
 // The highest number that a real bill has had, here or in a backup that was restored here. It's
-// saved while the bill is still here, so deleting one needs no room. Only `:unsent` outlasts a crash.
+// saved while the bill is still here, so deleting one needs no room. Only `:unsent` outlasts a
+// crash.
 live kept_number = storage.slot("highest-number", 0, area: :unsent, shows_notice: false)
 pub live highest_real = numbering.highest_real(@accounts, @kept_number.value)
 
