@@ -12,7 +12,8 @@ import ./views/register { Register }
 claim before book.delete_bill(_, _) { dialog.confirm returned true }
 claim before book.replace_all(_, _) { dialog.confirm returned true }
 
-// The clerk is handed a file before a restore erases any bill.
+// Before a restore erases any bill, its number is safe and the clerk is handed a file.
+claim before book.replace_all(_, _) { book.get_ready_to_replace returned _ }
 claim before book.replace_all(_, _) { book.accounts.is_empty() or Files.download called }
 
 view Page(account: Text? = none, bill: Int = 0, show: Text = "") at "/" {

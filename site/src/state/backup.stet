@@ -16,9 +16,9 @@ fn count_of_bills(accounts: Map<Text, Account>) -> Text {
   accounts.map((_, account) => account.bills.size).sum().with_noun("bill", "bills")
 }
 
-pub fn download() {
+pub fn download(name: Str = "bills") {
   text = json.encode(Backup { accounts: book.accounts, highest_number: book.highest_real })
-  Files.download(File([text], "bills-{calendar.today}.json"))
+  Files.download(File([text], "{name}-{calendar.today}.json"))
 }
 
 pub action restore(file: File) {
@@ -28,16 +28,22 @@ pub action restore(file: File) {
   backup = json.try_decode<Backup>(text else "")
     else return toasts.show("That file isn't a backup of these bills, or is damaged.", kind: :error)
 
+  safeguard = if book.accounts.is_empty() {
+    ""
+  } else {
+    "A backup of the bills that are here will be downloaded first. "
+  }
+
   also_lost = if book.has_unreadable { " So will any account that couldn't be read." } else { "" }
   is_sure = await dialog.confirm(
     "Replace the {count_of_bills(book.accounts)} here with the backup's {count_of_bills(backup.accounts)}?",
-    detail: "Anything that was entered after the backup was made will be lost.{also_lost}",
+    detail: "{safeguard}Anything that was entered after the chosen backup was made will be erased from this browser.{also_lost}",
     accept: "Replace",
     is_destructive: true,
   )
   if not is_sure { return }
 
-  book.replace_all(backup.accounts, backup.highest_number) catch problem {
-    toasts.show(problem.message, kind: :error)
-  }
+  book.get_ready_to_replace() catch problem { return toasts.show(problem.message, kind: :error) }
+  if not book.accounts.is_empty() { download(name: "bills-before-restore") }
+  book.replace_all(backup.accounts, backup.highest_number)
 }

@@ -154,6 +154,7 @@ test "a restore either changes nothing, or first hands over the readable bills t
     expect tab.has_text(css(".toast"), "another tab has saved since")
   } else {
     expect handed_over == [newest]
+    other.click("All bills")
     expect other.texts(css("td[data-label=Rupees]")) == ["₹1,69,058.00"]
   }
 }

@@ -210,10 +210,14 @@ pub fn delete_bill(id: BillId, seen: Account) {
   }
 }
 
-pub fn replace_all(restored: Map<Text, Account>, highest_number: Int) {
+// An overtaken tab can't back up the other tab's work, so it mustn't replace it.
+pub fn get_ready_to_replace() {
+  if @is_overtaken { fail overtaken }
   secure_the_numbers()
+}
+
+pub fn replace_all(restored: Map<Text, Account>, highest_number: Int) {
   keep_number(max(@highest_real, highest_number))
-  @is_overtaken = false
   @history.clear()
   for key in @accounts.keys() + @store.unreadable { @store.remove(key) }
   for key, account in restored { @store.set(key, account) }
