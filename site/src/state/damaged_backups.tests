@@ -5,7 +5,7 @@ import ../clerk { back_up, offer_backup, restore, start_bill, totals }
 with test_tabs
 
 fn is_refused(tab: BrowserTab) -> Bool {
-  tab.has_text(css(".toast"), "is damaged") and not tab.is_visible("Replace")
+  tab.count(css(".toast"), showing: "is damaged") == 1 and not tab.is_visible("Replace")
 }
 
 test "a backup is refused if a first bill opens with more than its fields take" {
@@ -39,4 +39,65 @@ test "a later bill may open with more than the fields take, since that was carri
   start_bill(tab, [("Customer", "Shah")])
   restore(tab, back_up(tab))
   expect totals(tab)[0] == "100001.000 g" and tab.downloads().size == 2
+}
+
+// The text with one of its numbers at either end of 64 bits, for each number in turn.
+fn with_extreme_numbers(text: Str) -> List<Text> {
+  var edited = List<Text>()
+  for start in 1..text.size {
+    if text[start - 1] != ':' or not text[start].is_digit() { continue }
+    end = text.bytes.skip(start, ascii_set("0123456789."))
+    places = text[start..end].cut('.').1?.size else 0
+    for units in ["{Int.max_value()}", "{Int.min_value()}"] {
+      point = units.size - places
+      number = if places == 0 { copy units } else { "{units[..point]}.{units[point..]}" }
+      edited.push("{text[..start]}{number}{text[end..]}")
+    }
+  }
+
+  edited
+}
+
+test "whichever number is edited, the backup is refused or its bills can be shown and added to" {
+  set_time_limit(120s)
+  tab = open_tab("/")
+  start_bill(tab, [("Customer", "Mehta Jewellers, Dadar")])
+  clerk.add_line(tab, "Add ornament", [("Gross weight", "1"), ("Purity", "100")])
+  start_bill(tab, [("Customer", "Shah"), ("Opening fine gold", "1"), ("Opening rupees", "1")])
+  texts = with_extreme_numbers(back_up(tab))
+  expect texts.size > 60
+  for text in texts {
+    tab.reload()
+    offer_backup(tab, text)
+    if is_refused(tab) { continue }
+    tab.click("Replace")
+    expect totals(tab).size == 4
+    start_bill(tab, [("Customer", "Shah")])
+    expect clerk.closing(tab) == ["1.000 g", "₹1.00"]
+    tab.click("All bills")
+  }
+}
+
+// A backup of first bills whose every line is within its fields' limits, and comes to ₹4 lakh
+// crore.
+fn backup_of_diamonds(customers: Int, lines_each: Int) -> Text {
+  charge = `{"price":10000000,"basis":"by_weight"}`
+  stone = `{"name":"","weight":{"carats":100000},"charge":` + charge + "}"
+  stones = List.filled(4, stone).join(",")
+  line = `{"old_gold":{"name":"","gross":100000,"purity":1,"stones":[` + stones + "]}}"
+  items = List.filled_by(lines_each, id => "\"{id}\":{line}").join(",")
+  bill = `{"number":1,"date":"2027-01-05","opening":{},"items":{` + items + "}}"
+  accounts =
+    List.filled_by(customers, key => "\"{key}\":\{\"customer\":\"{key}\",\"bills\":[{bill}]}")
+  `{"accounts":{` + accounts.join(",") + "}}"
+}
+
+test "lines that add up beyond 64 bits are refused, on one bill or across customers" {
+  set_time_limit(120s)
+  tab = open_tab("/")
+  offer_backup(tab, each(backup_of_diamonds(1, 23_059), backup_of_diamonds(2, 11_530)))
+  expect is_refused(tab)
+
+  restore(tab, backup_of_diamonds(2, 3))
+  expect totals(tab)[3] == "₹2,40,00,00,00,00,000.00"
 }
