@@ -4,6 +4,7 @@ import json { Json }
 import widgets/dialog
 import widgets/toasts
 import ../rules/account { Account }
+import ../rules/bounds { UncheckedAccount, are_within_bounds }
 import ./book
 import ./calendar
 
@@ -11,6 +12,15 @@ import ./calendar
 // don't have it.
 data Backup { accounts: Map<Text, Account>, highest_number: Int = 0 }
 Backup is Json { is_saved = true }
+
+data UncheckedBackup { accounts: Map<Text, UncheckedAccount>, highest_number: Int = 0 }
+UncheckedBackup is Json
+
+fn read_backup(text: Str) -> Backup? {
+  unchecked = try json.try_decode<UncheckedBackup>(text)
+  if not are_within_bounds(unchecked.accounts.values(), unchecked.highest_number) { return none }
+  json.try_decode<Backup>(text)
+}
 
 fn count_of_bills(accounts: Map<Text, Account>) -> Text {
   accounts.map((_, account) => account.bills.size).sum().with_noun("bill", "bills")
@@ -25,7 +35,7 @@ pub action restore(file: File) {
   skip if running
 
   text = await Files.read_text(file)
-  backup = json.try_decode<Backup>(text else "")
+  backup = read_backup(text else "")
     else return toasts.show("That file isn't a backup of these bills, or is damaged.", kind: :error)
 
   safeguard = if book.accounts.is_empty() {
