@@ -67,6 +67,18 @@ fn Account.is_as_seen(self, change: Change) -> Bool {
   }
 }
 
+// Saved bills may be out of order already, so a date that's left alone doesn't count.
+spec fn Account.is_backdated_by(self, change: Change) -> Bool {
+  change is :set_heading(heading, _)
+    and heading.date != @latest().date
+    and @bills.size > 1
+    and heading.date < @bills[@bills.size - 2].date
+}
+
+spec fn Account.dates_are_in_order(self) -> Bool {
+  every i in 1..@bills.size { @bills[i - 1].date <= @bills[i].date }
+}
+
 // Whether the bill would still settle no gold twice, if the change were made.
 spec fn settles_once(bill: Bill, change: Change) -> Bool {
   match change {
@@ -101,6 +113,8 @@ pub fn Account.change(edit self, number: Int, change: Change) {
 
   claim change is :set_heading(_, _) or @customer == old @customer
 
+  claim if old @dates_are_in_order() { @dates_are_in_order() }
+
   // Nothing is replaced, removed or brought back but what the clerk saw.
   claim if succeeds {
     match change {
@@ -111,10 +125,12 @@ pub fn Account.change(edit self, number: Int, change: Change) {
     }
   }
 
-  // A change is refused only for that, or if it would alter carried balances or settle gold twice.
+  // A change is refused only for that, or if it would alter carried balances, date the bill before
+  // the one that it's carried from, or settle gold twice.
   claim succeeds
     == (old @is_as_seen(change)
       and not old @alters_what_is_carried(number, change)
+      and not old @is_backdated_by(change)
       and settles_once(before, change))
 
   if number != @latest().number { fail AlreadyCarried {} }
@@ -136,10 +152,15 @@ pub fn Account.change(edit self, number: Int, change: Change) {
 // Closes the latest bill, and carries both of its balances into a new one.
 pub fn Account.carry_forward(edit self, number: Int, date: time.Date) {
   require number > @latest().number
-  claim @bills.size == old @bills.size + 1
+  claim succeeds == (date >= old @latest().date)
+  claim if fails { identical(self, old self) } else { @bills.size == old @bills.size + 1 }
+  claim if old @dates_are_in_order() { @dates_are_in_order() }
   claim @latest().closing() == old @latest().closing()
   claim every i, bill in old @bills { identical(@bills[i], bill) }
-  claim @latest().number == number and @latest().date == date and @latest().items.is_empty()
+  claim if succeeds {
+    @latest().number == number and @latest().date == date and @latest().items.is_empty()
+  }
+
   claim @customer == old @customer
 
   @bills.push(Bill(number, date, opening: @latest().closing()))

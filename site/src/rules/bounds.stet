@@ -38,13 +38,17 @@ fn has_a_next(number: Int) -> Bool { number < Int.max_value() }
 
 pub fn are_within_bounds(accounts: [UncheckedAccount], highest_number: Int) -> Bool {
   claim if result {
-    every account in accounts { account.bills.size > 0 and fits_the_fields(account.bills[0].opening) }
+    every account in accounts {
+      account.bills.size > 0 and fits_the_fields(account.bills[0].opening)
+    }
   }
 
   for account in accounts {
     first = account.bills.first() else return false
     if not fits_the_fields(first.opening) { return false }
-    if not account.bills.all(bill => has_a_next(bill.number) and can_be_added_up([Turnover(bill)])) {
+    if not account.bills.all(
+      bill => has_a_next(bill.number) and can_be_added_up([Turnover(bill)])
+    ) {
       return false
     }
   }
