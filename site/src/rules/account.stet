@@ -20,6 +20,9 @@ pub data AlreadyCarried {}
 // What the change would replace is no longer what the clerk saw.
 pub data ChangedMeanwhile {}
 
+// The bill would be dated before this one, which it's carried from.
+pub data Backdated { number: Int, date: time.Date }
+
 pub type Account { pub readonly customer: Text, pub readonly bills: List<Bill> }
   claim @bills.size > 0
   claim every i in 1..@bills.size { @bills[i - 1].number < @bills[i].number }
@@ -88,6 +91,10 @@ spec fn settles_once(bill: Bill, change: Change) -> Bool {
   }
 }
 
+fn refuse_backdating(date: time.Date, earlier: Bill) {
+  if date < earlier.date { fail Backdated { number: earlier.number, date: earlier.date } }
+}
+
 // `number` is the bill that the clerk had in view, since another tab may have started a newer.
 pub fn Account.change(edit self, number: Int, change: Change) {
   claim if number != old @latest().number { fails }
@@ -136,6 +143,10 @@ pub fn Account.change(edit self, number: Int, change: Change) {
   if number != @latest().number { fail AlreadyCarried {} }
   if not @is_as_seen(change) { fail ChangedMeanwhile {} }
   last = @bills.size - 1
+  if change is :set_heading(heading, _) and last > 0 and heading.date != @latest().date {
+    refuse_backdating(heading.date, @bills[last - 1])
+  }
+
   edit bill = @bills[last]
   match change {
     :put(id, item, _) => bill.put(id, item)
@@ -163,6 +174,7 @@ pub fn Account.carry_forward(edit self, number: Int, date: time.Date) {
 
   claim @customer == old @customer
 
+  refuse_backdating(date, @latest())
   @bills.push(Bill(number, date, opening: @latest().closing()))
 }
 

@@ -4,7 +4,7 @@ import storage
 import unicode
 import extra/undo
 import ../entry/typed { Problem }
-import ../rules/account { Account, AlreadyCarried, Change, ChangedMeanwhile, Heading }
+import ../rules/account { Account, AlreadyCarried, Backdated, Change, ChangedMeanwhile, Heading }
 import ../rules/bill { Bill, Overconverted }
 import ../rules/names { name_key }
 import ../rules/numbering
@@ -136,6 +136,13 @@ fn settled_twice(refusal: Overconverted) -> Problem {
   }
 }
 
+fn too_early(earlier: Backdated) -> Problem {
+  Problem {
+    field: :date,
+    message: "This is carried from bill {earlier.number}, dated {figures.date(earlier.date)}. Enter that day or a later one.",
+  }
+}
+
 pub fn change(id: BillId, wanted: Change) {
   if @is_overtaken { fail overtaken }
   if wanted is :set_heading(heading, _)
@@ -149,6 +156,7 @@ pub fn change(id: BillId, wanted: Change) {
     match refusal {
       Overconverted(excess) => fail settled_twice(excess)
       AlreadyCarried(_) => fail out_of_date
+      Backdated(earlier) => fail too_early(earlier)
       ChangedMeanwhile(_) => fail changed_meanwhile
     }
   }
@@ -180,13 +188,15 @@ pub fn start_bill(heading: Heading) -> BillId {
   if @is_overtaken { fail overtaken }
   key = key_for(heading.customer) else "{page.uuid()}"
   number = numbering.next_number(@accounts, @kept_number.value)
-  @history.clear()
   if @accounts.has(key) {
-    @store.change(key, account => account.carry_forward(number, heading.date))
+    @store.change(key, account => account.carry_forward(number, heading.date)) catch earlier {
+      fail too_early(earlier)
+    }
   } else {
     @store.set(key, Account(heading.customer, Bill(number, heading.date, opening: heading.opening)))
   }
 
+  @history.clear()
   BillId { account: key, number }
 }
 
