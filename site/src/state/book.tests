@@ -207,3 +207,11 @@ test "two saved accounts whose names look alike each carry their own balances fo
     expect tab.is_visible("Brought from bill 1") and closing(tab)[0] == gold
   }
 }
+
+test "Undo covers just the last 100 changes" {
+  set_time_limit(240s)
+  tab = open_tab("/")
+  for _ in 0..101 { add_line(tab, "Add payment", [("Amount", "1")]) }
+  for _ in 0..100 { tab.click("Undo") }
+  expect tab.is_disabled("Undo") and closing(tab) == ["25.112 g", "₹1,69,057.00"]
+}
