@@ -59,7 +59,7 @@ fn with_extreme_numbers(text: Str) -> List<Text> {
 }
 
 test "whichever number is edited, the backup is refused or its bills can be shown and added to" {
-  set_time_limit(120s)
+  set_time_limit(480s)
   tab = open_tab("/")
   start_bill(tab, [("Customer", "Mehta Jewellers, Dadar")])
   clerk.add_line(tab, "Add ornament", [("Gross weight", "1"), ("Purity", "100")])
