@@ -92,7 +92,9 @@ spec fn settles_once(bill: Bill, change: Change) -> Bool {
 }
 
 fn refuse_backdating(date: time.Date, earlier: Bill) {
-  if date < earlier.date { fail Backdated { number: earlier.number, date: earlier.date } }
+  if date < earlier.date {
+    fail Backdated { number: earlier.number, date: earlier.date }
+  }
 }
 
 // `number` is the bill that the clerk had in view, since another tab may have started a newer.
