@@ -76,6 +76,7 @@ view PurityField(edit text: Text, problem: Problem?) {
       <combobox.Combobox
         aria-label="Purity"
         placeholder="22K, 916 or 91.6"
+        no_options=""
         autofocus={problem is some(found) and found.field is some(:purity)}
         text={@text}
         options={usual_purities.filter(

@@ -99,3 +99,14 @@ test "a piece that's opened and saved untouched is the same, and leaves nothing 
     expect tab.texts(css(".sheet")) == before and tab.is_disabled("Undo")
   }
 }
+
+test "the Purity field suggests purities, and says nothing under one that it hasn't listed" {
+  tab = open_tab("/")
+  tab.click("Add ornament")
+  fill(tab, [("Purity", "99")])
+  expect tab.texts(css("[role=option]")) == ["995", "999"]
+  for purity in ["22K", "88.5"] {
+    fill(tab, [("Purity", purity)])
+    expect not tab.has_text(css("dialog"), "No matches")
+  }
+}
