@@ -43,7 +43,17 @@ h2 { font: 700 1.15rem var(--font-heading); color: var(--primary-text) }
 .bill-table .nothing { white-space: normal; font-style: italic }
 
 .title { font-weight: 600; overflow-wrap: anywhere }
-button.title { display: inline; width: auto; padding: 0; text-align: start; white-space: normal }
+
+/* A button's baseline is its last line's, which would pull the figures down when a title wraps. */
+button.title {
+  display: inline;
+  width: auto;
+  padding: 0;
+  text-align: start;
+  white-space: normal;
+  vertical-align: top;
+}
+
 button.title:hover { color: var(--primary-text); text-decoration: underline }
 
 .pencil {

@@ -43,7 +43,7 @@ pub view BillTable(bill: Bill, is_open: Bool, on.add: Section, on.pick: Text) {
             view cell(line, field) {
               match field {
                 "title" => <Particulars line={line} is_open={is_open} on.pick={on.pick(line.id)}/>
-                else => "{@table.cell_text(line, field)}"
+                else => <span>{@table.cell_text(line, field)}</span>
               }
             }
           </data_table.TableRow>

@@ -80,3 +80,18 @@ test "each balance says who owes it, when one is the shop's and the other the cu
   tab.resize(360, 740)
   expect tab.texts(css(".strip p > *")) == ["Shop owes", "2.000 g", "Customer owes", "₹42.00"]
 }
+
+test "a line's figures stay level with the first line of a title that wraps" {
+  set_time_limit(120s)
+  tab = open_tab("/")
+  tab.click("Change Old bangles")
+  fill(tab, [("Description", "Old bangles, chains and rings ".repeat(4))])
+  tab.click("Save")
+  for (width, is_printing) in [(1280, false), (360, false), (720, true)] {
+    tab.resize(width, 900)
+    tab.set_printing(is_printing)
+    title = tab.bounding_box(css("[data-section=old_gold] .title"))
+    figure = tab.bounding_box(css("[data-section=old_gold] .gold span"))
+    expect title.height > 2.0 * figure.height and (figure.y - title.y).abs() < 4.0
+  }
+}
