@@ -11,6 +11,12 @@ pub fn add_line(tab: BrowserTab, button: Str, entries: [(Str, Str)]) {
   tab.click("Add to the bill")
 }
 
+pub fn change_line(tab: BrowserTab, title: Str, entries: [(Str, Str)]) {
+  tab.click("Change {title}")
+  fill(tab, entries)
+  tab.click("Save")
+}
+
 pub fn closing(tab: BrowserTab) -> List<Text> {
   tab.texts(css(".total:last-child :is(.gold, .money)"))
 }

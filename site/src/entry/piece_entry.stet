@@ -25,6 +25,7 @@ pub data PieceEntry {
   stones: List<StoneEntry> = [],
   making: Text = "",
   making_basis: Basis = :by_weight,
+  wastage: Text = "",
 }
 
 fn name_or(name: Str, fallback: Str) -> Text {
@@ -72,6 +73,7 @@ pub fn PieceEntry.piece(self, unnamed: Str) -> Piece {
 pub fn PieceEntry.ornament(self) -> Ornament {
   Ornament {
     piece: @piece("Ornament"),
+    wastage: typed.allowance(@wastage, :wastage),
     making: Charge { price: typed.price(@making, :making), basis: @making_basis },
   }
 }
@@ -104,5 +106,6 @@ pub fn PieceEntry.from_ornament(ornament: Ornament) -> PieceEntry {
     ..PieceEntry.from_piece(ornament.piece),
     making: price_text(ornament.making.price),
     making_basis: ornament.making.basis,
+    wastage: figures.allowance_for_field(ornament.wastage),
   }
 }

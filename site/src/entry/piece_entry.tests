@@ -1,4 +1,4 @@
-import ../rules/units { Purity, Weight }
+import ../rules/units { Allowance, Purity, Weight }
 
 test "stones that weigh as much as the whole piece are refused" {
   entry = PieceEntry { gross: "2", purity: "18K", stones: [StoneEntry { id: 0, weight: "10" }] }
@@ -21,9 +21,10 @@ test "an ornament that's opened and saved again is the same" (
   purity: Purity,
   gems: List<Stone>,
   making: Charge,
+  wastage: Allowance,
 ) {
   stones = gems.map(gem => Stone { ..gem, name: "Ruby" })
   gross = Weight.of(metal + weight_of(stones)) else return
-  ornament = Ornament { piece: Piece { name: "Ring", gross, stones, purity }, making }
+  ornament = Ornament { piece: Piece { name: "Ring", gross, stones, purity }, making, wastage }
   expect PieceEntry.from_ornament(ornament).ornament() == ornament
 }

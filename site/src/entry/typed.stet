@@ -1,7 +1,7 @@
 // Reads the numbers that a clerk types. Anything that could be meant in two ways is refused, and
 // nothing is rounded.
 import ../rules/units {
-  Amount, CaratWeight, Carats, Grams, Percent, Price, Purity, Rate, Rupees, Weight,
+  Allowance, Amount, CaratWeight, Carats, Grams, Percent, Price, Purity, Rate, Rupees, Weight,
 }
 import ../wording/figures
 
@@ -14,6 +14,7 @@ pub type Field =
   | opening_rupees
   | gross
   | purity
+  | wastage
   | making
   | stone_weight(Int)
   | stone_price(Int)
@@ -86,6 +87,17 @@ pub fn rate(text: Str, field: Field) -> Rate {
 pub fn amount(text: Str, field: Field) -> Amount {
   Amount.of(rupees(text, field))
     else fail Problem { field, message: "Enter from ₹0.01 to ₹1,000 crore." }
+}
+
+// A blank wastage or melting loss means that there's none. Three decimals are refused even if the
+// last is 0, since "4.000" is likely to be grams.
+pub fn allowance(text: Str, field: Field) -> Allowance {
+  if text.is_blank() { return 0 }
+  unreadable = Problem { field, message: "Enter a percent from 0 to 25, such as 4 or 1.75." }
+  digits = text.trim().trim_suffix("%").trim()
+  if digits.cut('.').1 is some(decimals) and decimals.size > 2 { fail unreadable }
+  percent = plain<Percent>(digits) else fail unreadable
+  Allowance.of(percent) else fail unreadable
 }
 
 // Takes karats ("22K"), parts in a thousand ("916") or a percentage ("91.6").

@@ -29,6 +29,16 @@ test "a purity that's unclear or impossible is refused" {
   ) fails Problem { .. }
 }
 
+test "a wastage or a loss is from 0 to 25, with up to two decimals and an optional % sign" {
+  expect allowance(each("4", "4%", " 4 % ", "4.0", "4.00%"), :wastage) == 4
+  expect allowance(each("", " ", "0", "0%"), :wastage) == 0
+  expect allowance("0.01", :wastage) == 0.01 and allowance("25", :wastage) == 25
+  expect allowance(
+    each("25.01", "-1", "−1", "+4", "4.125", "4.000", "%", ".", "4%%", "%4", "1,5", "1e1", "4 g"),
+    :wastage,
+  ) fails Problem { field: some(:wastage), .. }
+}
+
 test "a weight is never rounded or guessed" {
   expect weight(" 12.5 ", :gross) == 12.5
   expect weight(
@@ -87,4 +97,5 @@ test "no field reads past anything that comes between two digits" (drawn: Char) 
   expect weight(text, :gross) fails Problem { .. }
   expect carats(text, :stone_weight(0)) fails Problem { .. }
   expect purity(text) fails Problem { .. }
+  expect allowance("1{stray}0", :wastage) fails Problem { .. }
 }

@@ -5,7 +5,7 @@ import ../entry/typed { Problem }
 import ../rules/item { Item }
 import ../rules/piece { Piece, weight_of }
 import ../views/figure { Figure }
-import ../wording/figures { grams, rupees }
+import ../wording/figures { allowance, grams, rupees }
 import ./line_dialog { LineDialog, Reading, Target }
 import ./parts { Complaint, NumberField, Preview }
 import ./stones { BasisSelect, Stones }
@@ -53,7 +53,14 @@ pub view PieceForm(target: Target, is_sold: Bool, on.close) {
     </div>
     <Stones stones={edit @entry.stones} is_sold={is_sold} problem={@problem}/>
     if is_sold {
-      <div class="making">
+      <div class="fields wide-fields">
+        <NumberField
+          label="Wastage"
+          after="% of net weight"
+          text={edit @entry.wastage}
+          field={:wastage}
+          problem={@problem}
+        />
         <NumberField
           label="Making charge"
           before="₹"
@@ -109,7 +116,14 @@ view Working(item: Item?, is_sold: Bool) {
     view gold() {
       <Figure label="Stones taken off" value={@piece.map(it => grams(weight_of(it.stones)))}/>
       <Figure label="Net weight" value={@piece.map(it => "{grams(it.net())} at {it.purity}%")}/>
-      <Figure label="Fine gold" value={@piece.map(it => grams(it.fine()))} is_sum={true}/>
+      if item is some(:ornament(ornament)) and ornament.wastage > 0 {
+        <Figure label="Pure content" value={grams(ornament.piece.pure_content())}/>
+        <Figure
+          label="Wastage at {allowance(ornament.wastage)}%"
+          value={grams(ornament.wastage_weight())}
+        />
+      }
+      <Figure label="Fine gold" value={item.map(it => grams(it.gold().abs()))} is_sum={true}/>
     }
     view money() {
       <Figure label="Stones" value={@piece.map(it => rupees(it.stone_value()))}/>

@@ -43,8 +43,8 @@ pub type Item = ornament(Ornament) | old_gold(Piece) | conversion(Conversion) | 
 // The fine gold that this adds to what the customer owes.
 pub fn Item.gold(self) -> Grams {
   match self {
-    :ornament(ornament) => ornament.piece.fine()
-    :old_gold(piece) => -piece.fine()
+    :ornament(ornament) => ornament.fine()
+    :old_gold(piece) => -piece.pure_content()
     :conversion(conversion) if conversion.payer is :shop => conversion.fine
     :conversion(conversion) => -conversion.fine
     :payment(_) => 0
@@ -80,11 +80,11 @@ pub proof fn a_payment_counts_in_full(item: Item, payment: Payment) {
 pub proof fn the_totals_are_kept_apart(item: Item) {
   claim if item is :payment(_) { item.gold() == 0 }
   claim if item is :old_gold(piece) {
-    item.gold() == -piece.fine() and item.rupees() == -piece.stone_value()
+    item.gold() == -piece.pure_content() and item.rupees() == -piece.stone_value()
   }
 
   claim if item is :ornament(sold) {
-    item.gold() == sold.piece.fine()
+    item.gold() == sold.piece.pure_content() + sold.wastage_weight()
       and item.rupees() == sold.making_charge() + sold.piece.stone_value()
   }
 }

@@ -1,5 +1,5 @@
 // A piece of jewelry or bullion on the scale, and how it comes apart into gold and stones.
-import ./units { CaratWeight, Grams, Price, Purity, Rupees, Weight, nearest }
+import ./units { Allowance, CaratWeight, Grams, Price, Purity, Rupees, Weight, nearest }
 
 pub type Basis = by_weight | lump_sum
 
@@ -53,7 +53,7 @@ pub fn Piece.net(self) -> Grams {
 }
 
 // The pure gold in the piece, to the nearest milligram.
-pub fn Piece.fine(self) -> Grams {
+pub fn Piece.pure_content(self) -> Grams {
   claim -5000 < result.units * 10_000 - @net().units * @purity.units <= 5000
 
   // However it's rounded, not one milligram of stone is counted as gold.
@@ -64,8 +64,26 @@ pub fn Piece.fine(self) -> Grams {
 
 pub fn Piece.stone_value(self) -> Rupees { @stones.sum(stone => stone.value()) }
 
-// A piece that the shop sells, with the fee for its workmanship.
-pub data Ornament { piece: Piece, making: Charge }
+// A piece that the shop sells. Its workmanship is paid for in rupees as `making`, in gold as
+// `wastage`, or in both.
+pub data Ornament { piece: Piece, making: Charge, wastage: Allowance = 0 }
+
+// Wastage is on the metal alone, and is rounded by itself.
+pub fn Ornament.wastage_weight(self) -> Grams {
+  claim -5000 < result.units * 10_000 - @piece.net().units * @wastage.units <= 5000
+
+  Grams.units(nearest(@piece.net().units * @wastage.units, 10_000))
+}
+
+// The fine gold that the customer owes for it.
+pub fn Ornament.fine(self) -> Grams {
+  claim result == @piece.pure_content() + @wastage_weight()
+
+  // Nobody is charged gold beyond the pure content unless a wastage was agreed.
+  claim if @wastage == 0 { result == @piece.pure_content() }
+
+  @piece.pure_content() + @wastage_weight()
+}
 
 // Making that's charged by the gram is on the metal alone.
 pub fn Ornament.making_charge(self) -> Rupees {
@@ -80,13 +98,15 @@ pub fn Ornament.making_charge(self) -> Rupees {
   }
 }
 
-// Setting one more stone makes an ornament heavier, but adds nothing to its gold or its making
-// charge. All that it adds is the stone's own price.
+// Setting one more stone makes an ornament heavier, but adds nothing to its gold, its wastage or
+// its making charge. All that it adds is the stone's own price.
 pub proof fn a_stone_is_never_gold(plain: Ornament, set: Ornament, stone: Stone) {
   require set.piece.stones == plain.piece.stones + [stone]
   require set.piece.gross == plain.piece.gross + stone.grams()
   require set.piece.purity == plain.piece.purity and set.making == plain.making
-  claim set.piece.fine() == plain.piece.fine()
+  require set.wastage == plain.wastage
+  claim set.piece.pure_content() == plain.piece.pure_content()
+  claim set.wastage_weight() == plain.wastage_weight() and set.fine() == plain.fine()
   claim set.making_charge() == plain.making_charge()
   claim set.piece.stone_value() == plain.piece.stone_value() + stone.value()
 }

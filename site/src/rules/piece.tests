@@ -15,11 +15,11 @@ const necklace = Piece { name: "Necklace", gross: 50, stones: [rubies, beads], p
 test "stones come off the weight before the purity is applied" {
   expect rubies.grams() == 1.25
   expect necklace.net() == 46.625
-  expect necklace.fine() == 42.709  // It's exactly 42.7085, and a half goes up.
+  expect necklace.pure_content() == 42.709  // It's exactly 42.7085, and a half goes up.
 }
 
 test "less than half a milligram is dropped" {
-  expect Piece { name: "Ring", gross: 3.331, stones: [], purity: 75 }.fine() == 2.498
+  expect Piece { name: "Ring", gross: 3.331, stones: [], purity: 75 }.pure_content() == 2.498
 }
 
 test "stones are priced in their own unit, or as a lot" {
@@ -34,4 +34,21 @@ test "making is charged on the net weight, or as a lump sum" {
   lump_sum = Ornament { piece: necklace, making: Charge { price: 400, basis: :lump_sum } }
   expect by_weight.making_charge() == 18_650
   expect lump_sum.making_charge() == 400
+}
+
+fn with_wastage(piece: Piece, wastage: Allowance) -> Ornament {
+  Ornament { piece, making: Charge { price: 0, basis: :by_weight }, wastage }
+}
+
+test "wastage is on the net weight, and is rounded apart from the pure content" {
+  expect with_wastage(necklace, 4).wastage_weight() == 1.865
+
+  // These are 9.2745 and 0.2025, so rounding their sum would give a milligram less.
+  chain = with_wastage(Piece { name: "Chain", gross: 10.125, stones: [], purity: 91.6 }, 2)
+  expect (chain.piece.pure_content(), chain.wastage_weight(), chain.fine()) == (9.275, 0.203, 9.478)
+}
+
+test "purity and wastage together may pass 100%" {
+  coin = Piece { name: "Coin", gross: 10, stones: [], purity: 99.9 }
+  expect with_wastage(coin, 1.5).fine() == 10.14 and with_wastage(coin, 25).fine() == 12.49
 }

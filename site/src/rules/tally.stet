@@ -7,11 +7,11 @@ import ./units { Grams }
 pub data Tally { taken: Grams, handed_in: Grams, customer_converted: Grams, shop_converted: Grams }
 
 pub fn taken(item: Item) -> Grams {
-  if item is :ornament(ornament) { ornament.piece.fine() } else { 0 }
+  if item is :ornament(ornament) { ornament.fine() } else { 0 }
 }
 
 pub fn handed_in(item: Item) -> Grams {
-  if item is :old_gold(piece) { piece.fine() } else { 0 }
+  if item is :old_gold(piece) { piece.pure_content() } else { 0 }
 }
 
 pub fn converted(item: Item, payer: Party) -> Grams {

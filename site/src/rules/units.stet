@@ -14,6 +14,9 @@ pub type Purity = Percent where 0 < it <= 100
 pub type Price = Rupees where 0 <= it <= 10_000_000
 pub type Amount = Rupees where 0 < it <= 10_000_000_000
 
+// An ornament's wastage, or old gold's melting loss.
+pub type Allowance = Percent where 0 <= it <= 25
+
 // The price of 10 g of fine gold, which is how the bazaar quotes it.
 pub type Rate = Rupees where 0 < it <= 10_000_000
 

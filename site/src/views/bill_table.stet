@@ -68,7 +68,9 @@ view Particulars(line: Line, is_open: Bool, on.pick) {
   if not line.gross.is_empty() {
     <small class="weighing">"{line.gross} g gross, {line.net} g net at {line.purity}"</small>
   }
-  for i, working in line.workings key i { <small class="working">{working}</small> }
+  for i, working in line.gold_workings + line.workings key i {
+    <small class="working">{working}</small>
+  }
 }
 
 view HeadingRow(section: Section, is_open: Bool, on.add) {

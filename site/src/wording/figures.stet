@@ -1,6 +1,6 @@
 // Weights and money as an Indian bill writes them, whatever the browser's language.
 import time
-import ../rules/units { Grams, Rupees }
+import ../rules/units { Allowance, Grams, Rupees }
 
 part proofs/figures
 
@@ -59,6 +59,16 @@ pub fn for_field(amount: Rupees) -> Text {
   paise = amount.units.abs()
   whole = "{sign(amount.units)}{in_lakhs(paise / 100)}"
   if paise % 100 == 0 { whole } else { "{whole}.{(paise % 100).zero_pad(2)}" }
+}
+
+// A wastage or a melting loss without its % sign, which shows decimals only if it has any.
+pub fn allowance(percent: Allowance) -> Text {
+  if percent.units % 100 == 0 { "{percent.units / 100}" } else { "{percent}" }
+}
+
+// The same for a field, which is blank if there's none.
+pub fn allowance_for_field(percent: Allowance) -> Text {
+  if percent == 0 { "" } else { allowance(percent) }
 }
 
 // What the sign of a balance means, given its milligrams or its paise.

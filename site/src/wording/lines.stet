@@ -10,6 +10,8 @@ pub data Line {
   id: Text,
   section: Section,
   title: Text = "",
+  // How a piece's fine gold was reached, where that isn't just its pure content.
+  gold_workings: List<Text> = [],
   workings: List<Text> = [],
   gross: Text = "",
   stones: Text = "",
@@ -36,6 +38,10 @@ fn line_for(id: Str, item: Item) -> Line {
   match item {
     :ornament(ornament) => {
       line.describe_piece(ornament.piece)
+      if ornament.wastage > 0 {
+        line.gold_workings = [content_working(ornament.piece), wastage_working(ornament)]
+      }
+
       if ornament.making.price > 0 { line.workings.push(making_working(ornament)) }
     }
     :old_gold(piece) => line.describe_piece(piece)
@@ -65,6 +71,16 @@ fn Line.describe_conversion(edit self, conversion: Conversion) {
 fn Line.describe_payment(edit self, payment: Payment) {
   @title = payment.method.label
   if not payment.note.is_empty() { @workings.push(payment.note) }
+}
+
+fn content_working(piece: Piece) -> Text {
+  content = figures.grams(piece.pure_content())
+  "Pure content {figures.grams(piece.net())} × {piece.purity}% = {content}"
+}
+
+fn wastage_working(ornament: Ornament) -> Text {
+  (net, wastage) = (figures.grams(ornament.piece.net()), figures.grams(ornament.wastage_weight()))
+  "Wastage {net} × {figures.allowance(ornament.wastage)}% = {wastage}"
 }
 
 fn stone_working(stone: Stone) -> Text {

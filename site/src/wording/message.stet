@@ -8,7 +8,8 @@ import ./lines { Line, lines_of }
 fn summary(line: Line) -> Text {
   weighing = if line.net.is_empty() { "" } else { " ({line.net} g net at {line.purity})" }
   totals = [line.gold, line.rupees].filter(total => not total.is_empty())
-  "• {line.title}{weighing}: {totals.join(", ")}"
+  workings = line.gold_workings.map(working => "\n   {working}").join("")
+  "• {line.title}{weighing}: {totals.join(", ")}{workings}"
 }
 
 // A copy of a closed bill says so, or its balances could be asked for twice.

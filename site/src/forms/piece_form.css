@@ -1,1 +1,0 @@
-.making { max-width: 19rem }
