@@ -4,7 +4,7 @@ import ./rules/account { Account }
 import ./rules/bill { Balance, Bill }
 import ./rules/item { Conversion, Item, Payment }
 import ./rules/names { name_key }
-import ./rules/piece { Charge, Ornament, Piece, Stone, StoneWeight }
+import ./rules/piece { Charge, OldGold, Ornament, Piece, Stone, StoneWeight }
 import ./rules/units { Price }
 
 pub const sample_key = "sample"
@@ -37,7 +37,9 @@ fn items() -> List<Item> {
       piece: Piece { name: "Diamond ring", gross: 6.13, stones: [diamonds], purity: 75 },
       making: Charge { price: 4500, basis: :lump_sum },
     }),
-    :old_gold(Piece { name: "Old bangles", gross: 42.3, stones: [lac], purity: 88.5 }),
+    :old_gold(OldGold {
+      piece: Piece { name: "Old bangles", gross: 42.3, stones: [lac], purity: 88.5 },
+    }),
     :conversion(Conversion { fine: 20, rate: 141_800, payer: :customer }),
     :conversion(Conversion { fine: 10, rate: 142_250, payer: :customer }),
     :payment(Payment { amount: 400_000, method: :transfer, note: "RTGS 4471" }),

@@ -1,5 +1,5 @@
 // What has been typed about an ornament or some old gold, and the piece that it describes.
-import ../rules/piece { Basis, Charge, Ornament, Piece, Stone, weight_of }
+import ../rules/piece { Basis, Charge, OldGold, Ornament, Piece, Stone, weight_of }
 import ../rules/units { Carats, Grams, Price }
 import ../wording/figures
 import ./typed { Problem }
@@ -26,6 +26,7 @@ pub data PieceEntry {
   making: Text = "",
   making_basis: Basis = :by_weight,
   wastage: Text = "",
+  loss: Text = "",
 }
 
 fn name_or(name: Str, fallback: Str) -> Text {
@@ -52,7 +53,7 @@ fn StoneEntry.stone(self) -> Stone {
   }
 }
 
-pub fn PieceEntry.piece(self, unnamed: Str) -> Piece {
+fn PieceEntry.piece(self, unnamed: Str) -> Piece {
   // A stone that was left out, or read in the wrong unit, would be weighed as gold.
   claim if succeeds {
     result.stones.size == @stones.size
@@ -78,6 +79,10 @@ pub fn PieceEntry.ornament(self) -> Ornament {
   }
 }
 
+pub fn PieceEntry.old_gold(self) -> OldGold {
+  OldGold { piece: @piece("Old gold"), loss: typed.allowance(@loss, :loss) }
+}
+
 fn price_text(price: Price) -> Text {
   if price == 0 { "" } else { figures.for_field(price) }
 }
@@ -92,7 +97,7 @@ fn stone_entry(id: Int, stone: Stone) -> StoneEntry {
   StoneEntry { id, name: stone.name, weight, unit, price, basis: stone.charge.basis }
 }
 
-pub fn PieceEntry.from_piece(piece: Piece) -> PieceEntry {
+fn PieceEntry.from_piece(piece: Piece) -> PieceEntry {
   PieceEntry {
     name: piece.name,
     gross: "{piece.gross}",
@@ -107,5 +112,12 @@ pub fn PieceEntry.from_ornament(ornament: Ornament) -> PieceEntry {
     making: price_text(ornament.making.price),
     making_basis: ornament.making.basis,
     wastage: figures.allowance_for_field(ornament.wastage),
+  }
+}
+
+pub fn PieceEntry.from_old_gold(old_gold: OldGold) -> PieceEntry {
+  PieceEntry {
+    ..PieceEntry.from_piece(old_gold.piece),
+    loss: figures.allowance_for_field(old_gold.loss),
   }
 }

@@ -28,3 +28,12 @@ test "an ornament that's opened and saved again is the same" (
   ornament = Ornament { piece: Piece { name: "Ring", gross, stones, purity }, making, wastage }
   expect PieceEntry.from_ornament(ornament).ornament() == ornament
 }
+
+test "old gold that's opened and saved again is the same" (
+  gross: Weight,
+  purity: Purity,
+  loss: Allowance,
+) {
+  old_gold = OldGold { piece: Piece { name: "Bar", gross, stones: [], purity }, loss }
+  expect PieceEntry.from_old_gold(old_gold).old_gold() == old_gold
+}

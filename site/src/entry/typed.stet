@@ -15,6 +15,7 @@ pub type Field =
   | gross
   | purity
   | wastage
+  | loss
   | making
   | stone_weight(Int)
   | stone_price(Int)

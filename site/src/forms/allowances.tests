@@ -34,16 +34,17 @@ test "wastage is owed as gold beside the true purity, and never on stones" {
   expect closing(tab) == ["95.600 g", "₹30,000.00"]
 }
 
-test "a wastage that's out of range is refused at its field" {
+test "a wastage or a loss that's out of range is refused at its field" {
   set_time_limit(120s)
   tab = open_tab("/")
-  tab.click("Change Diamond ring")
+  (line, field) = each(("Diamond ring", "Wastage"), ("Old bangles", "Melting loss"))
+  tab.click("Change {line}")
   for wrong in ["25.01", "−1", "4.125"] {
-    fill(tab, [("Wastage", wrong)])
+    fill(tab, [(field, wrong)])
     tab.click("Save")
-    expect tab.texts(css("label:has([aria-label=Wastage]) + [role=alert]"))
+    expect tab.texts(css("label:has([aria-label='{field}']) + [role=alert]"))
       == ["Enter a percent from 0 to 25, such as 4 or 1.75."]
-    expect tab.is_focused("Wastage") and closing(tab) == clerk.sample_closing
+    expect tab.is_focused(field) and closing(tab) == clerk.sample_closing
   }
 }
 
@@ -60,16 +61,57 @@ test "wastage that has been converted can be raised, but not lowered" {
   expect closing(tab) == ["1.000 g", "₹13,62,300.00"]
 }
 
-test "a message shows the pure content and the wastage" {
+test "a melting loss comes off the gold that's credited" {
+  set_time_limit(120s)
+  tab = open_tab("/")
+  tab.click("Change Old bangles")
+  fill(tab, [("Melting loss", "2%")])
+  expect tab.texts(css(".preview .gold dt"))[2..]
+    == ["Pure content", "Melting loss at 2%", "Fine gold"]
+  expect preview(tab)[..5] == ["1.850 g", "40.450 g at 88.50%", "35.798 g", "−0.716 g", "35.082 g"]
+  tab.click("Save")
+  expect tab.texts(css("[data-section=old_gold] :is(.working, .weight, .gold)")) == [
+    "Pure content 40.450 g × 88.50% = 35.798 g",
+    "Melting loss 35.798 g × 2% = 0.716 g",
+    "Lac 1.850 g, not priced",
+    "42.300",
+    "1.850",
+    "40.450",
+    "88.50%",
+    "−35.082 g",
+  ]
+  expect tab.texts(css(".gold-card dd"))
+    == ["35.082 g", "20.000 g", "10.000 g", "25.828 g", "90.910 g"]
+}
+
+test "old gold that the shop has paid for can't be given a melting loss" {
+  set_time_limit(120s)
+  tab = shahs_bill()
+  add_line(tab, "Add old gold", [("Gross weight", "10"), ("Purity", "24K")])
+  add_line(tab, "Convert gold", [("Fine gold to convert", "9.99"), ("Agreed rate", "142500")])
+  change_line(tab, "Old gold", [("Melting loss", "1")])
+  expect complaints(tab)[0].starts_with("That would leave 0.100 g more converted")
+  expect closing(tab) == ["0.000 g", "−₹1,42,357.50"]
+}
+
+test "a message shows each pure content, with its wastage or its loss" {
+  set_time_limit(120s)
   tab = open_tab("/")
   change_line(tab, "Temple necklace", [("Wastage", "4")])
   expect closing(tab) == ["28.341 g", "₹1,69,058.00"]
+  change_line(tab, "Old bangles", [("Melting loss", "2")])
+  expect closing(tab) == ["29.057 g", "₹1,69,058.00"]
   choose(tab, "Copy as a message")
   lines = (tab.copied() else "").lines()
-  expect lines[6..10] == [
+  expect lines[6..15] == [
     "• Temple necklace (80.720 g net at 91.60%): 77.169 g, ₹78,008.00",
     "   Pure content 80.720 g × 91.60% = 73.940 g",
     "   Wastage 80.720 g × 4% = 3.229 g",
     "• Diamond ring (5.960 g net at 75.00%): 4.470 g, ₹57,200.00",
+    "",
+    "Gold handed in",
+    "• Old bangles (40.450 g net at 88.50%): −35.082 g",
+    "   Pure content 40.450 g × 88.50% = 35.798 g",
+    "   Melting loss 35.798 g × 2% = 0.716 g",
   ]
 }

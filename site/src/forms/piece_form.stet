@@ -1,4 +1,5 @@
-// The form for an ornament, and for old gold, which is the same without a making charge.
+// The form for an ornament, and for old gold, which has a melting loss in place of wastage and
+// making.
 import widgets/combobox
 import ../entry/piece_entry { PieceEntry }
 import ../entry/typed { Problem }
@@ -15,13 +16,13 @@ const usual_purities: List<Text> = ["22K", "18K", "14K", "995", "999"]
 fn entry_for(saved: Item?) -> PieceEntry {
   match saved {
     some(:ornament(ornament)) => PieceEntry.from_ornament(ornament)
-    some(:old_gold(piece)) => PieceEntry.from_piece(piece)
+    some(:old_gold(old_gold)) => PieceEntry.from_old_gold(old_gold)
     else => PieceEntry {}
   }
 }
 
 fn item_of(entry: PieceEntry, is_sold: Bool) -> Item {
-  if is_sold { :ornament(entry.ornament()) } else { :old_gold(entry.piece("Old gold")) }
+  if is_sold { :ornament(entry.ornament()) } else { :old_gold(entry.old_gold()) }
 }
 
 fn reading_of(entry: PieceEntry, is_sold: Bool) -> Reading {
@@ -71,6 +72,16 @@ pub view PieceForm(target: Target, is_sold: Bool, on.close) {
           <BasisSelect label="Making is charged" unit="net g" basis={edit @entry.making_basis}/>
         </NumberField>
       </div>
+    } else {
+      <div class="loss">
+        <NumberField
+          label="Melting loss"
+          after="% of pure content"
+          text={edit @entry.loss}
+          field={:loss}
+          problem={@problem}
+        />
+      </div>
     }
     <Working item={@reading.item()} is_sold={is_sold}/>
   </LineDialog>
@@ -102,7 +113,7 @@ view PurityField(edit text: Text, problem: Problem?) {
 view Working(item: Item?, is_sold: Bool) {
   live piece: Piece? = match item {
     some(:ornament(ornament)) => ornament.piece
-    some(:old_gold(old_piece)) => old_piece
+    some(:old_gold(old_gold)) => old_gold.piece
     else => none
   }
 
@@ -121,6 +132,13 @@ view Working(item: Item?, is_sold: Bool) {
         <Figure
           label="Wastage at {allowance(ornament.wastage)}%"
           value={grams(ornament.wastage_weight())}
+        />
+      }
+      if item is some(:old_gold(old_gold)) and old_gold.loss > 0 {
+        <Figure label="Pure content" value={grams(old_gold.piece.pure_content())}/>
+        <Figure
+          label="Melting loss at {allowance(old_gold.loss)}%"
+          value={grams(-old_gold.loss_weight())}
         />
       }
       <Figure label="Fine gold" value={item.map(it => grams(it.gold().abs()))} is_sum={true}/>

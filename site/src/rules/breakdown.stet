@@ -18,7 +18,7 @@ fn making(item: Item) -> Rupees {
 fn stones(item: Item) -> Rupees {
   match item {
     :ornament(ornament) => ornament.piece.stone_value()
-    :old_gold(piece) => -piece.stone_value()
+    :old_gold(old_gold) => -old_gold.piece.stone_value()
     else => 0
   }
 }

@@ -1,7 +1,7 @@
 // Short ways to write a bill's lines in tests.
 import time
 import ./item { Conversion, Item, Method, Party, Payment }
-import ./piece { Charge, Ornament, Piece }
+import ./piece { Charge, OldGold, Ornament, Piece }
 import ./units { Amount, Price, Purity, Rate, Weight }
 
 pub const day = time.Date.of(2027, 1, 8) else panic("that is a date")
@@ -12,7 +12,7 @@ pub fn sold(gross: Weight, purity: Purity = 100, making: Price = 0) -> Item {
 }
 
 pub fn handed_in(gross: Weight, purity: Purity = 100) -> Item {
-  :old_gold(Piece { name: "Bar", gross, stones: [], purity })
+  :old_gold(OldGold { piece: Piece { name: "Bar", gross, stones: [], purity } })
 }
 
 pub fn converted(fine: Weight, rate: Rate = 100_000, payer: Party = :customer) -> Item {

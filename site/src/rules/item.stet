@@ -1,5 +1,5 @@
 // The four kinds of line on a bill, and what each does to the two totals.
-import ./piece { Ornament, Piece }
+import ./piece { OldGold, Ornament }
 import ./units { Amount, Grams, Rate, Rupees, Weight, nearest }
 
 // The two sides of the counter.
@@ -38,13 +38,13 @@ pub table Method | label: Str {
 
 pub data Payment { amount: Amount, method: Method, note: Text }
 
-pub type Item = ornament(Ornament) | old_gold(Piece) | conversion(Conversion) | payment(Payment)
+pub type Item = ornament(Ornament) | old_gold(OldGold) | conversion(Conversion) | payment(Payment)
 
 // The fine gold that this adds to what the customer owes.
 pub fn Item.gold(self) -> Grams {
   match self {
     :ornament(ornament) => ornament.fine()
-    :old_gold(piece) => -piece.pure_content()
+    :old_gold(old_gold) => -old_gold.fine()
     :conversion(conversion) if conversion.payer is :shop => conversion.fine
     :conversion(conversion) => -conversion.fine
     :payment(_) => 0
@@ -55,7 +55,7 @@ pub fn Item.gold(self) -> Grams {
 pub fn Item.rupees(self) -> Rupees {
   match self {
     :ornament(ornament) => ornament.making_charge() + ornament.piece.stone_value()
-    :old_gold(piece) => -piece.stone_value()
+    :old_gold(old_gold) => -old_gold.piece.stone_value()
     :conversion(conversion) if conversion.payer is :shop => -conversion.value()
     :conversion(conversion) => conversion.value()
     :payment(payment) if payment.method is :paid_out => payment.amount
@@ -79,8 +79,9 @@ pub proof fn a_payment_counts_in_full(item: Item, payment: Payment) {
 // Money never settles gold, and a piece's gold never reaches the rupee total without a conversion.
 pub proof fn the_totals_are_kept_apart(item: Item) {
   claim if item is :payment(_) { item.gold() == 0 }
-  claim if item is :old_gold(piece) {
-    item.gold() == -piece.pure_content() and item.rupees() == -piece.stone_value()
+  claim if item is :old_gold(given) {
+    item.gold() == given.loss_weight() - given.piece.pure_content()
+      and item.rupees() == -given.piece.stone_value()
   }
 
   claim if item is :ornament(sold) {

@@ -1,5 +1,5 @@
 import ./examples { converted, handed_in, paid, sold }
-import ./piece { Charge, Stone }
+import ./piece { Charge, Piece, Stone }
 
 fn totals(item: Item) -> (Grams, Rupees) { (item.gold(), item.rupees()) }
 
@@ -17,7 +17,7 @@ test "stones are charged in an ornament, and credited in old gold, in rupees alo
   piece = Piece { name: "Nath", gross: 12, stones: [pearl], purity: 90 }
   making = Charge { price: 50, basis: :by_weight }
   expect totals(:ornament(Ornament { piece, making })) == (9, 1100)
-  expect totals(:old_gold(piece)) == (-9, -600)
+  expect totals(:old_gold(OldGold { piece })) == (-9, -600)
 }
 
 expect gold_bought_by(200_000, 142_500) == 14.035

@@ -1,4 +1,6 @@
 // A piece of jewelry or bullion on the scale, and how it comes apart into gold and stones.
+import format
+import json { Json }
 import ./units { Allowance, CaratWeight, Grams, Price, Purity, Rupees, Weight, nearest }
 
 pub type Basis = by_weight | lump_sum
@@ -109,4 +111,47 @@ pub proof fn a_stone_is_never_gold(plain: Ornament, set: Ornament, stone: Stone)
   claim set.wastage_weight() == plain.wastage_weight() and set.fine() == plain.fine()
   claim set.making_charge() == plain.making_charge()
   claim set.piece.stone_value() == plain.piece.stone_value() + stone.value()
+}
+
+// A piece that's handed in, and the share of its gold that's taken to be lost in melting it.
+pub data OldGold { piece: Piece, loss: Allowance = 0 }
+
+// The loss is on the pure content as it's printed, and is rounded by itself.
+pub fn OldGold.loss_weight(self) -> Grams {
+  claim -5000 < result.units * 10_000 - @piece.pure_content().units * @loss.units <= 5000
+
+  Grams.units(nearest(@piece.pure_content().units * @loss.units, 10_000))
+}
+
+// The fine gold that the customer is credited with.
+pub fn OldGold.fine(self) -> Grams {
+  claim result == @piece.pure_content() - @loss_weight()
+
+  // Handing in gold never adds to a debt, nor earns more than is in the piece.
+  claim 0 <= result <= @piece.pure_content()
+  claim if @loss == 0 { result == @piece.pure_content() }
+
+  @piece.pure_content() - @loss_weight()
+}
+
+// One more stone in old gold changes neither its melting loss nor the gold that's credited.
+pub proof fn a_stone_bears_no_loss(plain: OldGold, set: OldGold, stone: Stone) {
+  require set.piece.stones == plain.piece.stones + [stone]
+  require set.piece.gross == plain.piece.gross + stone.grams()
+  require set.piece.purity == plain.piece.purity and set.loss == plain.loss
+  claim set.loss_weight() == plain.loss_weight() and set.fine() == plain.fine()
+}
+
+// Old gold was saved as just its piece before it had a loss, so the loss goes among those fields.
+pub data SavedOldGold { piece: format.Flat<Piece>, loss: Allowance = 0 }
+pub SavedOldGold is Json
+
+pub OldGold is StandIn {
+  As = SavedOldGold
+
+  fn stand_in(self) -> SavedOldGold { SavedOldGold { piece: format.Flat(@piece), loss: @loss } }
+
+  fn from_stand_in(take value: SavedOldGold) -> OldGold? {
+    OldGold { piece: value.piece.value, loss: value.loss }
+  }
 }

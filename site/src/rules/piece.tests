@@ -52,3 +52,11 @@ test "purity and wastage together may pass 100%" {
   coin = Piece { name: "Coin", gross: 10, stones: [], purity: 99.9 }
   expect with_wastage(coin, 1.5).fine() == 10.14 and with_wastage(coin, 25).fine() == 12.49
 }
+
+test "a melting loss is on the rounded pure content, and is rounded by itself" {
+  expect OldGold { piece: necklace, loss: 2 }.loss_weight() == 0.854
+
+  // The pure content is 9.2745 before it's rounded, and 2% of that would round down.
+  chain = OldGold { piece: Piece { name: "", gross: 10.125, stones: [], purity: 91.6 }, loss: 2 }
+  expect (chain.loss_weight(), chain.fine()) == (0.186, 9.089)
+}

@@ -11,7 +11,7 @@ pub fn taken(item: Item) -> Grams {
 }
 
 pub fn handed_in(item: Item) -> Grams {
-  if item is :old_gold(piece) { piece.pure_content() } else { 0 }
+  if item is :old_gold(old_gold) { old_gold.fine() } else { 0 }
 }
 
 pub fn converted(item: Item, payer: Party) -> Grams {

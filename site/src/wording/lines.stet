@@ -2,7 +2,7 @@
 import fields
 import ../rules/bill { Bill }
 import ../rules/item { Conversion, Item, Payment }
-import ../rules/piece { Ornament, Piece, Stone, weight_of }
+import ../rules/piece { OldGold, Ornament, Piece, Stone, weight_of }
 import ../rules/section { Section, section_of }
 import ./figures
 
@@ -44,7 +44,12 @@ fn line_for(id: Str, item: Item) -> Line {
 
       if ornament.making.price > 0 { line.workings.push(making_working(ornament)) }
     }
-    :old_gold(piece) => line.describe_piece(piece)
+    :old_gold(old_gold) => {
+      line.describe_piece(old_gold.piece)
+      if old_gold.loss > 0 {
+        line.gold_workings = [content_working(old_gold.piece), loss_working(old_gold)]
+      }
+    }
     :conversion(conversion) => line.describe_conversion(conversion)
     :payment(payment) => line.describe_payment(payment)
   }
@@ -81,6 +86,12 @@ fn content_working(piece: Piece) -> Text {
 fn wastage_working(ornament: Ornament) -> Text {
   (net, wastage) = (figures.grams(ornament.piece.net()), figures.grams(ornament.wastage_weight()))
   "Wastage {net} × {figures.allowance(ornament.wastage)}% = {wastage}"
+}
+
+fn loss_working(old_gold: OldGold) -> Text {
+  content = figures.grams(old_gold.piece.pure_content())
+  loss = figures.grams(old_gold.loss_weight())
+  "Melting loss {content} × {figures.allowance(old_gold.loss)}% = {loss}"
 }
 
 fn stone_working(stone: Stone) -> Text {

@@ -1,0 +1,1 @@
+.loss { max-width: 19rem }
