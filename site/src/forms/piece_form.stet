@@ -111,11 +111,7 @@ view PurityField(edit text: Text, problem: Problem?) {
 }
 
 view Working(item: Item?, is_sold: Bool) {
-  live piece: Piece? = match item {
-    some(:ornament(ornament)) => ornament.piece
-    some(:old_gold(old_gold)) => old_gold.piece
-    else => none
-  }
+  live piece: Piece? = item?.piece()
 
   live making: Text? = if item is some(:ornament(ornament)) {
     rupees(ornament.making_charge())

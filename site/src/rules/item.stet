@@ -1,5 +1,5 @@
 // The four kinds of line on a bill, and what each does to the two totals.
-import ./piece { OldGold, Ornament }
+import ./piece { OldGold, Ornament, Piece }
 import ./units { Amount, Grams, Rate, Rupees, Weight, nearest }
 
 // The two sides of the counter.
@@ -39,6 +39,14 @@ pub table Method | label: Str {
 pub data Payment { amount: Amount, method: Method, note: Text }
 
 pub type Item = ornament(Ornament) | old_gold(OldGold) | conversion(Conversion) | payment(Payment)
+
+pub fn Item.piece(self) -> Piece? {
+  match self {
+    :ornament(ornament) => ornament.piece
+    :old_gold(old_gold) => old_gold.piece
+    else => none
+  }
+}
 
 // The fine gold that this adds to what the customer owes.
 pub fn Item.gold(self) -> Grams {

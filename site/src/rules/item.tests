@@ -1,5 +1,5 @@
 import ./examples { converted, handed_in, paid, sold }
-import ./piece { Charge, Piece, Stone }
+import ./piece { Charge, Stone }
 
 fn totals(item: Item) -> (Grams, Rupees) { (item.gold(), item.rupees()) }
 

@@ -27,9 +27,10 @@
 .section-start div { display: flex; flex-wrap: wrap; align-items: center; gap: 0.25rem 0.75rem }
 h2 { font: 700 1.15rem var(--font-heading); color: var(--primary-text) }
 
+.bill-table .weights > * { border-block-start: 1px solid var(--border) }
 .bill-table .total > * { border-block: 1px solid var(--border) }
-.total th { font-weight: 400; color: var(--muted-foreground) }
-.total td { font-weight: 700; text-align: end; white-space: nowrap }
+:is(.total, .weights) th { font-weight: 400; color: var(--muted-foreground); white-space: normal }
+:is(.total, .weights) td { font-weight: 700; text-align: end; white-space: nowrap }
 
 .bill-table .total:last-child > * {
   border-block-start-color: var(--foreground);

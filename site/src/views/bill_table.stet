@@ -3,6 +3,7 @@ import icons { Icon }
 import extra/data_table
 import ../rules/bill { Balance, Bill }
 import ../rules/section { Section, running_total }
+import ../rules/weighing { Weighing }
 import ../wording/figures
 import ../wording/lines { Line, lines_of }
 
@@ -48,6 +49,7 @@ pub view BillTable(bill: Bill, is_open: Bool, on.add: Section, on.pick: Text) {
             }
           </data_table.TableRow>
         }
+        <WeightsRow section={section} total={Weighing(bill, section)}/>
         <TotalRow
           label={if section is :payments { "Closing balance" } else { "Running total" }}
           total={running_total(bill, section)}
@@ -105,6 +107,30 @@ view EmptyRow(section: Section) {
     <td class="gold"></td>
     <td class="money"></td>
   </tr>
+}
+
+// A section that has no pieces has no such row.
+view WeightsRow(section: Section, total: Weighing) {
+  if total.gross > 0 {
+    <tr class="weights">
+      <th scope="row">
+        "Total weight"
+        <small class="weighing">
+          "{total.gross} g gross, {total.stones} g of stones, {total.net} g net"
+        </small>
+        if total.allowance > 0 {
+          name = if section is :ornaments { "wastage" } else { "melting loss" }
+          <small class="allowance">"Total {name} {figures.grams(total.allowance)}"</small>
+        }
+      </th>
+      <td class="weight">"{total.gross}"</td>
+      <td class="weight">"{total.stones}"</td>
+      <td class="weight">"{total.net}"</td>
+      <td class="weight"></td>
+      <td class="gold"></td>
+      <td class="money"></td>
+    </tr>
+  }
 }
 
 view TotalRow(label: Str, total: Balance) {

@@ -1,5 +1,5 @@
 import test_tabs { css, open_tab }
-import ../clerk { choose, fill, sample_closing }
+import ../clerk { change_line, choose, fill, sample_closing }
 
 with test_tabs
 
@@ -94,4 +94,35 @@ test "a line's figures stay level with the first line of a title that wraps" {
     figure = tab.bounding_box(css("[data-section=old_gold] .gold span"))
     expect title.height > 2.0 * figure.height and (figure.y - title.y).abs() < 4.0
   }
+}
+
+test "the ornaments and the gold handed in end with their total weights, and any wastage or loss" {
+  set_time_limit(120s)
+  tab = open_tab("/")
+  weights: List<Text> = ["92.550", "5.870", "86.680", "", "42.300", "1.850", "40.450", ""]
+  expect tab.texts(css(".weights .weight")) == weights and tab.count(css(".allowance")) == 0
+
+  change_line(tab, "Temple necklace", [("Wastage", "4")])
+  change_line(tab, "Old bangles", [("Melting loss", "2")])
+  for is_printing in [true, false] {
+    tab.set_printing(is_printing)
+    expect tab.texts(css(".weights .weight")) == weights
+    expect tab.texts(css(".allowance")) == ["Total wastage 3.229 g", "Total melting loss 0.716 g"]
+    expect tab.is_visible("Pure content 80.720 g × 91.60% = 73.940 g")
+    expect tab.is_visible("Wastage 80.720 g × 4% = 3.229 g")
+    expect tab.is_visible("Melting loss 35.798 g × 2% = 0.716 g")
+  }
+
+  change_line(tab, "Diamond ring", [("Wastage", "1.5")])
+  expect tab.texts(css(".allowance"))[0] == "Total wastage 3.318 g"
+
+  tab.resize(360, 740)
+  expect tab.texts(css(".weights .weighing")) == [
+    "92.550 g gross, 5.870 g of stones, 86.680 g net",
+    "42.300 g gross, 1.850 g of stones, 40.450 g net",
+  ]
+  expect not tab.overflows_horizontally(css(".bill-table"))
+
+  clerk.start_bill(tab, [("Customer", "Shah")])
+  expect tab.count(css(".weights")) == 0
 }
