@@ -1,6 +1,6 @@
 // What has been typed about a conversion.
 import ../rules/item { Conversion, Item, gold_bought_by }
-import ../rules/units { Grams, Rate, Weight }
+import ../rules/units { Fineness, Grams, Rate, Weight }
 import ../wording/figures
 import ./typed { Problem }
 
@@ -10,10 +10,19 @@ pub table Measure | label: Str {
   rupees          | "rupees' worth"
 }
 
-pub data ConversionEntry { portion: Text = "", measure: Measure = :grams, rate: Text = "" }
+pub data ConversionEntry {
+  portion: Text = "",
+  measure: Measure = :grams,
+  rate: Text = "",
+  fineness: Fineness = :pure,
+}
 
 pub fn ConversionEntry.from_conversion(agreed: Conversion) -> ConversionEntry {
-  ConversionEntry { portion: "{agreed.fine}", rate: figures.for_field(agreed.rate) }
+  ConversionEntry {
+    portion: "{agreed.fine}",
+    rate: figures.for_field(agreed.rate),
+    fineness: agreed.fineness,
+  }
 }
 
 // What the form opens with. The day's `price` is offered only for a new conversion.
@@ -26,16 +35,16 @@ pub fn ConversionEntry.opened(saved: Item?, price: Rate?) -> ConversionEntry {
 
 fn ConversionEntry.fine(self) -> Weight {
   if @measure is :grams { return typed.weight(@portion, :fine) }
-  bought = gold_bought_by(typed.amount(@portion, :fine), typed.rate(@rate, :rate))
+  bought = gold_bought_by(typed.amount(@portion, :fine), typed.rate(@rate, :rate), @fineness)
   Weight.of(bought)
     else fail Problem { field: :fine, message: "That has to pay for between 0.001 g and 100 kg." }
 }
 
 // Whoever owes the gold `balance` is the one who pays for the portion.
 pub fn ConversionEntry.conversion(self, balance: Grams) -> Conversion {
-  // The rate is the one in its field, whatever is typed for the portion.
+  // The rate and its fineness are those in their fields, whatever is typed for the portion.
   claim if succeeds {
-    typed.rate(@rate, :rate) returns rate and result.rate == rate
+    typed.rate(@rate, :rate) returns rate and result.rate == rate and result.fineness == @fineness
   }
 
   claim if succeeds {
@@ -54,12 +63,13 @@ pub fn ConversionEntry.conversion(self, balance: Grams) -> Conversion {
   Conversion {
     fine,
     rate: typed.rate(@rate, :rate),
+    fineness: @fineness,
     payer: if balance > 0 { :customer } else { :shop },
   }
 }
 
 // Whatever the day's price is, and whatever portion is typed, a saved conversion keeps its rate
-// unless the clerk types over that too.
+// and its fineness, unless the clerk changes those too.
 pub proof fn an_agreed_rate_is_kept(
   agreed: Conversion,
   price: Rate?,
@@ -67,7 +77,10 @@ pub proof fn an_agreed_rate_is_kept(
   balance: Grams,
 ) {
   require edited.rate == ConversionEntry.opened(:conversion(agreed), price).rate
-  claim if edited.conversion(balance) returns saved { saved.rate == agreed.rate }
+  require edited.fineness == ConversionEntry.opened(:conversion(agreed), price).fineness
+  claim if edited.conversion(balance) returns saved {
+    saved.rate == agreed.rate and saved.fineness == agreed.fineness
+  }
 
   typed.a_rate_reads_back(agreed.rate, :rate)
 }

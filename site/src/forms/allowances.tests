@@ -4,6 +4,14 @@ import ../clerk { add_line, change_line, choose, closing, complaints, fill, prev
 
 with test_tabs
 
+fn convert_for_995(tab: BrowserTab, fine: Str) {
+  add_line(tab, "Convert gold", [
+    ("Fine gold to convert", fine),
+    ("Agreed rate", "142500"),
+    ("Rate's fineness", "for 995"),
+  ])
+}
+
 fn shahs_bill() -> BrowserTab {
   tab = open_tab("/")
   start_bill(tab, [("Customer", "Shah")])
@@ -52,13 +60,13 @@ test "wastage that has been converted can be raised, but not lowered" {
   set_time_limit(120s)
   tab = shahs_bill()
   add_line(tab, "Add ornament", [("Gross weight", "100"), ("Purity", "22K"), ("Wastage", "4")])
-  add_line(tab, "Convert gold", [("Fine gold to convert", "95.6"), ("Agreed rate", "142500")])
-  expect closing(tab) == ["0.000 g", "₹13,62,300.00"]
+  convert_for_995(tab, "95.6")
+  expect closing(tab) == ["0.000 g", "₹13,69,145.73"]
   change_line(tab, "Ornament", [("Wastage", "3")])
   expect complaints(tab)[0].starts_with("That would leave 1.000 g more converted")
   fill(tab, [("Wastage", "5")])
   tab.click("Save")
-  expect closing(tab) == ["1.000 g", "₹13,62,300.00"]
+  expect closing(tab) == ["1.000 g", "₹13,69,145.73"]
 }
 
 test "a melting loss comes off the gold that's credited" {
@@ -88,10 +96,10 @@ test "old gold that the shop has paid for can't be given a melting loss" {
   set_time_limit(120s)
   tab = shahs_bill()
   add_line(tab, "Add old gold", [("Gross weight", "10"), ("Purity", "24K")])
-  add_line(tab, "Convert gold", [("Fine gold to convert", "9.99"), ("Agreed rate", "142500")])
+  convert_for_995(tab, "9.99")
   change_line(tab, "Old gold", [("Melting loss", "1")])
   expect complaints(tab)[0].starts_with("That would leave 0.100 g more converted")
-  expect closing(tab) == ["0.000 g", "−₹1,42,357.50"]
+  expect closing(tab) == ["0.000 g", "−₹1,43,072.86"]
 }
 
 test "a message shows each pure content, with its wastage or its loss" {

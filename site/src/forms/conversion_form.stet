@@ -3,7 +3,7 @@ import ../entry/conversion_entry { ConversionEntry, Measure }
 import ../entry/typed { Problem }
 import ../rules/bill { Balance }
 import ../rules/item { Item }
-import ../rules/units { Grams }
+import ../rules/units { Fineness, Grams }
 import ../state/day_price
 import ../wording/figures
 import ./line_dialog { BeforeAndAfter, LineDialog, Reading, Target }
@@ -54,7 +54,13 @@ pub view ConversionForm(target: Target, rest: Balance, on.close) {
         text={edit @entry.rate}
         field={:rate}
         problem={@problem}
-      />
+      >
+        <select aria-label="Rate's fineness" value={edit @entry.fineness}>
+          for fineness in Fineness.all {
+            <option value={fineness.name}>"for {fineness.label}"</option>
+          }
+        </select>
+      </NumberField>
     </div>
     if rest.gold != 0 {
       all = rest.gold.abs()

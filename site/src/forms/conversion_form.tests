@@ -1,5 +1,5 @@
 import test_tabs { css, open_tab }
-import ../clerk { add_line, closing, complaints, fill, preview }
+import ../clerk { add_line, change_line, choose, closing, complaints, fill, preview, start_bill }
 
 with test_tabs
 
@@ -56,4 +56,31 @@ test "the shop pays for gold that's handed in beyond what was owed" {
   expect tab.texts(css(".gold-card dd")) == ["90.910 g", "4.000 g", "0.888 g", "95.798 g"]
   expect tab.is_visible("The shop owed")
   expect tab.has_text(css(".sheet"), "Of the 95.798 g of fine gold that the shop owed, 90.910 g is")
+}
+
+test "a rate is for pure, 999 or 995 gold, and is shown with its fineness unless that's pure" {
+  set_time_limit(120s)
+  tab = open_tab("/")
+  start_bill(tab, [("Customer", "Shah"), ("Opening fine gold", "100")])
+  add_line(tab, "Convert gold", [("Fine gold to convert", "100"), ("Agreed rate", "1,42,500")])
+  expect closing(tab) == ["0.000 g", "₹14,25,000.00"]
+  change_line(tab, "100.000 g at ₹1,42,500 per 10 g", [("Rate's fineness", "for 999")])
+  expect closing(tab) == ["0.000 g", "₹14,26,426.43"]
+  change_line(tab, "100.000 g at ₹1,42,500 per 10 g for 999", [("Rate's fineness", "for 995")])
+  expect closing(tab) == ["0.000 g", "₹14,32,160.80"]
+
+  change_line(tab, "100.000 g at ₹1,42,500 per 10 g for 995", [
+    ("Measured in", "rupees' worth"),
+    ("Fine gold to convert", "2,00,000"),
+  ])
+  expect closing(tab) == ["86.036 g", "₹1,99,986.93"]
+  expect tab.texts(css(".gold-card dt"))[1] == "Converted at ₹1,42,500 for 995"
+  choose(tab, "Copy as a message")
+  expect (tab.copied() else "").lines()[6]
+    == "• 13.964 g at ₹1,42,500 per 10 g for 995: −13.964 g, ₹1,99,986.93"
+  tab.set_printing(true)
+  expect tab.texts(css(".line :is(.title, .working)")) == [
+    "13.964 g at ₹1,42,500 per 10 g for 995",
+    "13.964 g ÷ 0.995 × ₹1,42,500 ÷ 10 = ₹1,99,986.93",
+  ]
 }

@@ -1,30 +1,45 @@
 // The four kinds of line on a bill, and what each does to the two totals.
 import ./piece { OldGold, Ornament, Piece }
-import ./units { Amount, Grams, Rate, Rupees, Weight, nearest }
+import ./units { Amount, Fineness, Grams, Rate, Rupees, Weight, nearest }
 
 // The two sides of the counter.
 pub type Party = customer | shop
 
 // Fine gold that `payer` owed, and will pay for in rupees instead. It holds its own copy of the
-// agreed rate. Nothing in these rules knows the day's price, so that can't reach a total.
-pub data Conversion { fine: Weight, rate: Rate, payer: Party }
+// agreed rate and its fineness. Nothing in these rules knows the day's price, so that can't reach a
+// total.
+pub data Conversion { fine: Weight, rate: Rate, payer: Party, fineness: Fineness = :pure }
+
+// The milligrams of pure gold in the 10 g that a rate is for.
+spec fn quoted_milligrams(fineness: Fineness) -> Int {
+  match fineness {
+    :pure => 10_000
+    :gold_999 => 9990
+    :gold_995 => 9950
+  }
+}
 
 // What some fine gold comes to at a rate for 10 g, to the nearest paisa.
-pub fn worth(fine: Weight, rate: Rate) -> Rupees {
-  Rupees.units(nearest(fine.units * rate.units, 10_000))
+pub fn worth(fine: Weight, rate: Rate, fineness: Fineness) -> Rupees {
+  Rupees.units(nearest(fine.units * rate.units, 10 * fineness.parts))
 }
 
 pub fn Conversion.value(self) -> Rupees {
-  claim -5000 < result.units * 10_000 - @fine.units * @rate.units <= 5000
+  spec quoted = quoted_milligrams(@fineness)
+  claim -quoted < 2 * (result.units * quoted - @fine.units * @rate.units) <= quoted
 
-  worth(@fine, @rate)
+  // Fine gold is never sold for less than the same weight of the gold that was quoted.
+  claim result >= worth(@fine, @rate, :pure)
+
+  worth(@fine, @rate, @fineness)
 }
 
 // The most fine gold that an amount pays for in full.
-pub fn gold_bought_by(amount: Amount, rate: Rate) -> Grams {
-  claim result.units * rate.units <= amount.units * 10_000 < (result.units + 1) * rate.units
+pub fn gold_bought_by(amount: Amount, rate: Rate, fineness: Fineness) -> Grams {
+  spec quoted = quoted_milligrams(fineness)
+  claim result.units * rate.units <= amount.units * quoted < (result.units + 1) * rate.units
 
-  Grams.units(amount.units * 10_000 / rate.units)
+  Grams.units(amount.units * 10 * fineness.parts / rate.units)
 }
 
 pub table Method | label: Str {
@@ -75,7 +90,11 @@ pub fn Item.rupees(self) -> Rupees {
 pub proof fn a_conversion_is_a_fair_trade(item: Item, agreed: Conversion) {
   require item == :conversion(agreed)
   claim item.gold() == if agreed.payer is :customer { -agreed.fine } else { agreed.fine }
-  claim -5000 <= item.rupees().units * 10_000 + item.gold().units * agreed.rate.units <= 5000
+
+  spec quoted = quoted_milligrams(agreed.fineness)
+  claim -quoted
+    <= 2 * (item.rupees().units * quoted + item.gold().units * agreed.rate.units)
+    <= quoted
 }
 
 // Money from the customer, or a discount, comes off what they owe. Money paid to them adds to it.

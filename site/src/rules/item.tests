@@ -20,4 +20,11 @@ test "stones are charged in an ornament, and credited in old gold, in rupees alo
   expect totals(:old_gold(OldGold { piece })) == (-9, -600)
 }
 
-expect gold_bought_by(200_000, 142_500) == 14.035
+test "a rate for 999 or 995 gold makes fine gold dearer, and is rounded only once" {
+  expect Fineness.all.map(fineness => worth(100, 142_500, fineness))
+    == [1_425_000, 1_426_426.43, 1_432_160.8]
+  expect worth(100_000, 10_000_000, :gold_995) == 100_502_512_562.81
+}
+
+expect gold_bought_by(200_000, 142_500, :pure) == 14.035
+expect gold_bought_by(200_000, 142_500, :gold_995) == 13.964

@@ -17,8 +17,15 @@ pub type Amount = Rupees where 0 < it <= 10_000_000_000
 // An ornament's wastage, or old gold's melting loss.
 pub type Allowance = Percent where 0 <= it <= 25
 
-// The price of 10 g of fine gold, which is how the bazaar quotes it.
+// The price of 10 g of gold, which is how the bazaar quotes it.
 pub type Rate = Rupees where 0 < it <= 10_000_000
+
+// The gold that a rate is quoted for, and the parts in a thousand of it that are pure.
+pub table Fineness | label: Str | parts: Int {
+  pure             | "pure"     | 1000
+  gold_999         | "999"      | 999
+  gold_995         | "995"      | 995
+}
 
 // Divides to the nearest whole number, with a half going up. Every figure on a bill is rounded
 // here.

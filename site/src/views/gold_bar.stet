@@ -13,7 +13,8 @@ fn portions_of(bill: Bill) -> List<Portion> {
   ]
   for _, item in bill.items {
     :conversion(conversion) = item else continue
-    label = "Converted at {figures.price(conversion.rate)}"
+    label =
+      "Converted at {figures.price(conversion.rate)}{figures.for_fineness(conversion.fineness)}"
     portions.push(Portion { fate: :converted, label, weight: conversion.fine })
   }
 

@@ -1,6 +1,6 @@
 // Weights and money as an Indian bill writes them, whatever the browser's language.
 import time
-import ../rules/units { Allowance, Grams, Rupees }
+import ../rules/units { Allowance, Fineness, Grams, Rupees }
 
 part proofs/figures
 
@@ -53,6 +53,11 @@ pub fn rupees(amount: Rupees) -> Text {
 
 // A rate or a price, which shows its paise only if it has any.
 pub fn price(amount: Rupees) -> Text { rupees(amount).replace(".00", "") }
+
+// What follows an agreed rate, which is nothing if that's for pure gold.
+pub fn for_fineness(fineness: Fineness) -> Text {
+  if fineness is :pure { "" } else { " for {fineness.label}" }
+}
 
 // A field shows its own ₹.
 pub fn for_field(amount: Rupees) -> Text {

@@ -67,7 +67,13 @@ fn Line.describe_piece(edit self, piece: Piece) {
 }
 
 fn Line.describe_conversion(edit self, conversion: Conversion) {
-  @title = "{figures.grams(conversion.fine)} at {figures.price(conversion.rate)} per 10 g"
+  (fine, rate) = (figures.grams(conversion.fine), figures.price(conversion.rate))
+  @title = "{fine} at {rate} per 10 g{figures.for_fineness(conversion.fineness)}"
+  if conversion.fineness is not :pure {
+    value = figures.rupees(conversion.value())
+    @workings.push("{fine} ÷ 0.{conversion.fineness.parts} × {rate} ÷ 10 = {value}")
+  }
+
   if conversion.payer is :shop {
     @workings.push("The shop pays for gold in the customer's credit")
   }
