@@ -25,12 +25,12 @@ pub fn ConversionEntry.from_conversion(agreed: Conversion) -> ConversionEntry {
   }
 }
 
-// What the form opens with. The day's `price` is offered only for a new conversion.
-pub fn ConversionEntry.opened(saved: Item?, price: Rate?) -> ConversionEntry {
+// What the form opens with. The day's `price` and `fineness` are offered only for a new conversion.
+pub fn ConversionEntry.opened(saved: Item?, price: Rate?, fineness: Fineness) -> ConversionEntry {
   claim if saved is some(:conversion(agreed)) { result == ConversionEntry.from_conversion(agreed) }
 
   if saved is some(:conversion(agreed)) { return ConversionEntry.from_conversion(agreed) }
-  ConversionEntry { rate: price.map(rate => figures.for_field(rate)) else "" }
+  ConversionEntry { rate: price.map(rate => figures.for_field(rate)) else "", fineness }
 }
 
 fn ConversionEntry.fine(self) -> Weight {
@@ -73,11 +73,12 @@ pub fn ConversionEntry.conversion(self, balance: Grams) -> Conversion {
 pub proof fn an_agreed_rate_is_kept(
   agreed: Conversion,
   price: Rate?,
+  fineness: Fineness,
   edited: ConversionEntry,
   balance: Grams,
 ) {
-  require edited.rate == ConversionEntry.opened(:conversion(agreed), price).rate
-  require edited.fineness == ConversionEntry.opened(:conversion(agreed), price).fineness
+  require edited.rate == ConversionEntry.opened(:conversion(agreed), price, fineness).rate
+  require edited.fineness == ConversionEntry.opened(:conversion(agreed), price, fineness).fineness
   claim if edited.conversion(balance) returns saved {
     saved.rate == agreed.rate and saved.fineness == agreed.fineness
   }
@@ -86,23 +87,32 @@ pub proof fn an_agreed_rate_is_kept(
 }
 
 // If nothing is typed, it's taken just as it was, so long as its gold is still owed.
-pub proof fn an_untouched_conversion_is_the_same(agreed: Conversion, price: Rate?, balance: Grams) {
+pub proof fn an_untouched_conversion_is_the_same(
+  agreed: Conversion,
+  price: Rate?,
+  fineness: Fineness,
+  balance: Grams,
+) {
   require agreed.fine <= if agreed.payer is :customer { balance } else { -balance }
-  claim ConversionEntry.opened(:conversion(agreed), price).conversion(balance) == agreed
+  claim ConversionEntry.opened(:conversion(agreed), price, fineness).conversion(balance) == agreed
 
   typed.a_rate_reads_back(agreed.rate, :rate)
 }
 
-test "a conversion that's opened and saved again keeps its weight and its rate" (
+test "a conversion that's opened and saved again keeps its weight, its rate and its fineness" (
   agreed: Conversion,
   price: Rate?,
+  fineness: Fineness,
 ) {
   balance = if agreed.payer is :customer { agreed.fine } else { -agreed.fine }
-  expect ConversionEntry.opened(:conversion(agreed), price).conversion(balance) == agreed
+  expect ConversionEntry.opened(:conversion(agreed), price, fineness).conversion(balance) == agreed
 }
 
-test "a new conversion is at the day's price, and has no rate if there's none" (price: Rate) {
-  offered = ConversionEntry { ..ConversionEntry.opened(none, price), portion: "1" }
-  expect offered.conversion(5) == Conversion { fine: 1, rate: price, payer: :customer }
-  expect ConversionEntry.opened(none, none).rate == ""
+test "a new conversion is at the day's price, and has no rate if there's none" (
+  price: Rate,
+  fineness: Fineness,
+) {
+  offered = ConversionEntry { ..ConversionEntry.opened(none, price, fineness), portion: "1" }
+  expect offered.conversion(5) == Conversion { fine: 1, rate: price, payer: :customer, fineness }
+  expect ConversionEntry.opened(none, none, fineness) == ConversionEntry { fineness }
 }

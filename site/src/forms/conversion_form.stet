@@ -3,11 +3,11 @@ import ../entry/conversion_entry { ConversionEntry, Measure }
 import ../entry/typed { Problem }
 import ../rules/bill { Balance }
 import ../rules/item { Item }
-import ../rules/units { Fineness, Grams }
+import ../rules/units { Grams }
 import ../state/day_price
 import ../wording/figures
 import ./line_dialog { BeforeAndAfter, LineDialog, Reading, Target }
-import ./parts { NumberField }
+import ./parts { FinenessOptions, NumberField }
 
 fn reading_of(entry: ConversionEntry, balance: Grams) -> Reading {
   Reading.ready(:conversion(entry.conversion(balance))) catch problem { :unready(problem) }
@@ -15,7 +15,7 @@ fn reading_of(entry: ConversionEntry, balance: Grams) -> Reading {
 
 // `rest` is the bill's balance without this line.
 pub view ConversionForm(target: Target, rest: Balance, on.close) {
-  var entry = ConversionEntry.opened(target.saved, day_price.today)
+  var entry = ConversionEntry.opened(target.saved, day_price.today, day_price.fineness)
   var problem: Problem? = none
   live reading = reading_of(@entry, rest.gold)
 
@@ -56,9 +56,7 @@ pub view ConversionForm(target: Target, rest: Balance, on.close) {
         problem={@problem}
       >
         <select aria-label="Rate's fineness" value={edit @entry.fineness}>
-          for fineness in Fineness.all {
-            <option value={fineness.name}>"for {fineness.label}"</option>
-          }
+          <FinenessOptions/>
         </select>
       </NumberField>
     </div>

@@ -2,6 +2,7 @@
 import router
 import widgets/dialog
 import ../entry/typed { Field, Problem }
+import ../rules/units { Fineness }
 
 // A click outside doesn't close it, since that would lose a half-filled form. `problem` is cleared
 // as soon as anything is typed. `buttons` come after the main one, so that Enter presses that.
@@ -72,6 +73,12 @@ pub view NumberField(
     </label>
     <Complaint field={field} problem={problem}/>
   </div>
+}
+
+pub view FinenessOptions() {
+  for fineness in Fineness.all {
+    <option value={fineness.name}>"for {fineness.label}"</option>
+  }
 }
 
 pub view Complaint(field: Field, problem: Problem?) {

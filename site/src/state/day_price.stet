@@ -2,10 +2,10 @@
 import json { Json }
 import storage
 import time
-import ../rules/units { Rate }
+import ../rules/units { Fineness, Rate }
 import ./calendar
 
-data Quote { rate: Rate? = none, day: time.Date? = none }
+data Quote { rate: Rate? = none, day: time.Date? = none, fineness: Fineness = :pure }
 Quote is Json
 
 live quote = storage.slot("day-price", Quote {}, shows_notice: false)
@@ -21,4 +21,12 @@ pub live last_known: Rate? = @quote.value.rate
 // Yesterday's price is never offered as today's.
 pub live today: Rate? = if @quote.value.day == calendar.today { @last_known } else { none }
 
-pub fn set(rate: Rate?) { @quote.set(Quote { rate, day: calendar.today }) }
+// The bazaar goes on quoting for the same gold, so this doesn't lapse.
+pub live fineness = @quote.value.fineness
+
+pub fn set(rate: Rate?) {
+  @quote.set(Quote { ..@quote.value, rate, day: calendar.today })
+}
+
+// The day is left alone, so this never brings back a price that has lapsed.
+pub fn set_fineness(chosen: Fineness) { @quote.set(Quote { ..@quote.value, fineness: chosen }) }

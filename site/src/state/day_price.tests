@@ -1,5 +1,5 @@
 import test_tabs { BrowserTab, css, open_blank_tab, open_tab, wait }
-import ../clerk { add_line, closing, fill, sample_closing }
+import ../clerk { add_line, change_line, closing, fill, sample_closing }
 
 with test_tabs
 
@@ -31,10 +31,11 @@ test "a price that another tab sets doesn't move the rate in an open form" {
   enter_price(tab, "150000")
   tab.click("Convert gold")
   enter_price(other, "160000")
-  expect tab.value("Agreed rate") == "1,50,000"
+  fill(other, [("Today's fineness", "for 995")])
+  expect tab.value("Agreed rate") == "1,50,000" and tab.value("Rate's fineness") == "pure"
 }
 
-type PriceMove = rises | falls | is_cleared | lapses
+type PriceMove = rises | falls | is_cleared | lapses | changes_fineness
 
 fn move_price(tab: BrowserTab, move: PriceMove) {
   match move {
@@ -42,12 +43,13 @@ fn move_price(tab: BrowserTab, move: PriceMove) {
     :falls => enter_price(tab, "90000")
     :is_cleared => enter_price(tab, "")
     :lapses => wait(24h)
+    :changes_fineness => fill(tab, [("Today's fineness", "for 995")])
   }
 }
 
 test "an agreed rate outlasts any move in the price, before its form is opened or while it's open" {
   set_time_limit(120s)
-  move = each(PriceMove.rises, :falls, :is_cleared, :lapses)
+  move = each(PriceMove.all)
   is_open_first = each(true, false)
   (tab, other) = (open_tab("/"), open_tab("/"))
   enter_price(other, "150000")
@@ -96,4 +98,40 @@ test "a price that can't be read is turned down" {
   enter_price(tab, "1.5 lakh")
   expect tab.has_text(css(".toast"), "Today's price wasn't changed.")
   expect tab.value("Today's price") == "1,50,000"
+}
+
+test "today's fineness is in the estimate and a new conversion, which then keeps it" {
+  set_time_limit(120s)
+  tab = open_tab("/")
+  expect tab.value("Today's fineness") == "pure"
+  fill(tab, [("Today's price", "142500"), ("Today's fineness", "for 995")])
+  expect tab.value("Today's price") == "1,42,500"
+  expect tab.texts(css(".estimate b")) == ["₹3,59,644.22"]
+  add_line(tab, "Convert gold", [("Fine gold to convert", "10")])
+  expect tab.texts(css("[data-section=conversions] .money"))[2] == "₹1,43,216.08"
+  before = tab.texts(css(".sheet"))
+
+  fill(tab, [("Today's fineness", "for pure")])
+  enter_price(tab, "150000")
+  tab.reload()
+  expect tab.texts(css(".sheet")) == before and tab.texts(css(".estimate b")) == ["₹2,26,680.00"]
+  change_line(tab, "10.000 g at ₹1,42,500 per 10 g for 995", [("Fine gold to convert", "5")])
+  expect tab.texts(css("[data-section=conversions] .money"))[2] == "₹71,608.04"
+  expect tab.is_visible("Change 5.000 g at ₹1,42,500 per 10 g for 995")
+}
+
+test "the fineness outlasts the price, and choosing another doesn't bring that back" {
+  set_time_limit(120s)
+  tab = open_tab("/")
+  fill(tab, [("Today's fineness", "for 995")])
+  enter_price(tab, "150000")
+  move_price(tab, each(PriceMove.lapses, :is_cleared))
+  tab.reload()
+  tab.click("Convert gold")
+  expect tab.value("Agreed rate") == "" and tab.value("Rate's fineness") == "gold_995"
+  tab.click("Cancel")
+
+  expect tab.value("Today's fineness") == "gold_995"
+  fill(tab, [("Today's fineness", "for 999")])
+  expect tab.value("Today's price") == "" and tab.count(css(".estimate b")) == 0
 }

@@ -49,3 +49,11 @@ test "older backups and saved bills keep every figure, and do once they're saved
     restore(tab, back_up(tab))
   }
 }
+
+test "a price that was saved without a fineness is for pure gold" {
+  tab = open_tab("/")
+  tab.store(:local, "day-price", `{"rate":150000.00,"day":"2027-03-01"}`)
+  tab.reload()
+  expect tab.value("Today's fineness") == "pure"
+  expect tab.texts(css(".estimate b")) == ["₹3,76,680.00"]
+}

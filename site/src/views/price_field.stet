@@ -1,6 +1,7 @@
 // The field for the day's price, in the top bar.
 import widgets/toasts
 import ../entry/typed
+import ../forms/parts { FinenessOptions }
 import ../state/day_price
 import ../wording/figures
 
@@ -25,7 +26,14 @@ pub view PriceField() {
         value={day_price.today.map(rate => figures.for_field(rate)) else ""}
         on.change={set_price(value)}
       />
-      <span>"per 10 g fine"</span>
+      <span>"per 10 g"</span>
+      <select
+        aria-label="Today's fineness"
+        value={day_price.fineness}
+        on.change={day_price.set_fineness(value)}
+      >
+        <FinenessOptions/>
+      </select>
     </span>
   </label>
 }

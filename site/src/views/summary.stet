@@ -49,7 +49,7 @@ view Estimate(outstanding: Weight) {
   <p class="estimate">
     if day_price.today is some(rate) {
       "At today's price the outstanding gold would be "
-      <b>{figures.rupees(worth(outstanding, rate, :pure))}</b>
+      <b>{figures.rupees(worth(outstanding, rate, day_price.fineness))}</b>
       ". It's owed as gold until it's converted."
     } else {
       "Set today's price to see what the outstanding gold is worth."
