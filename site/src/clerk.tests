@@ -45,11 +45,13 @@ pub fn offer_backup(tab: BrowserTab, text: Str) {
   tab.type(css("input[type=file]"), "bills.json")
 }
 
-pub fn rename(tab: BrowserTab, customer: Str) {
-  choose(tab, "Name, date and opening balances")
-  fill(tab, [("Customer", customer)])
+pub fn set_details(tab: BrowserTab, entries: [(Str, Str)]) {
+  choose(tab, "Name, date, balances and terms")
+  fill(tab, entries)
   tab.click("Save")
 }
+
+pub fn rename(tab: BrowserTab, customer: Str) { set_details(tab, [("Customer", customer)]) }
 
 // Opens All bills, and returns the gold and rupees to receive, and then those to give.
 pub fn totals(tab: BrowserTab) -> List<Text> {

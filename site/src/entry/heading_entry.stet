@@ -1,7 +1,7 @@
-// What has been typed about whose bill it is, and what it opens with.
+// What has been typed about whose bill it is, what it opens with, and their usual terms.
 import time
 import unicode
-import ../rules/account { Heading }
+import ../rules/account { Heading, UsualTerms }
 import ../rules/bill { Balance }
 import ../rules/item { Party }
 import ../rules/names { name_key }
@@ -16,6 +16,8 @@ pub data HeadingEntry {
   gold_debtor: Party = :customer,
   rupees: Text = "",
   rupee_debtor: Party = :customer,
+  wastage: Text = "",
+  making: Text = "",
 }
 
 pub fn HeadingEntry.from_heading(heading: Heading) -> HeadingEntry {
@@ -27,6 +29,8 @@ pub fn HeadingEntry.from_heading(heading: Heading) -> HeadingEntry {
     gold_debtor: if gold < 0 { :shop } else { :customer },
     rupees: figures.for_field(rupees.abs()),
     rupee_debtor: if rupees < 0 { :shop } else { :customer },
+    wastage: figures.allowance_for_field(heading.usual.wastage),
+    making: figures.price_for_field(heading.usual.making),
   }
 }
 
@@ -41,24 +45,33 @@ fn HeadingEntry.opening(self) -> Balance {
   }
 }
 
-// Balances that are `carried` from an earlier bill take the place of any that were typed.
-pub fn HeadingEntry.heading(self, carried: Balance?) -> Heading {
+fn HeadingEntry.usual(self) -> UsualTerms {
+  UsualTerms {
+    wastage: typed.allowance(@wastage, :usual_wastage),
+    making: typed.price(@making, :usual_making),
+  }
+}
+
+// Balances that are `carried` from an earlier bill take the place of any that were typed, and so do
+// terms that are `kept`.
+pub fn HeadingEntry.heading(self, carried: Balance?, kept: UsualTerms? = none) -> Heading {
   customer = unicode.trim(@customer)
   if name_key(customer).is_empty() {
     fail Problem { field: :customer, message: "Enter the customer's name." }
   }
 
   date = @date else fail Problem { field: :date, message: "Enter the bill's date." }
-  Heading { customer, date, opening: carried else @opening() }
+  Heading { customer, date, opening: carried else @opening(), usual: kept else @usual() }
 }
 
 test "a heading that's opened and saved again is the same" (
   gold: Weight,
   rupees: Amount,
   date: time.Date,
+  usual: UsualTerms,
 ) {
   opening = Balance { gold: gold * each(-1, 0, 1), rupees: rupees * each(-1, 0, 1) }
-  heading = Heading { customer: "Shah", date, opening }
+  heading = Heading { customer: "Shah", date, opening, usual }
   expect HeadingEntry.from_heading(heading).heading(none) == heading
 }
 

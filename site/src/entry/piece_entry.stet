@@ -1,6 +1,8 @@
 // What has been typed about an ornament or some old gold, and the piece that it describes.
+import ../rules/account { UsualTerms }
+import ../rules/item { Item }
 import ../rules/piece { Basis, Charge, OldGold, Ornament, Piece, Stone, weight_of }
-import ../rules/units { Carats, Grams, Price }
+import ../rules/units { Carats, Grams }
 import ../wording/figures
 import ./typed { Problem }
 
@@ -83,17 +85,13 @@ pub fn PieceEntry.old_gold(self) -> OldGold {
   OldGold { piece: @piece("Old gold"), loss: typed.allowance(@loss, :loss) }
 }
 
-fn price_text(price: Price) -> Text {
-  if price == 0 { "" } else { figures.for_field(price) }
-}
-
 fn stone_entry(id: Int, stone: Stone) -> StoneEntry {
   (weight, unit) = match stone.weight {
     :carats(carats) => ("{carats}", Unit.carats)
     :grams(grams) => ("{grams}", Unit.grams)
   }
 
-  price = price_text(stone.charge.price)
+  price = figures.price_for_field(stone.charge.price)
   StoneEntry { id, name: stone.name, weight, unit, price, basis: stone.charge.basis }
 }
 
@@ -106,18 +104,32 @@ fn PieceEntry.from_piece(piece: Piece) -> PieceEntry {
   }
 }
 
-pub fn PieceEntry.from_ornament(ornament: Ornament) -> PieceEntry {
+fn PieceEntry.from_ornament(ornament: Ornament) -> PieceEntry {
   PieceEntry {
     ..PieceEntry.from_piece(ornament.piece),
-    making: price_text(ornament.making.price),
+    making: figures.price_for_field(ornament.making.price),
     making_basis: ornament.making.basis,
     wastage: figures.allowance_for_field(ornament.wastage),
   }
 }
 
-pub fn PieceEntry.from_old_gold(old_gold: OldGold) -> PieceEntry {
+fn PieceEntry.from_old_gold(old_gold: OldGold) -> PieceEntry {
   PieceEntry {
     ..PieceEntry.from_piece(old_gold.piece),
     loss: figures.allowance_for_field(old_gold.loss),
+  }
+}
+
+// What the form opens with. The `usual` terms are offered only for a new piece, and only an
+// ornament's form has their fields.
+pub fn PieceEntry.opened(saved: Item?, usual: UsualTerms) -> PieceEntry {
+  match saved {
+    some(:ornament(ornament)) => PieceEntry.from_ornament(ornament)
+    some(:old_gold(old_gold)) => PieceEntry.from_old_gold(old_gold)
+    else => PieceEntry {
+      wastage: figures.allowance_for_field(usual.wastage),
+      making: figures.price_for_field(usual.making),
+      making_basis: :by_weight,
+    }
   }
 }

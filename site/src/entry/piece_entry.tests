@@ -22,18 +22,27 @@ test "an ornament that's opened and saved again is the same" (
   gems: List<Stone>,
   making: Charge,
   wastage: Allowance,
+  usual: UsualTerms,
 ) {
   stones = gems.map(gem => Stone { ..gem, name: "Ruby" })
   gross = Weight.of(metal + weight_of(stones)) else return
   ornament = Ornament { piece: Piece { name: "Ring", gross, stones, purity }, making, wastage }
-  expect PieceEntry.from_ornament(ornament).ornament() == ornament
+  expect PieceEntry.opened(:ornament(ornament), usual).ornament() == ornament
 }
 
 test "old gold that's opened and saved again is the same" (
   gross: Weight,
   purity: Purity,
   loss: Allowance,
+  usual: UsualTerms,
 ) {
   old_gold = OldGold { piece: Piece { name: "Bar", gross, stones: [], purity }, loss }
-  expect PieceEntry.from_old_gold(old_gold).old_gold() == old_gold
+  expect PieceEntry.opened(:old_gold(old_gold), usual).old_gold() == old_gold
+}
+
+test "a new ornament is on the usual terms, and new old gold has no loss" (usual: UsualTerms) {
+  entry = PieceEntry { ..PieceEntry.opened(none, usual), gross: "10", purity: "22K" }
+  expect entry.ornament().wastage == usual.wastage
+  expect entry.ornament().making == Charge { price: usual.making, basis: :by_weight }
+  expect entry.old_gold().loss == 0
 }

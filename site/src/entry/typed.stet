@@ -12,6 +12,8 @@ pub type Field =
   | date
   | opening_gold
   | opening_rupees
+  | usual_wastage
+  | usual_making
   | gross
   | purity
   | wastage

@@ -1,4 +1,5 @@
-// The forms that start a bill, and that change its customer's name, date and opening balances.
+// The forms that start a bill, and that change its customer's name, date, opening balances and
+// usual terms.
 import router
 import text_search
 import widgets/combobox
@@ -17,10 +18,13 @@ const max_suggestions = 8
 pub view NewBillForm(customer: Str = "", on.close) {
   var entry = HeadingEntry { customer, date: calendar.today }
   var problem: Problem? = none
-  live previous: Bill? = book.key_for(@entry.customer).map(key => copy book.accounts[key].latest())
+  live known_as = book.key_for(@entry.customer)
+  live previous: Bill? = @known_as.map(key => copy book.accounts[key].latest())
+  live usual = @known_as.map(key => book.accounts[key].usual)
 
   fn start() {
-    id = book.start_bill(@entry.heading(@previous.map(bill => bill.closing()))) catch mistake {
+    carried = @previous.map(bill => bill.closing())
+    id = book.start_bill(@entry.heading(carried, kept: @usual)) catch mistake {
       @problem = mistake
       return
     }
@@ -48,6 +52,7 @@ pub view NewBillForm(customer: Str = "", on.close) {
       </p>
     } else {
       <OpeningFields entry={edit @entry} problem={@problem}/>
+      <UsualFields entry={edit @entry} problem={@problem}/>
     }
   </FormDialog>
 }
@@ -82,6 +87,7 @@ pub view DetailsForm(id: BillId, account: Account, bill: Bill, on.close) {
         "The name is on all of this customer's bills. The opening balances are carried from the bill before."
       </p>
     }
+    <UsualFields entry={edit @entry} problem={@problem}/>
   </FormDialog>
 }
 
@@ -135,6 +141,29 @@ view OpeningFields(edit entry: HeadingEntry, problem: Problem?) {
     >
       <DebtorSelect label="Who owes the rupees" debtor={edit @entry.rupee_debtor}/>
     </NumberField>
+  </div>
+}
+
+view UsualFields(edit entry: HeadingEntry, problem: Problem?) {
+  <p class="muted">
+    "Usual terms fill in each new ornament for this customer, and aren't printed."
+  </p>
+  <div class="fields wide-fields">
+    <NumberField
+      label="Usual wastage"
+      after="% of net weight"
+      text={edit @entry.wastage}
+      field={:usual_wastage}
+      problem={problem}
+    />
+    <NumberField
+      label="Usual making charge"
+      before="₹"
+      after="per net g"
+      text={edit @entry.making}
+      field={:usual_making}
+      problem={problem}
+    />
   </div>
 }
 

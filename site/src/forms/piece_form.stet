@@ -3,6 +3,7 @@
 import widgets/combobox
 import ../entry/piece_entry { PieceEntry }
 import ../entry/typed { Problem }
+import ../rules/account { UsualTerms }
 import ../rules/item { Item }
 import ../rules/piece { Piece, weight_of }
 import ../views/figure { Figure }
@@ -13,14 +14,6 @@ import ./stones { BasisSelect, Stones }
 
 const usual_purities: List<Text> = ["22K", "18K", "14K", "995", "999"]
 
-fn entry_for(saved: Item?) -> PieceEntry {
-  match saved {
-    some(:ornament(ornament)) => PieceEntry.from_ornament(ornament)
-    some(:old_gold(old_gold)) => PieceEntry.from_old_gold(old_gold)
-    else => PieceEntry {}
-  }
-}
-
 fn item_of(entry: PieceEntry, is_sold: Bool) -> Item {
   if is_sold { :ornament(entry.ornament()) } else { :old_gold(entry.old_gold()) }
 }
@@ -29,8 +22,8 @@ fn reading_of(entry: PieceEntry, is_sold: Bool) -> Reading {
   Reading.ready(item_of(entry, is_sold)) catch problem { :unready(problem) }
 }
 
-pub view PieceForm(target: Target, is_sold: Bool, on.close) {
-  var entry = entry_for(target.saved)
+pub view PieceForm(target: Target, is_sold: Bool, usual: UsualTerms, on.close) {
+  var entry = PieceEntry.opened(target.saved, usual)
   var problem: Problem? = none
   live reading = reading_of(@entry, is_sold)
 

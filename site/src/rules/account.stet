@@ -5,8 +5,13 @@ import time
 import ./bill { Balance, Bill }
 import ./item { Item }
 import ./tally { nothing_is_settled_twice }
+import ./units { Allowance, Price }
 
-pub data Heading { customer: Text, date: time.Date, opening: Balance }
+// What a new ornament's form opens with for this customer. `making` is for each net gram. No bill
+// knows these, so they can't reach a total.
+pub data UsualTerms { wastage: Allowance = 0, making: Price = 0 }
+
+pub data Heading { customer: Text, date: time.Date, opening: Balance, usual: UsualTerms }
 
 // `seen` is what the clerk's form opened with, which is none for a new line.
 pub type Change =
@@ -23,17 +28,23 @@ pub data ChangedMeanwhile {}
 // The bill would be dated before this one, which it's carried from.
 pub data Backdated { number: Int, date: time.Date }
 
-pub type Account { pub readonly customer: Text, pub readonly bills: List<Bill> }
+pub type Account {
+  pub readonly customer: Text,
+  pub readonly bills: List<Bill>,
+  pub readonly usual: UsualTerms,
+}
   claim @bills.size > 0
   claim every i in 1..@bills.size { @bills[i - 1].number < @bills[i].number }
   claim every i in 1..@bills.size { @bills[i - 1].closes_at(@bills[i].opening) }
 
-pub fn Account.new(customer: Str, first: Bill) -> Account { Account { customer, bills: [first] } }
+pub fn Account.new(customer: Str, first: Bill, usual: UsualTerms = UsualTerms {}) -> Account {
+  Account { customer, bills: [first], usual }
+}
 
 pub fn Account.latest(self) -> read Bill { @bills[@bills.size - 1] }
 
 pub fn Account.heading(self) -> Heading {
-  Heading { customer: @customer, date: @latest().date, opening: @latest().opening }
+  Heading { customer: @customer, date: @latest().date, opening: @latest().opening, usual: @usual }
 }
 
 // The number of the bill that this one's balances came from, and of the one that they went to.
@@ -115,12 +126,24 @@ pub fn Account.change(edit self, number: Int, change: Change) {
   }
 
   claim if succeeds and change is :set_heading(heading, _) {
-    heading == Heading { customer: @customer, date: @latest().date, opening: @latest().opening }
+    heading == Heading {
+      customer: @customer,
+      date: @latest().date,
+      opening: @latest().opening,
+      usual: @usual,
+    }
       and @latest().number == number
       and identical(@latest().items, before.items)
   }
 
-  claim change is :set_heading(_, _) or @customer == old @customer
+  claim change is :set_heading(_, _) or (@customer == old @customer and @usual == old @usual)
+
+  // Other usual terms, or another name, move no figure on any bill.
+  claim if change is :set_heading(heading, _)
+      and heading.date == before.date
+      and heading.opening == before.opening {
+    identical(@bills, old @bills)
+  }
 
   claim if old @dates_are_in_order() { @dates_are_in_order() }
 
@@ -129,8 +152,12 @@ pub fn Account.change(edit self, number: Int, change: Change) {
     match change {
       :put(id, _, seen) => before.items.get(id) == seen
       :remove(id, seen) => before.items.get(id) == seen
-      :set_heading(_, seen) => seen
-        == Heading { customer: old @customer, date: before.date, opening: before.opening }
+      :set_heading(_, seen) => seen == Heading {
+        customer: old @customer,
+        date: before.date,
+        opening: before.opening,
+        usual: old @usual,
+      }
     }
   }
 
@@ -158,6 +185,7 @@ pub fn Account.change(edit self, number: Int, change: Change) {
       bill.set_opening(heading.opening)
       bill.set_date(heading.date)
       @customer = heading.customer
+      @usual = heading.usual
     }
   }
 }
@@ -174,7 +202,7 @@ pub fn Account.carry_forward(edit self, number: Int, date: time.Date) {
     @latest().number == number and @latest().date == date and @latest().items.is_empty()
   }
 
-  claim @customer == old @customer
+  claim @customer == old @customer and @usual == old @usual
 
   refuse_backdating(date, @latest())
   @bills.push(Bill(number, date, opening: @latest().closing()))
@@ -188,12 +216,14 @@ pub fn Account.without(self, number: Int) -> Account? {
 
   // Deleting one bill loses no other, nor anything that was settled on it.
   claim if succeeds and result is some(rest) {
-    rest.customer == @customer and identical(rest.bills + [@latest()], @bills)
+    rest.customer == @customer
+      and rest.usual == @usual
+      and identical(rest.bills + [@latest()], @bills)
   }
 
   if number != @latest().number { fail AlreadyCarried {} }
   if @bills.size == 1 { return none }
-  Account { customer: @customer, bills: @bills[..@bills.size - 1] }
+  Account { customer: @customer, bills: @bills[..@bills.size - 1], usual: @usual }
 }
 
 spec fn gold_on(bill: Bill) -> Int { bill.items.values().sum(item => item.gold()).units }
@@ -223,16 +253,18 @@ proof fn opens_with_every_earlier_line(account: Account, at: Int) {
 }
 
 // A saved account is read only if each of its bills follows on from the one before.
-pub data SavedAccount { customer: Text, bills: List<Bill> }
+pub data SavedAccount { customer: Text, bills: List<Bill>, usual: UsualTerms = UsualTerms {} }
 pub SavedAccount is Json
 
 pub Account is StandIn {
   As = SavedAccount
 
   fn stand_in(self) -> SavedAccount {
-    claim result.customer == @customer and identical(result.bills, @bills)
+    claim result.customer == @customer
+      and result.usual == @usual
+      and identical(result.bills, @bills)
 
-    SavedAccount { customer: @customer, bills: @bills }
+    SavedAccount { customer: @customer, bills: @bills, usual: @usual }
   }
 
   fn from_stand_in(take value: SavedAccount) -> Account? {
@@ -244,16 +276,18 @@ pub Account is StandIn {
 
     claim (result is not none) == (saved.bills.size > 0 and follow_on)
     claim if result is some(account) {
-      account.customer == saved.customer and identical(account.bills, saved.bills)
+      account.customer == saved.customer
+        and account.usual == saved.usual
+        and identical(account.bills, saved.bills)
     }
 
-    SavedAccount { customer, bills } = take value
+    SavedAccount { customer, bills, usual } = take value
     if bills.is_empty() { return none }
     for i in 1..bills.size {
       if bills[i].number <= bills[i - 1].number { return none }
       if bills[i].opening != bills[i - 1].closing() { return none }
     }
 
-    Account { customer, bills }
+    Account { customer, bills, usual }
   }
 }

@@ -18,7 +18,7 @@ test "the next bill opens with both balances, and can settle them" {
 test "gold that's carried forward can't be settled on the old bill, or wiped from the new" {
   var account = two_bills()
   expect account.change(1, :put("bar", handed_in(6), none)) fails AlreadyCarried {}
-  wiped = Heading { customer: "M", date: day, opening: Balance {} }
+  wiped = Heading { ..account.heading(), customer: "M", opening: Balance {} }
   expect account.change(5, :set_heading(wiped, account.heading())) fails AlreadyCarried {}
 
   expect account.without(1) fails AlreadyCarried {}
@@ -57,7 +57,7 @@ test "each change reaches the latest bill, and leaves the rest of it alone" {
   opening = account.latest().opening
   account.change(5, :put("ring", sold(4), sold(3)))
   account.change(5, :remove("bar", handed_in(1)))
-  renamed = Heading { customer: "Mehta & Sons", date: next_day, opening }
+  renamed = Heading { customer: "Mehta & Sons", date: next_day, opening, usual: account.usual }
   account.change(5, :set_heading(renamed, account.heading()))
   expect account.latest().items.values() == [sold(4), converted(2)]
   expect account.customer == "Mehta & Sons" and account.latest().date == next_day

@@ -183,7 +183,8 @@ pub fn redo_change(id: BillId) {
   }
 }
 
-// A customer who has had a bill before gets its balances, whatever the heading says.
+// A customer who has had a bill before gets its balances and keeps their usual terms, whatever the
+// heading says.
 pub fn start_bill(heading: Heading) -> BillId {
   if @is_overtaken { fail overtaken }
   key = key_for(heading.customer) else "{page.uuid()}"
@@ -193,7 +194,8 @@ pub fn start_bill(heading: Heading) -> BillId {
       fail too_early(earlier)
     }
   } else {
-    @store.set(key, Account(heading.customer, Bill(number, heading.date, opening: heading.opening)))
+    first = Bill(number, heading.date, opening: heading.opening)
+    @store.set(key, Account(heading.customer, first, usual: heading.usual))
   }
 
   @history.clear()

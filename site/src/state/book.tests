@@ -18,7 +18,7 @@ test "a new customer's bill opens with the balances that are typed, which can be
   expect tab.texts(css(".sheet h1, .reference p")) == ["Shah & Sons", "Bill 2", "14 Feb 2027"]
   expect closing(tab) == ["3.500 g", "−₹900.00"]
 
-  choose(tab, "Name, date and opening balances")
+  choose(tab, "Name, date, balances and terms")
   fill(tab, [("Customer", "MEHTA Jewellers, Dadar"), ("Who owes the gold", "shop owes")])
   tab.click("Save")
   expect complaints(tab) == ["Another customer has that name."]
@@ -135,7 +135,7 @@ test "carried balances are shown beforehand, and can't be typed over afterward" 
   expect tab.has_text(css("dialog"), "25.112 g of fine gold and ₹1,69,058.00 will be carried")
   tab.double_click("Start the bill")
 
-  choose(tab, "Name, date and opening balances")
+  choose(tab, "Name, date, balances and terms")
   expect not tab.is_visible("Opening fine gold")
   fill(tab, [("Date", "2027-04-01")])
   tab.click("Save")

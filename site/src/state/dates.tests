@@ -13,7 +13,7 @@ fn at_the_date(tab: BrowserTab) -> List<Text> {
 }
 
 fn set_date(tab: BrowserTab, date: Str) {
-  choose(tab, "Name, date and opening balances")
+  choose(tab, "Name, date, balances and terms")
   fill(tab, [("Date", date)])
   tab.click("Save")
 }

@@ -4,7 +4,7 @@ import ../clerk { add_line, choose, closing, fill, sample_closing }
 
 with test_tabs
 
-const details = "Name, date and opening balances"
+const details = "Name, date, balances and terms"
 
 test "correcting the date doesn't take back the opening gold that another tab has corrected" {
   set_time_limit(120s)

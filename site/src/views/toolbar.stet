@@ -58,7 +58,7 @@ pub view Toolbar(id: BillId, account: Account, bill: Bill) {
         <menus.MenuItem on.click={@open_form = :letterhead}>"Shop's letterhead"</menus.MenuItem>
         if @later is none {
           <menus.MenuItem on.click={@open_form = :details}>
-            "Name, date and opening balances"
+            "Name, date, balances and terms"
           </menus.MenuItem>
           <menus.MenuItem on.click={@open_form = :next_bill}>
             "Carry forward to a new bill"

@@ -1,6 +1,6 @@
 // Weights and money as an Indian bill writes them, whatever the browser's language.
 import time
-import ../rules/units { Allowance, Fineness, Grams, Rupees }
+import ../rules/units { Allowance, Fineness, Grams, Price, Rupees }
 
 part proofs/figures
 
@@ -64,6 +64,11 @@ pub fn for_field(amount: Rupees) -> Text {
   paise = amount.units.abs()
   whole = "{sign(amount.units)}{in_lakhs(paise / 100)}"
   if paise % 100 == 0 { whole } else { "{whole}.{(paise % 100).zero_pad(2)}" }
+}
+
+// A price's field is blank if there's no charge.
+pub fn price_for_field(amount: Price) -> Text {
+  if amount == 0 { "" } else { for_field(amount) }
 }
 
 // A wastage or a melting loss without its % sign, which shows decimals only if it has any.
