@@ -158,3 +158,54 @@ test "a restore either changes nothing, or first hands over the readable bills t
     expect other.texts(css("td[data-label=Rupees]")) == ["₹1,69,058.00"]
   }
 }
+
+test "a backup carries every term to another browser, and is refused if one is out of range" {
+  set_time_limit(240s)
+  tab = open_tab("/")
+  clerk.change_line(tab, "Old bangles", [("Melting loss", "2")])
+  for_995 = [("Agreed rate", "142500"), ("Rate's fineness", "for 995")]
+  start_bill(tab, [("Customer", "Shah"), ("Usual wastage", "4"), ("Usual making charge", "50")])
+  clerk.add_line(tab, "Add ornament", [
+    ("Gross weight", "100"), ("Purity", "22K"), ("Wastage", "5"), ("Making charge", ""),
+  ])
+  clerk.add_line(tab, "Convert gold", [("Fine gold to convert", "95.6"), for_995[0], for_995[1]])
+  start_bill(tab, [("Customer", "Zaveri")])
+  clerk.add_line(tab, "Add old gold", [("Gross weight", "10"), ("Purity", "24K")])
+  clerk.add_line(tab, "Convert gold", [("Fine gold to convert", "9.99"), for_995[0], for_995[1]])
+  text = back_up(tab)
+
+  elsewhere = open_tab("/", browser: "another computer")
+  edits: List<(Text, Text)> = [
+    (`"wastage":5.00`, `"wastage":26.00`),
+    (`"wastage":5.00`, `"wastage":5.001`),
+    (`"wastage":4.00`, `"wastage":26.00`),
+    (`"loss":2.00`, `"loss":25.01`),
+    (`"loss":2.00`, `"loss":-0.01`),
+    (`"making":50.00`, `"making":10000000.01`),
+    ("gold_995", "gold_916"),
+  ]
+  for (saved, edited) in edits {
+    elsewhere.reload()
+    offer_backup(elsewhere, text.replace(saved, edited))
+    expect elsewhere.has_text(css(".toast"), "is damaged") and not elsewhere.is_visible("Replace")
+  }
+
+  restore(elsewhere, text)
+  balances = [
+    ("Mehta Jewellers, Dadar", "25.828 g", "₹1,69,058.00"),
+    ("Zaveri", "0.000 g", "−₹1,43,072.86"),
+    ("Shah", "1.000 g", "₹13,69,145.73"),
+  ]
+  for (customer, gold, rupees) in balances {
+    for browser in [tab, elsewhere] {
+      browser.click("All bills")
+      browser.click(customer)
+    }
+
+    expect elsewhere.texts(css(".sheet")) == tab.texts(css(".sheet"))
+    expect clerk.closing(elsewhere) == [gold, rupees]
+  }
+
+  elsewhere.click("Add ornament")
+  expect elsewhere.value("Wastage") == "4" and elsewhere.value("Making charge") == "50"
+}
