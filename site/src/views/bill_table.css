@@ -29,7 +29,8 @@ h2 { font: 700 1.15rem var(--font-heading); color: var(--primary-text) }
 
 .bill-table .weights > * { border-block-start: 1px solid var(--border) }
 .bill-table .total > * { border-block: 1px solid var(--border) }
-:is(.total, .weights) th { font-weight: 400; color: var(--muted-foreground); white-space: normal }
+:is(.total, .weights) th { font-weight: 400; color: var(--muted-foreground) }
+.weights small { white-space: normal }
 :is(.total, .weights) td { font-weight: 700; text-align: end; white-space: nowrap }
 
 .bill-table .total:last-child > * {

@@ -34,7 +34,7 @@ nav { display: flex; gap: 0.5rem }
 .alert { margin: 1rem }
 
 /* On a phone, the two buttons are just icons beside the name, and the price has the second row. */
-@media (width < 50rem) {
+@media (width < 56rem) {
   header { column-gap: 0.5rem }
   header > :global(label) { order: 1; width: 100% }
 }
