@@ -123,6 +123,8 @@ fn PieceEntry.from_old_gold(old_gold: OldGold) -> PieceEntry {
 // What the form opens with. The `usual` terms are offered only for a new piece, and only an
 // ornament's form has their fields.
 pub fn PieceEntry.opened(saved: Item?, usual: UsualTerms) -> PieceEntry {
+  claim if saved is some(:ornament(ornament)) { result == PieceEntry.from_ornament(ornament) }
+
   match saved {
     some(:ornament(ornament)) => PieceEntry.from_ornament(ornament)
     some(:old_gold(old_gold)) => PieceEntry.from_old_gold(old_gold)
@@ -132,4 +134,20 @@ pub fn PieceEntry.opened(saved: Item?, usual: UsualTerms) -> PieceEntry {
       making_basis: :by_weight,
     }
   }
+}
+
+// Whatever the customer's usual terms are, and whatever else is typed, a saved piece keeps its
+// wastage or its loss unless the clerk types over that too.
+pub proof fn a_wastage_is_kept(saved: Ornament, usual: UsualTerms, edited: PieceEntry) {
+  require edited.wastage == PieceEntry.opened(:ornament(saved), usual).wastage
+  claim if edited.ornament() returns again { again.wastage == saved.wastage }
+
+  typed.an_allowance_reads_back(saved.wastage, :wastage)
+}
+
+pub proof fn a_loss_is_kept(saved: OldGold, usual: UsualTerms, edited: PieceEntry) {
+  require edited.loss == PieceEntry.opened(:old_gold(saved), usual).loss
+  claim if edited.old_gold() returns again { again.loss == saved.loss }
+
+  typed.an_allowance_reads_back(saved.loss, :loss)
 }

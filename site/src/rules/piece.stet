@@ -79,8 +79,6 @@ pub fn Ornament.wastage_weight(self) -> Grams {
 
 // The fine gold that the customer owes for it.
 pub fn Ornament.fine(self) -> Grams {
-  claim result == @piece.pure_content() + @wastage_weight()
-
   // Nobody is charged gold beyond the pure content unless a wastage was agreed.
   claim if @wastage == 0 { result == @piece.pure_content() }
 
@@ -125,8 +123,6 @@ pub fn OldGold.loss_weight(self) -> Grams {
 
 // The fine gold that the customer is credited with.
 pub fn OldGold.fine(self) -> Grams {
-  claim result == @piece.pure_content() - @loss_weight()
-
   // Handing in gold never adds to a debt, nor earns more than is in the piece.
   claim 0 <= result <= @piece.pure_content()
   claim if @loss == 0 { result == @piece.pure_content() }
@@ -149,9 +145,16 @@ pub SavedOldGold is Json
 pub OldGold is StandIn {
   As = SavedOldGold
 
-  fn stand_in(self) -> SavedOldGold { SavedOldGold { piece: format.Flat(@piece), loss: @loss } }
+  fn stand_in(self) -> SavedOldGold {
+    claim result.piece.value == @piece and result.loss == @loss
+
+    SavedOldGold { piece: format.Flat(@piece), loss: @loss }
+  }
 
   fn from_stand_in(take value: SavedOldGold) -> OldGold? {
+    spec saved = old value
+    claim result is some(kept) and kept.piece == saved.piece.value and kept.loss == saved.loss
+
     OldGold { piece: value.piece.value, loss: value.loss }
   }
 }

@@ -5,6 +5,36 @@ pub proof fn a_weight_reads_back(shown: Weight, field: Field) {
   claim weight("{shown}", field) == shown
 }
 
+pub proof fn an_allowance_reads_back(shown: Allowance, field: Field) {
+  claim allowance(figures.allowance_for_field(shown), field) == shown
+
+  spec text = figures.allowance(shown)
+  spec whole = decimal(shown.units / 100)
+  spec decimals = zero_padded(shown.units % 100, 2)
+  number_reads_back(shown.units % 100, 2)
+  prove text.bytes == if shown.units % 100 == 0 { whole } else { whole + ['.'] + decimals }
+  has_no_percent_sign(text)
+  cut_join(whole, '.', decimals)
+  if shown.units % 100 == 0 { a_whole_percent_is_plain(text, shown.units / 100) }
+  prove plain<Percent>(text) == shown
+}
+
+proof fn a_whole_percent_is_plain(text: Str, whole: Int) {
+  require 0 <= whole <= 25 and text.bytes == decimal(whole)
+  claim plain<Percent>(text) is some(percent) and percent.units == whole * 100
+
+  decimal_back(whole)
+  prove text.trim() == text
+  prove every byte in text.bytes { byte is '0'..='9' }
+  prove whole < 10 or text.bytes == [48 + whole / 10, 48 + whole % 10]
+  prove whole >= 10 or text.bytes == [48 + whole]
+}
+
+proof fn has_no_percent_sign(text: Str) {
+  require every byte in text.bytes { byte is '0'..='9' | '.' }
+  claim text.trim().trim_suffix("%").trim() == text and text.is_blank() == text.is_empty()
+}
+
 pub proof fn a_rate_reads_back(shown: Rate, field: Field) {
   claim rate(figures.for_field(shown), field) == shown
 
