@@ -1,4 +1,5 @@
 import ./examples { converted, day, handed_in, paid, sold }
+import ./units { Allowance }
 
 // The lines' ids are "0", "1" and so on.
 fn bill_of(items: [Item], opening: Balance = Balance {}) -> Bill {
@@ -50,19 +51,31 @@ test "extra gold that's handed in is owed by the shop, which can pay for it in r
 
 type Milligrams = Int where 1 <= it <= 12
 type LineId = Int where 0 <= it <= 5
-type Step = sell(Milligrams) | hand_in(Milligrams) | convert(Milligrams, Party) | strike_out
+
+type Step =
+  | sell(Milligrams, Allowance)
+  | hand_in(Milligrams, Allowance)
+  | convert(Milligrams, Party)
+  | strike_out
+
+// That percent of some milligrams, counting each one that it covers at least half of.
+fn share(count: Milligrams, percent: Allowance) -> Int {
+  var covered = 0
+  while count * percent.units >= covered * 10_000 + 5000 { covered += 1 }
+  covered
+}
 
 // The model keeps a token for each milligram that's owed, which says who owes it, and each
 // settlement has to use one up. It returns those that are left, or none if it ran out.
 fn tokens_left(lines: [Step]) -> List<Party>? {
   var tokens = List<Party>()
   for line in lines {
-    if line is :sell(count) { tokens.grow_by(count, :customer) }
+    if line is :sell(count, wastage) { tokens.grow_by(count + share(count, wastage), :customer) }
   }
 
   for line in lines {
-    :hand_in(count) = line else continue
-    for _ in 0..count {
+    :hand_in(count, loss) = line else continue
+    for _ in share(count, loss)..count {
       if tokens.find(:customer) is some(at) { _ = tokens.remove(at) } else { tokens.push(:shop) }
     }
   }
@@ -77,8 +90,8 @@ fn tokens_left(lines: [Step]) -> List<Party>? {
 
 fn Bill.apply(edit self, id: Str, step: Step) {
   match step {
-    :sell(count) => @put(id, sold(Grams.units(count)))
-    :hand_in(count) => @put(id, handed_in(Grams.units(count)))
+    :sell(count, wastage) => @put(id, sold(Grams.units(count), wastage: wastage))
+    :hand_in(count, loss) => @put(id, handed_in(Grams.units(count), loss: loss))
     :convert(count, payer) => @put(id, converted(Grams.units(count), payer: payer))
     :strike_out => @remove(id)
   }
