@@ -102,6 +102,7 @@ view NameAndDate(edit entry: HeadingEntry, known: [Text], problem: Problem?) {
         "Customer"
         <combobox.Combobox
           aria-label="Customer"
+          no_options=""
           autofocus={problem is some(found) and found.field is some(:customer)}
           text={@entry.customer}
           options={@matches[..min(@matches.size, max_suggestions)]}
