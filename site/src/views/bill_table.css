@@ -68,6 +68,16 @@ button.title:hover { color: var(--primary-text); text-decoration: underline }
 small { display: block; color: var(--muted-foreground); overflow-wrap: anywhere }
 .weighing { display: none }
 
+/* Workings wrap on a phone, even one that's held sideways, so each hangs from a bullet. */
+@media screen and (width < 60rem) {
+  .working {
+    display: list-item;
+    list-style: disc;
+    margin-block-start: 0.3rem;
+    margin-inline-start: 1rem;
+  }
+}
+
 /* On a narrow screen, the four columns of weights become a line under the piece's name. */
 @media screen and (width < 46rem) {
   .bill-table :global(:is(td.weight, thead th:nth-child(n + 2):nth-child(-n + 5))) { display: none }

@@ -126,3 +126,29 @@ test "the ornaments and the gold handed in end with their total weights, and any
   clerk.start_bill(tab, [("Customer", "Shah")])
   expect tab.count(css(".weights")) == 0
 }
+
+test "on a phone, each of a line's workings is set in and has a gap above it" {
+  set_time_limit(120s)
+  tab = open_tab("/")
+  clerk.start_bill(tab, [("Customer", "Shah")])
+  clerk.add_line(tab, "Add ornament", [
+    ("Description", "Chain"), ("Gross weight", "20"), ("Purity", "22K"), ("Wastage", "4"),
+    ("Making charge", "50"),
+  ])
+  tab.resize(each(390, 844), 800)
+  expect tab.texts(css(".working")) == [
+    "Pure content 20.000 g × 91.60% = 18.320 g",
+    "Wastage 20.000 g × 4% = 0.800 g",
+    "Making 20.000 g × ₹50 = ₹1,000.00",
+  ]
+
+  var above = tab.bounding_box(css(".line .title"))
+  margin = above.x
+  for working in tab.bounding_boxes(css(".working")) {
+    expect working.x - margin >= 12.0 and working.y - (above.y + above.height) >= 4.0
+    above = working
+  }
+
+  expect not tab.overflows_horizontally(css("html"))
+  expect not tab.overflows_horizontally(css(".bill-table"))
+}
