@@ -44,6 +44,7 @@ spec fn StoneEntry.weighs(self, stone: Stone) -> Bool {
 
 fn StoneEntry.stone(self) -> Stone {
   claim if succeeds { @weighs(result) }
+  claim if succeeds and @price == "" { result.value() == 0 }
 
   Stone {
     name: name_or(@name, "Stones"),
@@ -61,6 +62,8 @@ fn PieceEntry.piece(self, unnamed: Str) -> Piece {
     result.stones.size == @stones.size
       and every i, entry in @stones { entry.weighs(result.stones[i]) }
   }
+
+  claim if succeeds and (every entry in @stones { entry.price == "" }) { result.stone_value() == 0 }
 
   gross = typed.weight(@gross, :gross)
   purity = typed.purity(@purity)
@@ -86,6 +89,8 @@ pub fn PieceEntry.old_gold(self) -> OldGold {
 }
 
 fn stone_entry(id: Int, stone: Stone) -> StoneEntry {
+  claim result.weighs(stone)
+
   (weight, unit) = match stone.weight {
     :carats(carats) => ("{carats}", Unit.carats)
     :grams(grams) => ("{grams}", Unit.grams)
@@ -136,6 +141,18 @@ pub fn PieceEntry.opened(saved: Item?, usual: UsualTerms) -> PieceEntry {
   }
 }
 
+// What the form holds once one of the shop's own pieces is chosen as old gold. Its stones come with
+// it, or they'd be credited as gold, but their prices don't.
+pub fn PieceEntry.taking_back(self, piece: Piece) -> PieceEntry {
+  claim result.name == piece.name and result.loss == @loss
+  claim result.stones.size == piece.stones.size
+  claim every i, stone in result.stones { stone.weighs(piece.stones[i]) and stone.price == "" }
+
+  var entry = PieceEntry { ..PieceEntry.from_piece(piece), loss: @loss }
+  for edit stone in entry.stones { stone.price = "" }
+  entry
+}
+
 // Whatever the customer's usual terms are, and whatever else is typed, a saved piece keeps its
 // wastage or its loss unless the clerk types over that too.
 pub proof fn a_wastage_is_kept(saved: Ornament, usual: UsualTerms, edited: PieceEntry) {
@@ -150,4 +167,18 @@ pub proof fn a_loss_is_kept(saved: OldGold, usual: UsualTerms, edited: PieceEntr
   claim if edited.old_gold() returns again { again.loss == saved.loss }
 
   typed.an_allowance_reads_back(saved.loss, :loss)
+}
+
+// A piece that's taken back credits no rupees, whatever weight, purity or loss is then typed.
+pub proof fn taking_back_credits_no_rupees(before: PieceEntry, piece: Piece, edited: PieceEntry) {
+  require edited.stones == before.taking_back(piece).stones
+  claim if edited.old_gold() returns given { Item.old_gold(given).rupees() == 0 }
+}
+
+// Nor are any of its stones credited as gold.
+pub proof fn stones_come_back_as_stones(before: PieceEntry, piece: Piece, edited: PieceEntry) {
+  require edited.stones == before.taking_back(piece).stones
+  claim if edited.old_gold() returns given {
+    given.piece.net() == given.piece.gross - weight_of(piece.stones)
+  }
 }

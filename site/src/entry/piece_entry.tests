@@ -46,3 +46,19 @@ test "a new ornament is on the usual terms, and new old gold has no loss" (usual
   expect entry.ornament().making == Charge { price: usual.making, basis: :by_weight }
   expect entry.old_gold().loss == 0
 }
+
+test "a piece that's taken back has its own gold and earns no rupees, whatever was in the form" (
+  metal: Weight,
+  purity: Purity,
+  gems: List<Stone>,
+  loss: Allowance,
+  before: PieceEntry,
+) {
+  stones = gems.map(gem => Stone { ..gem, name: "Ruby" })
+  gross = Weight.of(metal + weight_of(stones)) else return
+  piece = Piece { name: "Ring", gross, stones, purity }
+  given = PieceEntry { ..before, loss: "{loss}" }.taking_back(piece).old_gold()
+  expect given.piece.name == "Ring" and given.piece.gross == gross and given.piece.purity == purity
+  expect given.piece.stones.map(stone => stone.weight) == stones.map(stone => stone.weight)
+  expect given.loss == loss and Item.old_gold(given).rupees() == 0
+}
