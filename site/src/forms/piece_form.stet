@@ -3,11 +3,13 @@
 import widgets/combobox
 import ../entry/piece_entry { PieceEntry }
 import ../entry/typed { Problem }
-import ../rules/account { UsualTerms }
+import ../rules/account { Account }
 import ../rules/item { Item }
 import ../rules/piece { Piece, weight_of }
+import ../rules/purchases { Purchase, purchases_of }
 import ../views/figure { Figure }
 import ../wording/figures { allowance, grams, rupees }
+import ./bought_from_us { BoughtFromUs }
 import ./line_dialog { LineDialog, Reading, Target }
 import ./parts { Complaint, NumberField, Preview }
 import ./stones { BasisSelect, Stones }
@@ -22,10 +24,20 @@ fn reading_of(entry: PieceEntry, is_sold: Bool) -> Reading {
   Reading.ready(item_of(entry, is_sold)) catch problem { :unready(problem) }
 }
 
-pub view PieceForm(target: Target, is_sold: Bool, usual: UsualTerms, on.close) {
-  var entry = PieceEntry.opened(target.saved, usual)
+pub view PieceForm(target: Target, is_sold: Bool, account: Account, on.close) {
+  var entry = PieceEntry.opened(target.saved, account.usual)
   var problem: Problem? = none
   live reading = reading_of(@entry, is_sold)
+  live offered: List<Purchase> = if is_sold or target.saved is not none {
+    []
+  } else {
+    purchases_of(account)
+  }
+
+  fn take_back(piece: Piece) {
+    @entry = @entry.taking_back(piece)
+    @problem = none
+  }
 
   <LineDialog
     title={if is_sold { "Ornament" } else { "Old gold or bullion handed in" }}
@@ -34,6 +46,10 @@ pub view PieceForm(target: Target, is_sold: Bool, usual: UsualTerms, on.close) {
     problem={edit @problem}
     on.close={on.close()}
   >
+    // It comes before the field that has the focus, so that typing by hand never tabs through it.
+    if not @offered.is_empty() {
+      <BoughtFromUs purchases={@offered} on.pick={take_back(value)}/>
+    }
     <div class="fields">
       <label>"Description" <input autofocus value={edit @entry.name}/></label>
       <NumberField

@@ -5,7 +5,7 @@ import ../forms/conversion_form { ConversionForm }
 import ../forms/line_dialog { Target }
 import ../forms/payment_form { PaymentForm }
 import ../forms/piece_form { PieceForm }
-import ../rules/account { Account, UsualTerms }
+import ../rules/account { Account }
 import ../rules/bill { Bill }
 import ../rules/section { Section, section_of }
 import ../state/book { BillId }
@@ -65,18 +65,28 @@ pub view BillScreen(id: BillId, account: Account, bill: Bill) {
       section={section}
       target={target}
       bill={bill}
-      usual={account.usual}
+      account={account}
       on.close={@editing = none}
     />
   }
 }
 
-view LineForm(section: Section, target: Target, bill: Bill, usual: UsualTerms, on.close) {
+view LineForm(section: Section, target: Target, bill: Bill, account: Account, on.close) {
   live rest = bill.closing_without(target.line)
 
   match section {
-    :ornaments => <PieceForm target={target} is_sold={true} usual={usual} on.close={on.close()}/>
-    :old_gold => <PieceForm target={target} is_sold={false} usual={usual} on.close={on.close()}/>
+    :ornaments => <PieceForm
+      target={target}
+      is_sold={true}
+      account={account}
+      on.close={on.close()}
+    />
+    :old_gold => <PieceForm
+      target={target}
+      is_sold={false}
+      account={account}
+      on.close={on.close()}
+    />
     :conversions => <ConversionForm target={target} rest={@rest} on.close={on.close()}/>
     :payments => <PaymentForm target={target} rest={@rest} on.close={on.close()}/>
   }
