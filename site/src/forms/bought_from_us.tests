@@ -206,3 +206,12 @@ test "the list follows another tab's change, and what's been filled in stays" {
   expect listed(tab) == ["Temple necklace 86.420 g · bill 1", "Diamond ring 7.000 g · bill 1"]
   expect filled_in(tab) == ["Diamond ring", "6.130", "75.00%"]
 }
+
+test "a reload asks before it loses a piece that was chosen with the mouse" {
+  set_time_limit(120s)
+  tab = open_tab("/")
+  tab.click("Add old gold")
+  pick(tab, "Diamond ring")
+  tab.reload()
+  expect tab.browser_messages() == ["Leave site?"]
+}

@@ -23,6 +23,7 @@ pub view LineDialog(
   target: Target,
   reading: Reading,
   edit problem: Problem?,
+  is_filled_in: Bool = false,
   on.close,
   children: view(),
 ) {
@@ -46,6 +47,7 @@ pub view LineDialog(
     title={title}
     save_label={if target.saved is none { "Add to the bill" } else { "Save" }}
     problem={edit @problem}
+    is_filled_in={is_filled_in}
     on.save={save()}
     on.close={on.close()}
   >

@@ -6,10 +6,12 @@ import ../rules/units { Fineness }
 
 // A click outside doesn't close it, since that would lose a half-filled form. `problem` is cleared
 // as soon as anything is typed. `buttons` come after the main one, so that Enter presses that.
+// `is_filled_in` says that the form has work in it that wasn't typed.
 pub view FormDialog(
   title: Str,
   save_label: Str,
   edit problem: Problem?,
+  is_filled_in: Bool = false,
   on.save,
   on.close,
   children: view(),
@@ -18,7 +20,7 @@ pub view FormDialog(
   var has_typing = false
 
   task keep_typing {
-    run while @has_typing
+    run while @has_typing or is_filled_in
 
     await router.ask_before_leaving("Leave without saving this form?")
   }

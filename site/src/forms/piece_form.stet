@@ -27,6 +27,7 @@ fn reading_of(entry: PieceEntry, is_sold: Bool) -> Reading {
 pub view PieceForm(target: Target, is_sold: Bool, account: Account, on.close) {
   var entry = PieceEntry.opened(target.saved, account.usual)
   var problem: Problem? = none
+  var has_chosen = false
   live reading = reading_of(@entry, is_sold)
   live offered: List<Purchase> = if is_sold or target.saved is not none {
     []
@@ -37,6 +38,7 @@ pub view PieceForm(target: Target, is_sold: Bool, account: Account, on.close) {
   fn take_back(piece: Piece) {
     @entry = @entry.taking_back(piece)
     @problem = none
+    @has_chosen = true
   }
 
   <LineDialog
@@ -44,6 +46,7 @@ pub view PieceForm(target: Target, is_sold: Bool, account: Account, on.close) {
     target={target}
     reading={@reading}
     problem={edit @problem}
+    is_filled_in={@has_chosen}
     on.close={on.close()}
   >
     // It comes before the field that has the focus, so that typing by hand never tabs through it.
