@@ -40,6 +40,19 @@ fn filled_in(tab: BrowserTab) -> List<Text> {
   ["Description", "Gross weight", "Purity"].map(label => tab.value(role(:field, label)))
 }
 
+fn add_lac(tab: BrowserTab, row: Int, grams: Str) {
+  tab.click("Add stones")
+  fill(tab, [("Stone {row}", "Lac"), ("Stone {row} weight", grams)])
+}
+
+// Each row's name, weight and price.
+fn stones(tab: BrowserTab) -> List<(Text, Text, Text)> {
+  List.filled_by(tab.count(css(".stone")), i => {
+    row = "Stone {i + 1}"
+    (tab.value(role(:field, row)), tab.value("{row} weight"), tab.value("{row} price"))
+  })
+}
+
 fn handed_in(tab: BrowserTab) -> List<Text> { tab.texts(css("[data-section=old_gold] .gold")) }
 
 test "a piece from an earlier bill comes back without its wastage or making" {
@@ -153,6 +166,33 @@ test "a piece's stones come back as stones, earn no rupees, and go with the next
   tab.click("Add to the bill")
   expect tab.texts(css(".working")) == ["Diamonds 0.85 ct, not priced"]
   expect handed_in(tab) == ["−4.470 g"] and closing(tab) == ["20.642 g", "₹1,69,058.00"]
+}
+
+test "lac that was typed before a choice isn't credited as gold" {
+  set_time_limit(120s)
+  tab = shah_takes([("Description", "Kada"), ("Gross weight", "35.5"), ("Purity", "22K")])
+  expect closing(tab) == ["32.518 g", "₹0.00"]
+  tab.click("Add old gold")
+  add_lac(tab, 1, "5")
+  pick(tab, "Kada")
+  expect stones(tab) == [("Lac", "5", "")]
+  tab.click("Add to the bill")
+  expect handed_in(tab) == ["−27.938 g"] and closing(tab) == ["4.580 g", "₹0.00"]
+}
+
+test "lac stays after each piece's own stones, which go even if they've been edited" {
+  set_time_limit(120s)
+  tab = open_tab("/")
+  carry_forward(tab)
+  tab.click("Add old gold")
+  add_lac(tab, 1, "1")
+  pick(tab, "Temple necklace")
+  expect preview(tab) == ["6.700 g", "79.720 g at 91.60%", "73.024 g", "₹0.00", "₹0.00"]
+  fill(tab, [("Stone 1 price", "100")])
+  pick(tab, "Diamond ring")
+  expect stones(tab) == [("Diamonds", "0.85", ""), ("Lac", "1", "")]
+  tab.click("Add to the bill")
+  expect handed_in(tab) == ["−3.720 g"] and closing(tab) == ["21.392 g", "₹1,69,058.00"]
 }
 
 test "two like ornaments are two entries, and a choice clears a complaint" {
