@@ -1,4 +1,5 @@
 // Taking back one of the shop's own pieces as old gold.
+import random
 import test_tabs { BrowserTab, css, open_tab, role }
 import ../clerk { add_line, change_line, choose, closing, complaints, fill, preview, start_bill }
 
@@ -193,6 +194,51 @@ test "lac stays after each piece's own stones, which go even if they've been edi
   expect stones(tab) == [("Diamonds", "0.85", ""), ("Lac", "1", "")]
   tab.click("Add to the bill")
   expect handed_in(tab) == ["−3.720 g"] and closing(tab) == ["21.392 g", "₹1,69,058.00"]
+}
+
+type StoneStep = add | retype | remove | choose_necklace | choose_ring
+
+test "however stones and choices are mixed, the last piece's stones come first, then the clerk's" {
+  set_time_limit(120s)
+  var rng = random.new(each(0..4))
+  var steps: List<StoneStep> = StoneStep.all[..] + StoneStep.all + [:add, :add]
+  rng.shuffle(edit steps)
+  tab = open_tab("/")
+  tab.click("Add old gold")
+
+  // The rows that the form should have, of which the first `brought` came with a choice.
+  var rows = List<(Text, Text, Text)>(), brought = 0
+  for turn, step in steps + [:choose_ring] {
+    match step {
+      :add => {
+        add_lac(tab, rows.size + 1, "0.{turn}1")
+        rows.push(("Lac", "0.{turn}1", ""))
+      }
+      :retype => if not rows.is_empty() {
+        at = rng.below(rows.size)
+        fill(tab, [("Stone {at + 1}", "Beads"), ("Stone {at + 1} price", "{turn}")])
+        rows[at] = ("Beads", rows[at].1, "{turn}")
+      }
+      :remove => if not rows.is_empty() {
+        at = rng.below(rows.size)
+        tab.click("Remove stone {at + 1}")
+        rows.remove(at)
+        if at < brought { brought -= 1 }
+      }
+      :choose_necklace => {
+        pick(tab, "Temple necklace")
+        own: List<(Text, Text, Text)> = [("Rubies", "12.50", ""), ("Pearls", "3.200", "")]
+        (rows, brought) = (own + rows[brought..], 2)
+      }
+      :choose_ring => {
+        pick(tab, "Diamond ring")
+        own: List<(Text, Text, Text)> = [("Diamonds", "0.85", "")]
+        (rows, brought) = (own + rows[brought..], 1)
+      }
+    }
+
+    expect stones(tab) == rows
+  }
 }
 
 test "two like ornaments are two entries, and a choice clears a complaint" {
