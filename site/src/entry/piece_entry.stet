@@ -18,6 +18,8 @@ pub data StoneEntry {
   unit: Unit = :carats,
   price: Text = "",
   basis: Basis = :by_weight,
+  // A choice in Bought from us brought it, so the next choice takes it away.
+  came_with_piece: Bool = false,
 }
 
 pub data PieceEntry {
@@ -61,6 +63,10 @@ fn PieceEntry.piece(self, unnamed: Str) -> Piece {
   claim if succeeds {
     result.stones.size == @stones.size
       and every i, entry in @stones { entry.weighs(result.stones[i]) }
+  }
+
+  claim if succeeds {
+    every i, entry in @stones { entry.price != "" or result.stones[i].value() == 0 }
   }
 
   claim if succeeds and (every entry in @stones { entry.price == "" }) { result.stone_value() == 0 }
@@ -141,16 +147,34 @@ pub fn PieceEntry.opened(saved: Item?, usual: UsualTerms) -> PieceEntry {
   }
 }
 
+spec fn PieceEntry.added_by_hand(self) -> [StoneEntry] {
+  @stones.filter(stone => not stone.came_with_piece)
+}
+
 // What the form holds once one of the shop's own pieces is chosen as old gold. Its stones come with
 // it, or they'd be credited as gold, but their prices don't.
 pub fn PieceEntry.taking_back(self, piece: Piece) -> PieceEntry {
+  spec brought = piece.stones.size
   claim result.name == piece.name and result.loss == @loss
-  claim result.stones.size == piece.stones.size
-  claim every i, stone in result.stones { stone.weighs(piece.stones[i]) and stone.price == "" }
+  claim result.stones.size == brought + @added_by_hand().size
+  claim every i, stone in piece.stones {
+    result.stones[i].weighs(stone)
+      and result.stones[i].price == ""
+      and result.stones[i].came_with_piece
+  }
 
-  var entry = PieceEntry { ..PieceEntry.from_piece(piece), loss: @loss }
-  for edit stone in entry.stones { stone.price = "" }
-  entry
+  // No stone that was added by hand is lost or altered, and no two rows share an id.
+  claim every i, stone in @added_by_hand() {
+    result.stones[brought + i] == StoneEntry { ..stone, id: brought + i }
+  }
+
+  claim every i, stone in result.stones { stone.id == i }
+
+  entry = PieceEntry.from_piece(piece)
+  own = entry.stones.map(stone => StoneEntry { ..stone, price: "", came_with_piece: true })
+  rows = own + @stones.filter(stone => not stone.came_with_piece)
+  stones = List.filled_by(rows.size, id => StoneEntry { ..rows[id], id })
+  PieceEntry { ..entry, stones, loss: @loss }
 }
 
 // Whatever the customer's usual terms are, and whatever else is typed, a saved piece keeps its
@@ -169,16 +193,27 @@ pub proof fn a_loss_is_kept(saved: OldGold, usual: UsualTerms, edited: PieceEntr
   typed.an_allowance_reads_back(saved.loss, :loss)
 }
 
-// A piece that's taken back credits no rupees, whatever weight, purity or loss is then typed.
+// A piece that's taken back credits no rupees, whatever weight, purity or loss is then typed. Only
+// a price that the clerk has typed on another stone can.
 pub proof fn taking_back_credits_no_rupees(before: PieceEntry, piece: Piece, edited: PieceEntry) {
   require edited.stones == before.taking_back(piece).stones
-  claim if edited.old_gold() returns given { Item.old_gold(given).rupees() == 0 }
+  claim if edited.old_gold() returns given {
+    every stone in given.piece.stones[..piece.stones.size] { stone.value() == 0 }
+  }
+
+  claim if (every stone in before.added_by_hand() { stone.price == "" })
+      and edited.old_gold() returns given {
+    Item.old_gold(given).rupees() == 0
+  }
 }
 
-// Nor are any of its stones credited as gold.
+// Nor are any of its stones credited as gold, or any that were added by hand.
 pub proof fn stones_come_back_as_stones(before: PieceEntry, piece: Piece, edited: PieceEntry) {
   require edited.stones == before.taking_back(piece).stones
   claim if edited.old_gold() returns given {
-    given.piece.net() == given.piece.gross - weight_of(piece.stones)
+    others = given.piece.stones[piece.stones.size..]
+    given.piece.net() == given.piece.gross - weight_of(piece.stones) - weight_of(others)
+      and others.size == before.added_by_hand().size
+      and every i, entry in before.added_by_hand() { entry.weighs(others[i]) }
   }
 }

@@ -47,18 +47,23 @@ test "a new ornament is on the usual terms, and new old gold has no loss" (usual
   expect entry.old_gold().loss == 0
 }
 
-test "a piece that's taken back has its own gold and earns no rupees, whatever was in the form" (
+test "a piece that's taken back has its own gold, and earns just the prices that the clerk typed" (
   metal: Weight,
   purity: Purity,
   gems: List<Stone>,
+  by_hand: List<Stone>,
   loss: Allowance,
   before: PieceEntry,
 ) {
   stones = gems.map(gem => Stone { ..gem, name: "Ruby" })
-  gross = Weight.of(metal + weight_of(stones)) else return
+  lac = by_hand.map(stone => Stone { ..stone, name: "Lac" })
+  gross = Weight.of(metal + weight_of(stones) + weight_of(lac)) else return
   piece = Piece { name: "Ring", gross, stones, purity }
-  given = PieceEntry { ..before, loss: "{loss}" }.taking_back(piece).old_gold()
+  rows = before.stones.map(row => StoneEntry { ..row, came_with_piece: true })
+    + lac.map(stone => stone_entry(0, stone))
+  given = PieceEntry { ..before, stones: rows, loss: "{loss}" }.taking_back(piece).old_gold()
   expect given.piece.name == "Ring" and given.piece.gross == gross and given.piece.purity == purity
-  expect given.piece.stones.map(stone => stone.weight) == stones.map(stone => stone.weight)
-  expect given.loss == loss and Item.old_gold(given).rupees() == 0
+  expect given.piece.stones.map(stone => stone.weight) == (stones + lac).map(stone => stone.weight)
+  expect given.piece.stones[stones.size..] == lac and given.piece.net() == metal
+  expect given.loss == loss and Item.old_gold(given).rupees() == -lac.sum(stone => stone.value())
 }
