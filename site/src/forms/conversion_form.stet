@@ -15,7 +15,7 @@ fn reading_of(entry: ConversionEntry, balance: Grams) -> Reading {
 
 // `rest` is the bill's balance without this line.
 pub view ConversionForm(target: Target, rest: Balance, on.close) {
-  var entry = ConversionEntry.opened(target.saved, day_price.today, day_price.fineness)
+  var entry = ConversionEntry.opened(target.saved, day_price.today(), day_price.fineness)
   var problem: Problem? = none
   live reading = reading_of(@entry, rest.gold)
 

@@ -16,7 +16,7 @@ import ./parts { Complaint, FormDialog, NumberField }
 const max_suggestions = 8
 
 pub view NewBillForm(customer: Str = "", on.close) {
-  var entry = HeadingEntry { customer, date: calendar.today }
+  var entry = HeadingEntry { customer, date: calendar.today() }
   var problem: Problem? = none
   live known_as = book.key_for(@entry.customer)
   live previous: Bill? = @known_as.map(key => copy book.accounts[key].latest())

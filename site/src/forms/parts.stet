@@ -3,6 +3,7 @@ import router
 import widgets/dialog
 import ../entry/typed { Field, Problem }
 import ../rules/units { Fineness }
+import ../state/calendar
 
 // A click outside doesn't close it, since that would lose a half-filled form. `problem` is cleared
 // as soon as anything is typed. `buttons` come after the main one, so that Enter presses that.
@@ -18,6 +19,9 @@ pub view FormDialog(
   buttons: view(),
 ) {
   var has_typing = false
+
+  // On a new day, the price behind the form lapses as it opens.
+  task check_the_day { calendar.catch_up() }
 
   task keep_typing {
     run while @has_typing or is_filled_in

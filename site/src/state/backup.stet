@@ -28,7 +28,7 @@ fn count_of_bills(accounts: Map<Text, Account>) -> Text {
 
 pub fn download(name: Str = "bills") {
   text = json.encode(Backup { accounts: book.accounts, highest_number: book.highest_real })
-  Files.download(File([text], "{name}-{calendar.today}.json"))
+  Files.download(File([text], "{name}-{calendar.today()}.json"))
 }
 
 pub action restore(file: File) {

@@ -75,7 +75,7 @@ task add_the_sample_once {
   run while not @store.is_loading
 
   if @has_visited.value { return }
-  if @accounts.is_empty() { @store.set(sample_key, sample_account(calendar.today)) }
+  if @accounts.is_empty() { @store.set(sample_key, sample_account(calendar.today())) }
   @has_visited.set(true)
 }
 

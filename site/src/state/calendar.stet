@@ -2,13 +2,17 @@
 import locale
 import time
 
-pub var today = date_now()
+pub fn today() -> time.Date { locale.local_date(Clock.now()) else time.date(Clock.now()) }
 
-fn date_now() -> time.Date { locale.local_date(Clock.now()) else time.date(Clock.now()) }
+// Markup can't read the clock, so it goes by this. It's behind for a while after midnight, or after
+// the computer wakes, so whatever fills in a form or is saved has to use `today`.
+pub var day_on_screen = today()
+
+pub fn catch_up() { @day_on_screen = today() }
 
 task follow_the_clock {
   loop {
     await sleep(30s)
-    @today = date_now()
+    catch_up()
   }
 }

@@ -19,13 +19,19 @@ pub live storage_problem: Text? = if @quote.has_failed {
 pub live last_known: Rate? = @quote.value.rate
 
 // Yesterday's price is never offered as today's.
-pub live today: Rate? = if @quote.value.day == calendar.today { @last_known } else { none }
+fn Quote.rate_on(self, day: time.Date) -> Rate? {
+  if @day == day { @rate } else { none }
+}
+
+pub fn today() -> Rate? { @quote.value.rate_on(calendar.today()) }
+pub live on_screen: Rate? = @quote.value.rate_on(calendar.day_on_screen)
 
 // The bazaar goes on quoting for the same gold, so this doesn't lapse.
 pub live fineness = @quote.value.fineness
 
-pub fn set(rate: Rate?) {
-  @quote.set(Quote { ..@quote.value, rate, day: calendar.today })
+pub fn set(rate: Rate?, typed_on: time.Date) {
+  calendar.catch_up()
+  @quote.set(Quote { ..@quote.value, rate, day: typed_on })
 }
 
 // The day is left alone, so this never brings back a price that has lapsed.

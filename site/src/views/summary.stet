@@ -47,7 +47,7 @@ view GoldCard(bill: Bill) {
 
 view Estimate(outstanding: Weight) {
   <p class="estimate">
-    if day_price.today is some(rate) {
+    if day_price.on_screen is some(rate) {
       "At today's price the outstanding gold would be "
       <b>{figures.rupees(worth(outstanding, rate, day_price.fineness))}</b>
       ". It's owed as gold until it's converted."
