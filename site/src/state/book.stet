@@ -5,8 +5,9 @@ import unicode
 import extra/undo
 import ../entry/typed { Problem }
 import ../rules/account { Account, AlreadyCarried, Backdated, Change, ChangedMeanwhile, Heading }
-import ../rules/bill { Bill, Overconverted }
+import ../rules/bill { Overconverted }
 import ../rules/names { name_key }
+import ../rules/new_bill { with_new_bill }
 import ../rules/numbering
 import ../sample { is_sample, sample_account, sample_key }
 import ../wording/figures
@@ -189,15 +190,8 @@ pub fn start_bill(heading: Heading) -> BillId {
   if @is_overtaken { fail overtaken }
   key = key_for(heading.customer) else "{page.uuid()}"
   number = numbering.next_number(@accounts, @kept_number.value)
-  if @accounts.has(key) {
-    @store.change(key, account => account.carry_forward(number, heading.date)) catch earlier {
-      fail too_early(earlier)
-    }
-  } else {
-    first = Bill(number, heading.date, opening: heading.opening)
-    @store.set(key, Account(heading.customer, first, usual: heading.usual))
-  }
-
+  account = with_new_bill(@accounts, key, number, heading) catch earlier { fail too_early(earlier) }
+  @store.set(key, account)
   @history.clear()
   BillId { account: key, number }
 }

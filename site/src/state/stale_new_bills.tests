@@ -85,3 +85,77 @@ test "New bill is refused once another tab has opened that customer's account" {
   expect complaints(stale) == [refusal] and stale.value("Opening fine gold") == "100"
   expect closing(other) == ["5.000 g", "₹0.00"] and all_bills(other).size == 2
 }
+
+// What the other tab does, and whether that changes where Shah's new bill would come from.
+table Meanwhile       | is_refused: Bool {
+  takes_money         | true
+  takes_gold          | true
+  carries             | true
+  deletes             | true
+  renames             | true
+  respells            | false
+  sets_usual_terms    | false
+  pays_and_pays_back  | false
+  starts_another_bill | false
+}
+
+fn act(tab: BrowserTab, meanwhile: Meanwhile) {
+  match meanwhile {
+    :takes_money => pay(tab)
+    :takes_gold => add_line(tab, "Add old gold", [("Gross weight", "1"), ("Purity", "999")])
+    :carries => start_bill(tab, [("Customer", "Shah")])
+    :deletes => clerk.delete_bill(tab)
+    :renames => rename(tab, "Shah & Sons")
+    :respells => rename(tab, "SHAH")
+    :sets_usual_terms => clerk.set_details(tab, [("Usual wastage", "3")])
+    :pays_and_pays_back => {
+      pay(tab)
+      add_line(tab, "Add payment", [("Amount", "400"), ("Kind", "Paid to the customer")])
+    }
+    :starts_another_bill => start_bill(tab, [("Customer", "Zaveri")])
+  }
+}
+
+test "whatever another tab does, New bill opens with the balances that it showed, or is refused" {
+  set_time_limit(120s)
+  (stale, other) = shah_takes_the_chain()
+  stale.visit("/?account=sample&bill=1")
+  stale.click("New bill")
+  fill(stale, [("Customer", "Sh")])
+  stale.click(css("[role=option]"))
+  meanwhile = each(Meanwhile.all)
+  act(other, meanwhile)
+  left = all_bills(other)
+
+  // Only filling in the name looks at the bills again.
+  fill(stale, [("Date", "2027-03-05")])
+  expect stale.has_text(css("form"), "19.120 g of fine gold and ₹1,000.00 will be carried")
+  stale.click("Start the bill")
+  if meanwhile.is_refused {
+    expect complaints(stale) == [refusal] and all_bills(other) == left
+  } else {
+    expect stale.is_visible("Brought from bill 2") and closing(stale) == ["19.120 g", "₹1,000.00"]
+  }
+}
+
+test "a change from before the name was filled in doesn't stop New bill" {
+  set_time_limit(120s)
+  (stale, other) = shah_takes_the_chain()
+  stale.click("New bill")
+  fill(stale, [("Customer", each("Zaveri", "Shah"))])
+  pay(other)
+  fill(stale, [("Customer", "shah")])
+  expect stale.has_text(css("form"), "19.120 g of fine gold and ₹600.00 will be carried")
+  stale.click("Start the bill")
+  expect stale.is_visible("Bill 3") and closing(stale) == ["19.120 g", "₹600.00"]
+}
+
+test "a new customer's bill is refused once another tab has given someone else that name" {
+  set_time_limit(120s)
+  (stale, other) = shah_takes_the_chain()
+  stale.click("New bill")
+  fill(stale, [("Customer", "Zaveri")])
+  rename(other, "Zaveri")
+  stale.click("Start the bill")
+  expect complaints(stale) == [refusal] and all_bills(other).size == 2
+}
