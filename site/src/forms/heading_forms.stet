@@ -5,7 +5,7 @@ import text_search
 import widgets/combobox
 import ../entry/heading_entry { HeadingEntry }
 import ../entry/typed { Problem }
-import ../rules/account { Account }
+import ../rules/account { Account, UsualTerms }
 import ../rules/bill { Balance, Bill }
 import ../rules/item { Party }
 import ../state/book { BillId }
@@ -18,13 +18,14 @@ const max_suggestions = 8
 pub view NewBillForm(customer: Str = "", on.close) {
   var entry = HeadingEntry { customer, date: calendar.today() }
   var problem: Problem? = none
-  live known_as = book.key_for(@entry.customer)
-  live previous: Bill? = @known_as.map(key => copy book.accounts[key].latest())
-  live usual = @known_as.map(key => book.accounts[key].usual)
+
+  // It's looked up only as the name is filled in, so another tab can't change what the form shows.
+  var source = book.source_for(customer)
 
   fn start() {
-    carried = @previous.map(bill => bill.closing())
-    id = book.start_bill(@entry.heading(carried, kept: @usual)) catch mistake {
+    // A known customer keeps their own terms, so any that were typed before the name aren't read.
+    kept = @source.map(_ => UsualTerms {})
+    id = book.start_bill(@entry.heading(@source?.closing, kept), @source) catch mistake {
       @problem = mistake
       return
     }
@@ -44,10 +45,11 @@ pub view NewBillForm(customer: Str = "", on.close) {
       entry={edit @entry}
       known={book.accounts.map((_, account) => copy account.customer)}
       problem={@problem}
+      on.name={@source = book.source_for(value)}
     />
-    if @previous is some(bill) {
+    if @source is some(bill) {
       <p class="alert">
-        "{figures.grams(bill.closing().gold)} of fine gold and {figures.rupees(bill.closing().rupees)} "
+        "{figures.grams(bill.closing.gold)} of fine gold and {figures.rupees(bill.closing.rupees)} "
         "will be carried forward from bill {bill.number}, which then can't be changed."
       </p>
     } else {
@@ -91,10 +93,15 @@ pub view DetailsForm(id: BillId, account: Account, bill: Bill, on.close) {
   </FormDialog>
 }
 
-view NameAndDate(edit entry: HeadingEntry, known: [Text], problem: Problem?) {
+view NameAndDate(edit entry: HeadingEntry, known: [Text], problem: Problem?, on.name: Text) {
   live matches = known
     .filter(name => name != @entry.customer and text_search.contains(name, @entry.customer))
     .sorted()
+
+  fn fill_in(name: Text) {
+    @entry.customer = name
+    on.name(name)
+  }
 
   <div class="fields">
     <div>
@@ -106,8 +113,8 @@ view NameAndDate(edit entry: HeadingEntry, known: [Text], problem: Problem?) {
           autofocus={problem is some(found) and found.field is some(:customer)}
           text={@entry.customer}
           options={@matches[..min(@matches.size, max_suggestions)]}
-          on.input={@entry.customer = value}
-          on.pick={@entry.customer = value}
+          on.input={fill_in(value)}
+          on.pick={fill_in(value)}
         >
           view row(name) { {name} }
         </combobox.Combobox>

@@ -7,7 +7,7 @@ import ../entry/typed { Problem }
 import ../rules/account { Account, AlreadyCarried, Backdated, Change, ChangedMeanwhile, Heading }
 import ../rules/bill { Overconverted }
 import ../rules/names { name_key }
-import ../rules/new_bill { with_new_bill }
+import ../rules/new_bill { Source, source_in, with_new_bill }
 import ../rules/numbering
 import ../sample { is_sample, sample_account, sample_key }
 import ../wording/figures
@@ -95,6 +95,8 @@ pub fn key_for(customer: Str) -> Text? {
   none
 }
 
+pub fn source_for(customer: Str) -> Source? { source_in(@accounts, try key_for(customer)) }
+
 pub live storage_problem: Text? = if @store.is_unavailable {
   "This browser won't let the page save anything, so bills will be lost when it's closed."
 } else if @is_overtaken {
@@ -127,6 +129,11 @@ const out_of_date = Problem {
 pub const changed_meanwhile = Problem {
   field: none,
   message: "Another tab has changed this since the form was opened. Cancel, and look at it again.",
+}
+
+const source_changed = Problem {
+  field: none,
+  message: "Another tab has changed this customer's bills since the name was filled in, so no bill was started. Cancel, and look at them again.",
 }
 
 fn settled_twice(refusal: Overconverted) -> Problem {
@@ -185,12 +192,18 @@ pub fn redo_change(id: BillId) {
 }
 
 // A customer who has had a bill before gets its balances and keeps their usual terms, whatever the
-// heading says.
-pub fn start_bill(heading: Heading) -> BillId {
+// heading says. `seen` is what `source_for` gave as their name was filled in.
+pub fn start_bill(heading: Heading, seen: Source?) -> BillId {
   if @is_overtaken { fail overtaken }
   key = key_for(heading.customer) else "{page.uuid()}"
   number = numbering.next_number(@accounts, @kept_number.value)
-  account = with_new_bill(@accounts, key, number, heading) catch earlier { fail too_early(earlier) }
+  account = with_new_bill(@accounts, key, number, heading, seen) catch refusal {
+    match refusal {
+      Backdated(earlier) => fail too_early(earlier)
+      ChangedMeanwhile(_) => fail source_changed
+    }
+  }
+
   @store.set(key, account)
   @history.clear()
   BillId { account: key, number }
