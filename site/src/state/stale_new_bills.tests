@@ -159,3 +159,37 @@ test "a new customer's bill is refused once another tab has given someone else t
   stale.click("Start the bill")
   expect complaints(stale) == [refusal] and all_bills(other).size == 2
 }
+
+// What's behind the form, and how another tab takes that screen away.
+type Behind = bill_is_deleted | missing_bill_comes_back | first_bill_is_started
+
+test "New bill stays open, whatever another tab does to the screen behind it" {
+  set_time_limit(120s)
+  (tab, other) = (open_tab("/"), open_tab("/"))
+  behind = each(Behind.all)
+  file = clerk.back_up(other)
+  other.visit("/")
+  if behind is not :bill_is_deleted { clerk.delete_bill(other) }
+  if behind is :first_bill_is_started { tab.visit("/") }
+  tab.click("New bill")
+  fill(tab, [("Customer", "Shah"), ("Opening fine gold", "100")])
+  match behind {
+    :bill_is_deleted => clerk.delete_bill(other)
+    :missing_bill_comes_back => clerk.restore(other, file)
+    :first_bill_is_started => start_bill(other, [("Customer", "Zaveri")])
+  }
+
+  expect tab.count(css("form")) == 1
+  tab.click("Start the bill")
+  expect tab.texts(css(".sheet h1")) == ["Shah"] and closing(tab) == ["100.000 g", "₹0.00"]
+}
+
+test "Back still leaves New bill behind" {
+  set_time_limit(120s)
+  tab = open_tab("/")
+  start_bill(tab, [("Customer", "Shah")])
+  tab.click("New bill")
+  expect tab.count(css("form")) == 1
+  tab.back()
+  expect tab.is_visible("Bill 1") and tab.count(css("form")) == 0
+}
