@@ -5,7 +5,7 @@ import widgets/toasts
 import ./state/book { BillId }
 import ./views/bill_screen { BillScreen }
 import ./views/frame { Frame }
-import ./views/new_bill_button { NewBillButton }
+import ./views/new_bill_button { NewBillButton, NewBillDialog }
 import ./views/register { Register }
 
 // A bill is erased only once the clerk has said yes.
@@ -17,6 +17,12 @@ claim before book.replace_all(_, _) { book.get_ready_to_replace returned _ }
 claim before book.replace_all(_, _) { book.accounts.is_empty() or Files.download called }
 
 view Page(account: Text? = none, bill: Int = 0, show: Text = "") at "/" {
+  task leave_the_new_bill {
+    restart on account, bill, show
+
+    new_bill_button.close()
+  }
+
   if book.is_loading {
     <Frame><main aria-busy="true"></main></Frame>
   } else if show == "all" {
@@ -26,6 +32,7 @@ view Page(account: Text? = none, bill: Int = 0, show: Text = "") at "/" {
   } else {
     <Frame><NewestBill/></Frame>
   }
+  <NewBillDialog/>
   <dialog.ConfirmDialog/>
   <toasts.ToastList/>
 }
@@ -33,6 +40,7 @@ view Page(account: Text? = none, bill: Int = 0, show: Text = "") at "/" {
 // Moves to the newest bill's own address, so that it stays in view when another tab starts a newer.
 view NewestBill() {
   task open {
+    run while not new_bill_button.is_open
     restart on book.newest
 
     if book.newest is some(id) { router.replace(id.address()) }
