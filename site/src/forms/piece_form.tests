@@ -110,3 +110,31 @@ test "the Purity field suggests purities, and says nothing under one that it has
     expect not tab.has_text(css("dialog"), "No matches")
   }
 }
+
+test "21K is 87.5%, in an ornament and in old gold, and is taken as the complaint says" {
+  set_time_limit(120s)
+  (button, gold) = each(("Add ornament", "33.862 g"), ("Add old gold", "16.362 g"))
+  tab = open_tab("/")
+  add_line(tab, button, [("Gross weight", "10"), ("Purity", "21")])
+  expect complaints(tab) == ["Karats or percent? Write 21K or 21%."]
+  fill(tab, [("Purity", "21K")])
+  expect preview(tab)[1..3] == ["10.000 g at 87.50%", "8.750 g"]
+  tab.click("Add to the bill")
+  expect closing(tab)[0] == gold
+}
+
+test "karats that have no hallmark are refused, with or without the K, but a percent is taken" {
+  set_time_limit(120s)
+  tab = open_tab("/")
+  add_line(tab, "Add ornament", [("Gross weight", "10")])
+  for purity in ["19", "19K", "22.5", "22.5K"] {
+    fill(tab, [("Purity", purity)])
+    tab.press("enter")
+    expect complaints(tab) == [
+      "This page doesn't know those karats. Enter a percent with its % sign, or parts in a thousand.",
+    ]
+  }
+
+  fill(tab, [("Purity", "22.5%")])
+  expect preview(tab)[1..3] == ["10.000 g at 22.50%", "2.250 g"]
+}
