@@ -99,3 +99,42 @@ test "no field reads past anything that comes between two digits" (drawn: Char) 
   expect purity(text) fails Problem { .. }
   expect allowance("1{stray}0", :wastage) fails Problem { .. }
 }
+
+type Reader = purity | weight | carats | price | rate | amount | allowance
+
+fn complaint(reader: Reader, text: Str) -> Text? {
+  {
+    match reader {
+      :purity => _ = purity(text)
+      :weight => _ = weight(text, :gross)
+      :carats => _ = carats(text, :stone_weight(0))
+      :price => _ = price(text, :making)
+      :rate => _ = rate(text, :rate)
+      :amount => _ = amount(text, :amount)
+      :allowance => _ = allowance(text, :wastage)
+    }
+  } catch problem {
+    return problem.message
+  }
+
+  none
+}
+
+test "every figure that a complaint gives is one that its field takes" {
+  reader = each(Reader.all)
+  var refused = List<Text>()
+  for whole in List.filled_by(27, n => n) + [101, 1001, 100_001, 10_000_000_001] {
+    for ending in ["", ".", ".0", ".5", ".25", ".125", ".1255", "K", ".0K", ".5K", "%", "x"] {
+      for text in ["{whole}{ending}", " 0{whole}{ending} "] {
+        advice = complaint(reader, text) else continue
+        for word in advice.split(' ') {
+          figure = word.trim_suffix(".").trim_suffix(",")
+          is_figure = figure.bytes.any(byte => byte.is_digit())
+          if is_figure and complaint(reader, figure) is not none { refused.push(figure) }
+        }
+      }
+    }
+  }
+
+  expect refused == []
+}
