@@ -33,6 +33,7 @@ table hallmark(karats: Str) -> Percent? {
   "24" => 99.9
   "23" => 95.8
   "22" => 91.6
+  "21" => 87.5
   "20" => 83.3
   "18" => 75
   "14" => 58.5
@@ -70,7 +71,7 @@ pub fn weight(text: Str, field: Field) -> Weight {
 pub fn carats(text: Str, field: Field) -> CaratWeight {
   number = plain<Carats>(text)
     else fail Problem { field, message: "Enter carats to two places, such as 1.25." }
-  CaratWeight.of(number) else fail Problem { field, message: "Enter from 0.01 to 1,00,000 carats." }
+  CaratWeight.of(number) else fail Problem { field, message: "Enter from 0.01 to 100000 carats." }
 }
 
 fn rupees(text: Str, field: Field) -> Rupees {
@@ -110,15 +111,27 @@ pub fn purity(text: Str) -> Purity {
   Purity.of(percent) else fail unreadable
 }
 
+// What to write in place of a number that may be meant as karats.
+fn advice_on(karats: Percent) -> Problem {
+  whole = karats.units / 100
+  message = if karats.units % 100 == 0 and hallmark("{whole}") is not none {
+    "Karats or percent? Write {whole}K or {whole}%."
+  } else {
+    "This page doesn't know those karats. Enter a percent with its % sign, or parts in a thousand."
+  }
+
+  Problem { field: :purity, message }
+}
+
 fn percent_in(text: Str) -> Percent? {
-  if text.strip_suffix("k") is some(karats) { return hallmark(karats.trim()) }
+  if text.strip_suffix("k") is some(karats) {
+    return hallmark(karats.trim()) else fail advice_on(try plain<Percent>(karats))
+  }
+
   if text.strip_suffix("%") is some(digits) { return plain<Percent>(digits) }
 
   number = try plain<Percent>(text)
-  if 1 <= number <= 24 {
-    fail Problem { field: :purity, message: "Karats or percent? Write {text}K or {text}%." }
-  }
-
+  if 1 <= number <= 24 { fail advice_on(number) }
   if number < 1 { return none }
   if number <= 100 { return number }
   if number.units % 10 == 0 { Percent.units(number.units / 10) } else { none }

@@ -6,7 +6,7 @@ test "a purity can be karats, parts in a thousand or a percentage" {
 }
 
 test "karats mean their hallmark's purity" {
-  marks = [(24, 999), (23, 958), (22, 916), (20, 833), (18, 750), (14, 585), (9, 375)]
+  marks = [(24, 999), (23, 958), (22, 916), (21, 875), (20, 833), (18, 750), (14, 585), (9, 375)]
   karats = each(0..=30)
   if marks.first_where(mark => mark.0 == karats) is some((_, parts_in_a_thousand)) {
     expect purity("{karats}K").units == parts_in_a_thousand * 10
