@@ -1,4 +1,4 @@
-import test_tabs { css, open_tab }
+import test_tabs { BrowserTab, css, open_tab }
 import ../clerk { add_line, change_line, choose, closing, complaints, fill, preview, start_bill }
 
 with test_tabs
@@ -30,6 +30,40 @@ test "a portion can be as much as a sum of money pays for" {
     ("Agreed rate", "142500"),
   ])
   expect closing(tab) == ["11.077 g", "₹3,69,056.75"]
+}
+
+fn convert_sum(tab: BrowserTab, sum: Str, rate: Str, fineness: Str) {
+  add_line(tab, "Convert gold", [
+    ("Measured in", "rupees' worth"),
+    ("Fine gold to convert", sum),
+    ("Agreed rate", rate),
+    ("Rate's fineness", fineness),
+  ])
+}
+
+test "the page's own price for some gold buys all of it, and a paisa less doesn't" {
+  set_time_limit(120s)
+  tab = open_tab("/")
+  start_bill(tab, [("Customer", "Shah")])
+  add_line(tab, "Add ornament", [
+    ("Gross weight", "20"), ("Purity", "22K"), ("Wastage", "4"), ("Making charge", "50"),
+  ])
+  convert_sum(tab, "2,72,868.33", "1,42,000", "for 995")
+  expect tab.texts(css("[data-section=conversions] :is(.gold, .money)"))
+    == ["−19.119 g", "₹2,72,854.07"]
+  tab.click("Undo")
+
+  convert_sum(tab, "2,72,868.34", "1,42,000", "for 995")
+  expect tab.texts(css("[data-section=conversions] .gold")) == ["−19.120 g"]
+  add_line(tab, "Add payment", [("Amount", "2,73,868.34")])
+  expect closing(tab) == ["0.000 g", "₹0.00"]
+}
+
+test "so does its price at a rate for 999" {
+  tab = open_tab("/")
+  convert_sum(tab, "1,42,142.14", "1,42,000", "for 999")
+  expect tab.texts(css("[data-section=conversions] :is(.gold, .money)"))[4..]
+    == ["−10.000 g", "₹1,42,142.14"]
 }
 
 test "a conversion that's being changed may use its own gold again" {
