@@ -51,6 +51,13 @@ pub fn ConversionEntry.conversion(self, balance: Grams) -> Conversion {
     result.fine <= if result.payer is :customer { balance } else { -balance }
   }
 
+  // The gold that a sum buys never costs more than that sum, and any more gold would.
+  claim if succeeds and @measure is :rupees {
+    typed.amount(@portion, :fine) returns sum and result.value() <= sum and every more: Weight {
+      more <= result.fine or Conversion { ..result, fine: more }.value() > sum
+    }
+  }
+
   if balance == 0 {
     fail Problem { field: :fine, message: "No gold is outstanding on this bill." }
   }

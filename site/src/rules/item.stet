@@ -39,6 +39,9 @@ pub fn gold_bought_by(amount: Amount, rate: Rate, fineness: Fineness) -> Grams {
   spec quoted = quoted_milligrams(fineness)
   claim result.units * rate.units <= amount.units * quoted < (result.units + 1) * rate.units
 
+  // The bill charges no more than the amount for that much, and more for any weight above it.
+  claim every fine: Weight { (worth(fine, rate, fineness) <= amount) == (fine <= result) }
+
   Grams.units(amount.units * 10 * fineness.parts / rate.units)
 }
 
