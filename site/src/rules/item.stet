@@ -34,15 +34,17 @@ pub fn Conversion.value(self) -> Rupees {
   worth(@fine, @rate, @fineness)
 }
 
-// The most fine gold that an amount pays for in full.
+// The most fine gold whose charge, once it's rounded to the paisa, an amount pays in full.
 pub fn gold_bought_by(amount: Amount, rate: Rate, fineness: Fineness) -> Grams {
-  spec quoted = quoted_milligrams(fineness)
-  claim result.units * rate.units <= amount.units * quoted < (result.units + 1) * rate.units
+  spec limit = (2 * amount.units + 1) * quoted_milligrams(fineness)
+  claim 2 * result.units * rate.units < limit <= 2 * (result.units + 1) * rate.units
 
   // The bill charges no more than the amount for that much, and more for any weight above it.
   claim every fine: Weight { (worth(fine, rate, fineness) <= amount) == (fine <= result) }
 
-  Grams.units(amount.units * 10 * fineness.parts / rate.units)
+  // A charge rounds down to the amount for as long as it's less than half a paisa over.
+  milligrams = 10 * fineness.parts
+  Grams.units((amount.units * milligrams + milligrams / 2 - 1) / rate.units)
 }
 
 pub table Method | label: Str {

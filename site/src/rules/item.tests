@@ -28,3 +28,9 @@ test "a rate for 999 or 995 gold makes fine gold dearer, and is rounded only onc
 
 expect gold_bought_by(200_000, 142_500, :pure) == 14.035
 expect gold_bought_by(200_000, 142_500, :gold_995) == 13.964
+
+// At this rate a milligram is exactly ₹14.205, and the half goes up.
+expect gold_bought_by(14.2, 142_050, :pure) == 0 and gold_bought_by(14.21, 142_050, :pure) == 0.001
+
+// The largest sum at the smallest rate doesn't overflow.
+expect gold_bought_by(10_000_000_000, 0.01, :pure) == 10_000_000_000_004.999
