@@ -1,5 +1,7 @@
 # Reviews
 
+Each review describes the page as it was then. Since these two, both of the first one's bugs have been fixed, and so has its second point for the owner. So have the second one's bugs 1 and 3. The other findings stand.
+
 ## 8 January 2027, at f68f02b
 
 Two bugs were found. Neither is in the arithmetic, and each needs unlucky timing or a second tab.

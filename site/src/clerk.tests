@@ -38,6 +38,11 @@ pub fn choose(tab: BrowserTab, item: Str) {
   tab.click(item)
 }
 
+pub fn enter_price(tab: BrowserTab, text: Str) {
+  fill(tab, [("Today's price", text)])
+  tab.press("enter")
+}
+
 pub fn offer_backup(tab: BrowserTab, text: Str) {
   tab.click("All bills")
   tab.click("Restore")

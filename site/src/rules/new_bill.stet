@@ -27,7 +27,9 @@ pub fn with_new_bill(
   seen: Source?,
 ) -> Account {
   // It opens with the balances that the clerk was shown.
-  claim if succeeds { result.latest().opening == (seen?.closing else heading.opening) }
+  claim if succeeds {
+    result.latest().opening == (seen?.closing else heading.opening)
+  }
 
   // A bill that was to be carried forward never starts an account, nor a first bill joins one.
   claim if succeeds { (result.bills.size == 1) == (seen is none) }

@@ -2,14 +2,9 @@
 // midnight none of the page's timers has run yet, which is also how a computer wakes.
 import clock { FakeClock }
 import test_tabs { BrowserTab, css, open_tab, wait }
-import ../clerk { choose, fill, start_bill }
+import ../clerk { choose, enter_price, fill, start_bill }
 
 with test_tabs, Clock = FakeClock { ms: 1_803_945_590_000 }
-
-fn enter_price(tab: BrowserTab, text: Str) {
-  fill(tab, [("Today's price", text)])
-  tab.press("enter")
-}
 
 fn before_midnight() -> BrowserTab {
   tab = open_tab("/")

@@ -1,12 +1,7 @@
 import test_tabs { BrowserTab, css, open_blank_tab, open_tab, wait }
-import ../clerk { add_line, change_line, closing, fill, sample_closing }
+import ../clerk { add_line, change_line, closing, enter_price, fill, sample_closing }
 
 with test_tabs
-
-fn enter_price(tab: BrowserTab, text: Str) {
-  fill(tab, [("Today's price", text)])
-  tab.press("enter")
-}
 
 test "a converted portion keeps its rate when the day's price changes" {
   tab = open_tab("/")

@@ -13,7 +13,7 @@ pub view NewBillButton(label: Str, ...button) {
   </button>
 }
 
-// It's drawn apart from its button, since another tab's change can replace the screen that has that.
+// It's drawn apart from its button, whose screen another tab's change can replace.
 pub view NewBillDialog() {
   if @is_open { <NewBillForm on.close={close()}/> }
 }
