@@ -196,6 +196,21 @@ test "lac stays after each piece's own stones, which go even if they've been edi
   expect handed_in(tab) == ["−3.720 g"] and closing(tab) == ["21.392 g", "₹1,69,058.00"]
 }
 
+test "a piece's own stones that were typed by hand come off twice, until one row is removed" {
+  tab = open_tab("/")
+  tab.click("Add old gold")
+  tab.click("Add stones")
+  fill(tab, [
+    ("Stone 1", "Diamonds"), ("Stone 1 weight", "0.85"), ("Stone 1 unit", "ct"),
+    ("Stone 1 price", "1,000"),
+  ])
+  pick(tab, "Diamond ring")
+  expect preview(tab) == ["0.340 g", "5.790 g at 75.00%", "4.343 g", "₹850.00", "₹850.00"]
+  tab.click("Remove stone 1")
+  tab.click("Add to the bill")
+  expect closing(tab) == ["20.642 g", "₹1,68,208.00"]
+}
+
 type StoneStep = add | retype | remove | choose_necklace | choose_ring
 
 test "however stones and choices are mixed, the last piece's stones come first, then the clerk's" {

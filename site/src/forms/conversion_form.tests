@@ -66,6 +66,15 @@ test "so does its price at a rate for 999" {
     == ["−10.000 g", "₹1,42,142.14"]
 }
 
+test "a sum has to pay for at least a milligram" {
+  tab = open_tab("/")
+  convert_sum(tab, "14.19", "1,42,000", "for pure")
+  expect complaints(tab) == ["That has to pay for between 0.001 g and 100 kg."]
+  fill(tab, [("Fine gold to convert", "14.20")])
+  tab.click("Add to the bill")
+  expect closing(tab) == ["25.111 g", "₹1,69,072.20"]
+}
+
 test "a conversion that's being changed may use its own gold again" {
   tab = open_tab("/")
   tab.click("Change 10.000 g at ₹1,42,250 per 10 g")

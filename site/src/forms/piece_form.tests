@@ -138,3 +138,31 @@ test "karats that have no hallmark are refused, with or without the K, but a per
   fill(tab, [("Purity", "22.5%")])
   expect preview(tab)[1..3] == ["10.000 g at 22.50%", "2.250 g"]
 }
+
+test "an ornament's stones are in carats and charged, and old gold's are in grams and credited" {
+  tab = open_tab("/")
+  tab.click("Add ornament")
+  tab.click("Add stones")
+  expect tab.value("Stone 1 unit") == "carats"
+  expect tab.is_visible("Stones come off the weight, and are charged in rupees.")
+  expect tab.texts(css(".preview .money dt")) == ["Stones", "Making", "Rupees charged"]
+  tab.click("Cancel")
+
+  tab.click("Add old gold")
+  tab.click("Add stones")
+  expect tab.value("Stone 1 unit") == "grams"
+  expect tab.is_visible("Lac and thread go here too. Any price is credited in rupees.")
+  expect tab.texts(css(".preview .money dt")) == ["Stones", "Rupees credited"]
+}
+
+test "metal for gold that's already converted is taken as a credit on the next bill" {
+  tab = open_tab("/")
+  bar = [("Gross weight", "30"), ("Purity", "995")]
+  add_line(tab, "Add old gold", bar)
+  expect complaints(tab)[0].starts_with("That would leave 4.738 g more converted")
+  tab.click("Cancel")
+  clerk.choose(tab, "Carry forward to a new bill")
+  tab.click("Start the bill")
+  add_line(tab, "Add old gold", bar)
+  expect closing(tab) == ["−4.738 g", "₹1,69,058.00"]
+}

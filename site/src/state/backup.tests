@@ -209,3 +209,22 @@ test "a backup carries every term to another browser, and is refused if one is o
   elsewhere.click("Add ornament")
   expect elsewhere.value("Wastage") == "4" and elsewhere.value("Making charge") == "50"
 }
+
+test "a backup doesn't hold the letterhead or the day's price, and a restore leaves them alone" {
+  tab = open_tab("/")
+  clerk.choose(tab, "Shop's letterhead")
+  clerk.fill(tab, [("Shop's name", "Kalbadevi Gold")])
+  tab.click("Save")
+  clerk.enter_price(tab, "1,42,000")
+  text = back_up(tab)
+
+  elsewhere = open_tab("/", browser: "another computer")
+  for browser in [tab, elsewhere] {
+    restore(browser, text)
+    browser.click("Mehta Jewellers, Dadar")
+    expect clerk.closing(browser) == clerk.sample_closing
+  }
+
+  expect tab.texts(css(".shop")) == ["Kalbadevi Gold"] and tab.value("Today's price") == "1,42,000"
+  expect elsewhere.count(css(".letterhead")) == 0 and elsewhere.value("Today's price") == ""
+}

@@ -111,6 +111,17 @@ test "a removal can be undone and redone" {
   expect closing(tab) == ["20.642 g", "₹1,11,858.00"]
 }
 
+test "a new change leaves nothing to redo, and a reload nothing to undo" {
+  tab = open_tab("/")
+  add_line(tab, "Add payment", [("Amount", "58")])
+  tab.click("Undo")
+  add_line(tab, "Add payment", [("Amount", "1,000")])
+  expect tab.is_enabled("Undo") and tab.is_disabled("Redo")
+  tab.reload()
+  expect tab.is_disabled("Undo") and tab.is_disabled("Redo")
+  expect closing(tab) == ["25.112 g", "₹1,68,058.00"]
+}
+
 test "Undo never erases another tab's work, a newer bill or another customer's" {
   set_time_limit(120s)
   (first, second) = (open_tab("/"), open_tab("/"))
