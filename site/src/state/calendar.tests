@@ -30,6 +30,7 @@ test "a price that's typed just after midnight is the new day's" {
   tab = before_midnight()
   wait(11s)
   enter_price(tab, "1,43,000")
+  expect tab.value("Today's price") == "1,43,000" and tab.count(css(".estimate b")) == 1
   wait(4m + 59s)
   tab.click("Convert gold")
   expect tab.value("Agreed rate") == "1,43,000"

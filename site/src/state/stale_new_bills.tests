@@ -65,6 +65,19 @@ test "Carry forward goes with a bill that another tab deletes" {
   expect stale.count(css("form")) == 0 and all_bills(other).size == 1
 }
 
+test "Carry forward doesn't come back with its bill" {
+  (stale, other) = (open_tab("/"), open_tab("/"))
+  choose(other, carry_forward)
+  other.click("Start the bill")
+  file = clerk.back_up(other)
+  for tab in [stale, other] { tab.visit("/?account=sample&bill=2") }
+  choose(stale, carry_forward)
+  clerk.delete_bill(other)
+  expect stale.is_visible("That bill isn't here") and stale.count(css("form")) == 0
+  clerk.restore(other, file)
+  expect stale.is_visible("Bill 2") and stale.count(css("form")) == 0
+}
+
 test "a payment on another customer's bill doesn't stop Carry forward" {
   set_time_limit(120s)
   (stale, other) = shah_takes_the_chain()
@@ -184,11 +197,11 @@ test "New bill stays open, whatever another tab does to the screen behind it" {
   expect tab.texts(css(".sheet h1")) == ["Shah"] and closing(tab) == ["100.000 g", "₹0.00"]
 }
 
-test "Back still leaves New bill behind" {
+test "Back still leaves New bill behind, however it was opened" {
   set_time_limit(120s)
   tab = open_tab("/")
   start_bill(tab, [("Customer", "Shah")])
-  tab.click("New bill")
+  if each(true, false) { tab.click("New bill") } else { choose(tab, carry_forward) }
   expect tab.count(css("form")) == 1
   tab.back()
   expect tab.is_visible("Bill 1") and tab.count(css("form")) == 0

@@ -116,6 +116,23 @@ test "a tab with an unsaved entry never erases what another tab has settled sinc
   }
 }
 
+test "such a tab says to reload before it finds any other fault, and even if nothing would change" {
+  (first, second) = (open_tab("/"), open_tab("/"))
+  first.set_storage_full(true)
+  pay(first, "58")
+  first.set_storage_full(false)
+  clerk.start_bill(second, [("Customer", "Shah")])
+
+  match each("unchanged", "too much gold", "name taken", "too early") {
+    "unchanged" => clerk.change_line(first, "Diamond ring", [])
+    "too much gold" => add_line(first, "Add old gold", [("Gross weight", "30"), ("Purity", "995")])
+    "name taken" => clerk.rename(first, "Shah")
+    else => clerk.start_bill(first, [("Customer", "Shah"), ("Date", "2020-01-01")])
+  }
+
+  expect complaints(first).size == 1 and complaints(first)[0].contains("reload this tab")
+}
+
 test "an unsaved entry can still be saved after the clerk has only looked at another tab" {
   set_time_limit(120s)
   tab = open_tab("/")
