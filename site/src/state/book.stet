@@ -1,16 +1,14 @@
 // Every customer's account, saved in the browser and the same in each of its tabs.
 import page
 import storage
-import unicode
 import extra/undo
-import ../entry/typed { Problem }
 import ../rules/account { Account, AlreadyCarried, Backdated, Change, ChangedMeanwhile, Heading }
 import ../rules/bill { Overconverted }
-import ../rules/names { name_key }
+import ../rules/names { key_for }
 import ../rules/new_bill { Source, source_in, with_new_bill }
 import ../rules/numbering
 import ../sample { is_sample, sample_account, sample_key }
-import ../wording/figures
+import ../wording/refusals
 import ./calendar
 
 // Which account a bill is in, and its number.
@@ -69,7 +67,7 @@ task keep_the_highest_number {
 // A real bill may go only once its number is safe, unless this browser saves nothing at all.
 fn secure_the_numbers() {
   keep_number(@highest_real)
-  if @kept_number.has_failed and not @store.is_unavailable { fail number_not_saved }
+  if @kept_number.has_failed and not @store.is_unavailable { fail refusals.number_not_saved }
 }
 
 task add_the_sample_once {
@@ -80,27 +78,14 @@ task add_the_sample_once {
   @has_visited.set(true)
 }
 
-// Saved or restored accounts may have names that match each other. An exact spelling comes first,
-// so that each of those still carries its own balances forward.
-pub fn key_for(customer: Str) -> Text? {
-  for key, account in @accounts {
-    if account.customer == unicode.trim(customer) { return key }
-  }
-
-  wanted = name_key(customer)
-  for key, account in @accounts {
-    if name_key(account.customer) == wanted { return key }
-  }
-
-  none
+pub fn source_for(customer: Str) -> Source? {
+  source_in(@accounts, try key_for(@accounts, customer))
 }
-
-pub fn source_for(customer: Str) -> Source? { source_in(@accounts, try key_for(customer)) }
 
 pub live storage_problem: Text? = if @store.is_unavailable {
   "This browser won't let the page save anything, so bills will be lost when it's closed."
 } else if @is_overtaken {
-  overtaken.message
+  refusals.overtaken.message
 } else if @store.has_failed {
   "Your latest changes couldn't be saved, and will be lost if this tab is closed. Back up from All bills, and free some space on this device. The next change will try again."
 } else if @kept_number.has_failed {
@@ -111,61 +96,21 @@ pub live storage_problem: Text? = if @store.is_unavailable {
   none
 }
 
-const overtaken = Problem {
-  field: none,
-  message: "This tab's latest changes couldn't be saved, and another tab has saved since. Note them down, reload this tab, and enter them again.",
-}
-
-const number_not_saved = Problem {
-  field: none,
-  message: "Nothing was changed, since the latest bill number couldn't be saved and might be used again. Free some space on this device first.",
-}
-
-const out_of_date = Problem {
-  field: none,
-  message: "This bill has been carried forward or deleted, so it can't be changed.",
-}
-
-pub const changed_meanwhile = Problem {
-  field: none,
-  message: "Another tab has changed this since the form was opened. Cancel, and look at it again.",
-}
-
-const source_changed = Problem {
-  field: none,
-  message: "Another tab has changed this customer's bills since the name was filled in, so no bill was started. Cancel, and look at them again.",
-}
-
-fn settled_twice(refusal: Overconverted) -> Problem {
-  excess = figures.grams(refusal.excess)
-  Problem {
-    field: none,
-    message: "That would leave {excess} more converted to rupees than is owed. Gold is settled only once, so reduce a conversion first.",
-  }
-}
-
-fn too_early(earlier: Backdated) -> Problem {
-  Problem {
-    field: :date,
-    message: "This is carried from bill {earlier.number}, dated {figures.date(earlier.date)}. Enter that day or a later one.",
-  }
-}
-
 pub fn change(id: BillId, wanted: Change) {
-  if @is_overtaken { fail overtaken }
+  if @is_overtaken { fail refusals.overtaken }
   if wanted is :set_heading(heading, _)
-      and (key_for(heading.customer) else id.account) != id.account {
-    fail Problem { field: :customer, message: "Another customer has that name." }
+      and (key_for(@accounts, heading.customer) else id.account) != id.account {
+    fail refusals.name_taken
   }
 
-  before = copy (@accounts.get(id.account) else fail out_of_date)
+  before = copy (@accounts.get(id.account) else fail refusals.out_of_date)
   var account = copy before
   account.change(id.number, wanted) catch refusal {
     match refusal {
-      Overconverted(excess) => fail settled_twice(excess)
-      AlreadyCarried(_) => fail out_of_date
-      Backdated(earlier) => fail too_early(earlier)
-      ChangedMeanwhile(_) => fail changed_meanwhile
+      Overconverted(excess) => fail refusals.settled_twice(excess)
+      AlreadyCarried(_) => fail refusals.out_of_date
+      Backdated(earlier) => fail refusals.too_early(earlier)
+      ChangedMeanwhile(_) => fail refusals.changed_meanwhile
     }
   }
 
@@ -194,13 +139,13 @@ pub fn redo_change(id: BillId) {
 // A customer who has had a bill before gets its balances and keeps their usual terms, whatever the
 // heading says. `seen` is what `source_for` gave as their name was filled in.
 pub fn start_bill(heading: Heading, seen: Source?) -> BillId {
-  if @is_overtaken { fail overtaken }
-  key = key_for(heading.customer) else "{page.uuid()}"
+  if @is_overtaken { fail refusals.overtaken }
+  key = key_for(@accounts, heading.customer) else "{page.uuid()}"
   number = numbering.next_number(@accounts, @kept_number.value)
   account = with_new_bill(@accounts, key, number, heading, seen) catch refusal {
     match refusal {
-      Backdated(earlier) => fail too_early(earlier)
-      ChangedMeanwhile(_) => fail source_changed
+      Backdated(earlier) => fail refusals.too_early(earlier)
+      ChangedMeanwhile(_) => fail refusals.source_changed
     }
   }
 
@@ -211,15 +156,10 @@ pub fn start_bill(heading: Heading, seen: Source?) -> BillId {
 
 // `seen` is the account as it was when the clerk was asked.
 pub fn delete_bill(id: BillId, seen: Account) {
-  if @is_overtaken { fail overtaken }
-  account = @accounts.get(id.account) else fail out_of_date
-  left = account.without(id.number) catch _ { fail out_of_date }
-  if account != seen {
-    fail Problem {
-      field: none,
-      message: "Another tab has changed this bill, so it wasn't deleted.",
-    }
-  }
+  if @is_overtaken { fail refusals.overtaken }
+  account = @accounts.get(id.account) else fail refusals.out_of_date
+  left = account.without(id.number) catch _ { fail refusals.out_of_date }
+  if account != seen { fail refusals.changed_before_deleting }
 
   if not is_sample(id.account, account) { secure_the_numbers() }
   @history.clear()
@@ -231,7 +171,7 @@ pub fn delete_bill(id: BillId, seen: Account) {
 
 // An overtaken tab can't back up the other tab's work, so it mustn't replace it.
 pub fn get_ready_to_replace() {
-  if @is_overtaken { fail overtaken }
+  if @is_overtaken { fail refusals.overtaken }
   secure_the_numbers()
 }
 

@@ -95,7 +95,7 @@ test "a form that's still open can't change a bill that another tab has carried 
   choose(second, "Carry forward to a new bill")
   second.click("Start the bill")
   first.click("Add to the bill")
-  expect complaints(first) == [out_of_date.message]
+  expect complaints(first) == [refusals.out_of_date.message]
   for tab in [first, second] { expect closing(tab) == sample_closing }
 }
 
@@ -178,7 +178,7 @@ test "a yes doesn't delete a bill that another tab has carried forward meanwhile
   choose(first, "Delete this bill")
   clerk.start_bill(second, [("Customer", sample_customer)])
   first.click("Delete")
-  expect first.has_text(css(".toast"), out_of_date.message)
+  expect first.has_text(css(".toast"), refusals.out_of_date.message)
   expect second.is_visible("Brought from bill 1") and closing(second) == sample_closing
 }
 

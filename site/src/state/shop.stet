@@ -1,7 +1,7 @@
 // The shop's name and address, which head every bill.
 import json { Json }
 import storage
-import ./book
+import ../wording/refusals
 
 pub data Letterhead { name: Text = "", address: Text = "" }
 Letterhead is Json
@@ -17,6 +17,6 @@ pub live storage_problem: Text? = if @saved.has_failed {
 pub live letterhead = @saved.value
 
 pub fn set_letterhead(wanted: Letterhead, seen: Letterhead) {
-  if @letterhead != seen { fail book.changed_meanwhile }
+  if @letterhead != seen { fail refusals.changed_meanwhile }
   @saved.set(wanted)
 }
