@@ -2,11 +2,22 @@
 import router
 import widgets/dialog
 import widgets/toasts
-import ./state/book { BillId }
+import ./state/bill_id { BillId }
+import ./state/book
+import ./state/store
 import ./views/bill_screen { BillScreen }
 import ./views/frame { Frame }
 import ./views/new_bill_button { NewBillButton, NewBillDialog }
 import ./views/register { Register }
+
+// No screen writes to the store by itself, which would get around the claims below.
+claim never uses store.write except [
+  book.change,
+  book.start_bill,
+  book.delete_bill,
+  book.replace_all,
+  book.add_the_sample_once,
+]
 
 // A bill is erased only once the clerk has said yes.
 claim before book.delete_bill(_, _) { dialog.confirm returned true }
@@ -14,7 +25,7 @@ claim before book.replace_all(_, _) { dialog.confirm returned true }
 
 // Before a restore erases any bill, its number is safe and the clerk is handed a file.
 claim before book.replace_all(_, _) { book.get_ready_to_replace returned _ }
-claim before book.replace_all(_, _) { book.accounts.is_empty() or Files.download called }
+claim before book.replace_all(_, _) { store.accounts.is_empty() or Files.download called }
 
 view Page(account: Text? = none, bill: Int = 0, show: Text = "") at "/" {
   task leave_the_new_bill {
@@ -23,7 +34,7 @@ view Page(account: Text? = none, bill: Int = 0, show: Text = "") at "/" {
     new_bill_button.close()
   }
 
-  if book.is_loading {
+  if store.is_loading {
     <Frame><main aria-busy="true"></main></Frame>
   } else if show == "all" {
     <Frame><Register/></Frame>
@@ -58,7 +69,7 @@ view NewestBill() {
 }
 
 view SavedBill(id: BillId) {
-  if book.accounts.get(id.account) is some(account)
+  if store.accounts.get(id.account) is some(account)
       and account.bills.first_where(it => it.number == id.number) is some(bill) {
     <BillScreen id={id} account={account} bill={bill}/>
   } else {

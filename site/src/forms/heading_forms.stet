@@ -8,8 +8,10 @@ import ../entry/typed { Problem }
 import ../rules/account { Account, UsualTerms }
 import ../rules/bill { Balance, Bill }
 import ../rules/item { Party }
-import ../state/book { BillId }
+import ../state/bill_id { BillId }
+import ../state/book
 import ../state/calendar
+import ../state/store
 import ../wording/figures
 import ./parts { Complaint, FormDialog, NumberField }
 
@@ -43,7 +45,7 @@ pub view NewBillForm(customer: Str = "", on.close) {
   >
     <NameAndDate
       entry={edit @entry}
-      known={book.accounts.map((_, account) => copy account.customer)}
+      known={store.accounts.map((_, account) => copy account.customer)}
       problem={@problem}
       on.name={@source = book.source_for(value)}
     />

@@ -3,7 +3,8 @@ import ../entry/typed { Problem }
 import ../rules/account { Change }
 import ../rules/bill { Balance }
 import ../rules/item { Item }
-import ../state/book { BillId }
+import ../state/bill_id { BillId }
+import ../state/book
 import ../views/figure { Figure }
 import ../wording/figures { grams, rupees }
 import ./parts { FormDialog, Preview }

@@ -7,6 +7,7 @@ import ../rules/account { Account }
 import ../rules/bounds { UncheckedAccount, are_within_bounds }
 import ./book
 import ./calendar
+import ./store
 
 // `highest_number` is the highest that a real bill has had, even one that has gone. Older backups
 // don't have it.
@@ -27,7 +28,7 @@ fn count_of_bills(accounts: Map<Text, Account>) -> Text {
 }
 
 pub fn download(name: Str = "bills") {
-  text = json.encode(Backup { accounts: book.accounts, highest_number: book.highest_real })
+  text = json.encode(Backup { accounts: store.accounts, highest_number: book.highest_real })
   Files.download(File([text], "{name}-{calendar.today()}.json"))
 }
 
@@ -38,22 +39,26 @@ pub action restore(file: File) {
   backup = read_backup(text else "")
     else return toasts.show("That file isn't a backup of these bills, or is damaged.", kind: :error)
 
-  safeguard = if book.accounts.is_empty() {
+  safeguard = if store.accounts.is_empty() {
     ""
   } else {
     "A backup of the bills that are here will be downloaded first. "
   }
 
-  also_lost = if book.has_unreadable { " So will any account that couldn't be read." } else { "" }
+  also_lost = if store.has_unreadable { " So will any account that couldn't be read." } else { "" }
   is_sure = await dialog.confirm(
-    "Replace the {count_of_bills(book.accounts)} here with the backup's {count_of_bills(backup.accounts)}?",
+    "Replace the {count_of_bills(store.accounts)} here with the backup's {count_of_bills(backup.accounts)}?",
     detail: "{safeguard}Anything that was entered after the chosen backup was made will be erased from this browser.{also_lost}",
     accept: "Replace",
     is_destructive: true,
   )
   if not is_sure { return }
 
-  book.get_ready_to_replace() catch problem { return toasts.show(problem.message, kind: :error) }
-  if not book.accounts.is_empty() { download(name: "bills-before-restore") }
+  replace_with(backup) catch problem { toasts.show(problem.message, kind: :error) }
+}
+
+fn replace_with(backup: Backup) {
+  book.get_ready_to_replace()
+  if not store.accounts.is_empty() { download(name: "bills-before-restore") }
   book.replace_all(backup.accounts, backup.highest_number)
 }

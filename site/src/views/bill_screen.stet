@@ -8,7 +8,8 @@ import ../forms/piece_form { PieceForm }
 import ../rules/account { Account }
 import ../rules/bill { Bill }
 import ../rules/section { Section, section_of }
-import ../state/book { BillId }
+import ../state/bill_id { BillId }
+import ../state/store
 import ./bill_table { BillTable }
 import ./frame { Frame }
 import ./keys { KeyHints, Shortcut }
@@ -33,8 +34,8 @@ pub view BillScreen(id: BillId, account: Account, bill: Bill) {
   fn run(shortcut: Shortcut) {
     match shortcut {
       :add(section) => add_line(section)
-      :undo => book.undo_change(id)
-      :redo => book.redo_change(id)
+      :undo => store.undo(id)
+      :redo => store.redo(id)
     }
   }
 

@@ -1,6 +1,6 @@
 import icons { Icon }
 import ../forms/heading_forms { NewBillForm }
-import ../state/book
+import ../state/store
 
 pub var is_open = false
 
@@ -8,7 +8,7 @@ pub fn close() { @is_open = false }
 
 // It waits for the saved bills, since a new one is numbered after them.
 pub view NewBillButton(label: Str, ...button) {
-  <button disabled={book.is_loading} on.click={@is_open = true} ...>
+  <button disabled={store.is_loading} on.click={@is_open = true} ...>
     <Icon name={icons.plus}/><span>{label}</span>
   </button>
 }

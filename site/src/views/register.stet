@@ -9,7 +9,8 @@ import ../rules/position { Position }
 import ../rules/units { Grams, Rupees }
 import ../sample { is_sample }
 import ../state/backup
-import ../state/book { BillId }
+import ../state/bill_id { BillId }
+import ../state/store
 import ../wording/figures
 
 data Listing {
@@ -53,7 +54,7 @@ fn listings(accounts: Map<Text, Account>) -> List<Listing> {
 }
 
 pub view Register() {
-  live position = Position(book.accounts)
+  live position = Position(store.accounts)
   live columns = [
     data_table.column("customer", "Customer", cell_class: "wrap"),
     data_table.column("number", "Bill"),
@@ -63,7 +64,7 @@ pub view Register() {
     data_table.column("rupees", "Rupees", searchable: false),
   ]
   live table = data_table.table(
-    listings(book.accounts),
+    listings(store.accounts),
     it => "{it.account} {it.number}",
     @columns,
     default_sort: "-number",
@@ -86,7 +87,7 @@ pub view Register() {
         <dt>"Rupees to pay"</dt><dd>{figures.rupees(@position.to_give.rupees)}</dd>
       </div>
     </dl>
-    if book.accounts.any((key, account) => is_sample(key, account)) {
+    if store.accounts.any((key, account) => is_sample(key, account)) {
       <p class="left-out muted">"The sample isn't counted in these totals."</p>
     }
     <div class="paper">

@@ -9,7 +9,10 @@ import ../forms/letterhead_form { LetterheadForm }
 import ../rules/account { Account }
 import ../rules/bill { Bill }
 import ../sample { is_sample }
-import ../state/book { BillId }
+import ../state/bill_id { BillId }
+import ../state/book
+import ../state/history
+import ../state/store
 import ../wording/message { message_for }
 
 type OpenForm = details | next_bill | letterhead
@@ -43,10 +46,10 @@ pub view Toolbar(id: BillId, account: Account, bill: Bill) {
     </p>
     <div class="actions">
       if @later is none {
-        <button class="ghost" disabled={not book.can_undo(id)} on.click={book.undo_change(id)}>
+        <button class="ghost" disabled={not history.can_undo(id)} on.click={store.undo(id)}>
           <Icon name={icons.undo_2}/>"Undo"
         </button>
-        <button class="ghost" disabled={not book.can_redo(id)} on.click={book.redo_change(id)}>
+        <button class="ghost" disabled={not history.can_redo(id)} on.click={store.redo(id)}>
           <Icon name={icons.redo_2}/>"Redo"
         </button>
       }
