@@ -4,6 +4,7 @@ import widgets/dialog
 import widgets/toasts
 import ./state/bill_id { BillId }
 import ./state/book
+import ./state/first_visit
 import ./state/store
 import ./views/bill_screen { BillScreen }
 import ./views/frame { Frame }
@@ -16,7 +17,7 @@ claim never uses store.write except [
   book.start_bill,
   book.delete_bill,
   book.replace_all,
-  book.add_the_sample_once,
+  first_visit.add_the_sample_once,
 ]
 
 // A bill is erased only once the clerk has said yes.

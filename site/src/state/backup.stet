@@ -7,6 +7,7 @@ import ../rules/account { Account }
 import ../rules/bounds { UncheckedAccount, are_within_bounds }
 import ./book
 import ./calendar
+import ./numbers
 import ./store
 
 // `highest_number` is the highest that a real bill has had, even one that has gone. Older backups
@@ -28,7 +29,7 @@ fn count_of_bills(accounts: Map<Text, Account>) -> Text {
 }
 
 pub fn download(name: Str = "bills") {
-  text = json.encode(Backup { accounts: store.accounts, highest_number: book.highest_real })
+  text = json.encode(Backup { accounts: store.accounts, highest_number: numbers.highest_real })
   Files.download(File([text], "{name}-{calendar.today()}.json"))
 }
 
