@@ -5,6 +5,7 @@ import ../rules/account { Heading, UsualTerms }
 import ../rules/bill { Balance }
 import ../rules/item { Party }
 import ../rules/names { name_key }
+import ../rules/new_bill { NewBill, Source, Start }
 import ../rules/units { Amount, Grams, Rupees, Weight }
 import ../wording/figures
 import ./typed { Problem }
@@ -52,16 +53,28 @@ fn HeadingEntry.usual(self) -> UsualTerms {
   }
 }
 
-// Balances that are `carried` from an earlier bill take the place of any that were typed, and so do
-// terms that are `kept`.
-pub fn HeadingEntry.heading(self, carried: Balance?, kept: UsualTerms? = none) -> Heading {
+fn HeadingEntry.name_and_date(self) -> (Text, time.Date) {
   customer = unicode.trim(@customer)
   if name_key(customer).is_empty() {
     fail Problem { field: :customer, message: "Enter the customer's name." }
   }
 
   date = @date else fail Problem { field: :date, message: "Enter the bill's date." }
-  Heading { customer, date, opening: carried else @opening(), usual: kept else @usual() }
+  (customer, date)
+}
+
+// Balances that are `carried` from an earlier bill take the place of any that were typed.
+pub fn HeadingEntry.heading(self, carried: Balance?) -> Heading {
+  (customer, date) = @name_and_date()
+  Heading { customer, date, opening: carried else @opening(), usual: @usual() }
+}
+
+// A bill that has a `source` has no fields for balances or terms, so any that were typed before the
+// customer's name aren't read.
+pub fn HeadingEntry.new_bill(self, source: Source?) -> NewBill {
+  (customer, date) = @name_and_date()
+  start: Start = if source is some(bill) { :carried(bill) } else { :first(@opening(), @usual()) }
+  NewBill { customer, date, start }
 }
 
 test "a heading that's opened and saved again is the same" (
@@ -78,4 +91,5 @@ test "a heading that's opened and saved again is the same" (
 test "a name has to have something to print" (date: time.Date) {
   entry = HeadingEntry { customer: each("", " \u{a0}", "\u{200b}"), date }
   expect entry.heading(none) fails Problem { message: "Enter the customer's name.", .. }
+  expect entry.new_bill(none) fails Problem { message: "Enter the customer's name.", .. }
 }

@@ -5,7 +5,7 @@ import text_search
 import widgets/combobox
 import ../entry/heading_entry { HeadingEntry }
 import ../entry/typed { Problem }
-import ../rules/account { Account, UsualTerms }
+import ../rules/account { Account }
 import ../rules/bill { Balance, Bill }
 import ../rules/item { Party }
 import ../state/bill_id { BillId }
@@ -25,9 +25,7 @@ pub view NewBillForm(customer: Str = "", on.close) {
   var source = book.source_for(customer)
 
   fn start() {
-    // A known customer keeps their own terms, so any that were typed before the name aren't read.
-    kept = @source.map(_ => UsualTerms {})
-    id = book.start_bill(@entry.heading(@source?.closing, kept), @source) catch mistake {
+    id = book.start_bill(@entry.new_bill(@source)) catch mistake {
       @problem = mistake
       return
     }

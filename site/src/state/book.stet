@@ -1,9 +1,9 @@
 // What a clerk can do to the bills: change one, start one, delete one or restore them all.
 import page
-import ../rules/account { Account, AlreadyCarried, Backdated, Change, ChangedMeanwhile, Heading }
+import ../rules/account { Account, AlreadyCarried, Backdated, Change, ChangedMeanwhile }
 import ../rules/bill { Overconverted }
 import ../rules/names { key_for }
-import ../rules/new_bill { Source, source_in, with_new_bill }
+import ../rules/new_bill { NewBill, Source, source_in, with_new_bill }
 import ../sample { is_sample }
 import ../wording/refusals
 import ./bill_id { BillId }
@@ -43,13 +43,11 @@ pub fn change(id: BillId, wanted: Change) {
   })
 }
 
-// A customer who has had a bill before gets its balances and keeps their usual terms, whatever the
-// heading says. `seen` is what `source_for` gave as their name was filled in.
-pub fn start_bill(heading: Heading, seen: Source?) -> BillId {
-  key = key_for(store.accounts, heading.customer) else "{page.uuid()}"
+pub fn start_bill(wanted: NewBill) -> BillId {
+  key = key_for(store.accounts, wanted.customer) else "{page.uuid()}"
   number = numbers.next()
   store.write(() => {
-    account = with_new_bill(store.accounts, key, number, heading, seen) catch refusal {
+    account = with_new_bill(store.accounts, key, number, wanted) catch refusal {
       match refusal {
         Backdated(earlier) => fail refusals.too_early(earlier)
         ChangedMeanwhile(_) => fail refusals.source_changed
