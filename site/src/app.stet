@@ -8,7 +8,7 @@ import ./state/first_visit
 import ./state/store
 import ./views/bill_screen { BillScreen }
 import ./views/frame { Frame }
-import ./views/new_bill_button { NewBillButton, NewBillDialog }
+import ./views/new_bill_dialog { NewBillButton, NewBillDialog }
 import ./views/register { Register }
 
 // No screen writes to the store by itself, which would get around the claims below.
@@ -29,12 +29,6 @@ claim before book.replace_all(_, _) { book.get_ready_to_replace returned _ }
 claim before book.replace_all(_, _) { store.accounts.is_empty() or Files.download called }
 
 view Page(account: Text? = none, bill: Int = 0, show: Text = "") at "/" {
-  task leave_the_new_bill {
-    restart on account, bill, show
-
-    new_bill_button.close()
-  }
-
   if store.is_loading {
     <Frame><main aria-busy="true"></main></Frame>
   } else if show == "all" {
@@ -44,7 +38,7 @@ view Page(account: Text? = none, bill: Int = 0, show: Text = "") at "/" {
   } else {
     <Frame><NewestBill/></Frame>
   }
-  <NewBillDialog/>
+  <NewBillDialog address={(account, bill, show)}/>
   <dialog.ConfirmDialog/>
   <toasts.ToastList/>
 }
@@ -52,7 +46,8 @@ view Page(account: Text? = none, bill: Int = 0, show: Text = "") at "/" {
 // Moves to the newest bill's own address, so that it stays in view when another tab starts a newer.
 view NewestBill() {
   task open {
-    run while not new_bill_button.is_open
+    // Another address would close New bill, and lose what's been typed there.
+    run while not new_bill_dialog.is_open
     restart on book.newest
 
     if book.newest is some(id) { router.replace(id.address()) }

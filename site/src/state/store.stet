@@ -16,6 +16,10 @@ pub live is_saved = @records.is_saved
 pub live is_unavailable = @records.is_unavailable
 pub live has_unreadable = not @records.unreadable.is_empty()
 
+pub fn has_bill(id: BillId) -> Bool {
+  @accounts.get(id.account) is some(account) and account.bills.any(it => it.number == id.number)
+}
+
 // A tab keeps its own version of an account that it couldn't save, and stores that at its next
 // change. If another tab has saved meanwhile, that could erase its work, so this one takes no more.
 var is_overtaken = false

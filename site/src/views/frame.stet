@@ -4,7 +4,7 @@ import icons { Icon }
 import ../state/book
 import ../state/day_price
 import ../state/shop
-import ./new_bill_button { NewBillButton }
+import ./new_bill_dialog { NewBillButton }
 import ./price_field { PriceField }
 
 pub view Frame(children: view(), ...div) {

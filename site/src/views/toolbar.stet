@@ -4,7 +4,7 @@ import router
 import widgets/dialog
 import widgets/menus
 import widgets/toasts
-import ../forms/heading_forms { DetailsForm, NewBillForm }
+import ../forms/heading_forms { DetailsForm }
 import ../forms/letterhead_form { LetterheadForm }
 import ../rules/account { Account }
 import ../rules/bill { Bill }
@@ -14,8 +14,9 @@ import ../state/book
 import ../state/history
 import ../state/store
 import ../wording/message { message_for }
+import ./new_bill_dialog
 
-type OpenForm = details | next_bill | letterhead
+type OpenForm = details | letterhead
 
 pub view Toolbar(id: BillId, account: Account, bill: Bill) {
   var open_form: OpenForm? = none
@@ -63,7 +64,7 @@ pub view Toolbar(id: BillId, account: Account, bill: Bill) {
           <menus.MenuItem on.click={@open_form = :details}>
             "Name, date, balances and terms"
           </menus.MenuItem>
-          <menus.MenuItem on.click={@open_form = :next_bill}>
+          <menus.MenuItem on.click={new_bill_dialog.carry_forward(id, account.customer)}>
             "Carry forward to a new bill"
           </menus.MenuItem>
           <menus.MenuItem on.click={ask_to_delete(id, account)}>"Delete this bill"</menus.MenuItem>
@@ -76,9 +77,6 @@ pub view Toolbar(id: BillId, account: Account, bill: Bill) {
     <DetailsForm id={id} account={account} bill={bill} on.close={@open_form = none}/>
   }
   if @open_form is some(:letterhead) { <LetterheadForm on.close={@open_form = none}/> }
-  if @open_form is some(:next_bill) {
-    <NewBillForm customer={account.customer} on.close={@open_form = none}/>
-  }
 }
 
 action copy_text(text: Text) {
