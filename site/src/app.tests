@@ -1,5 +1,5 @@
 import test_tabs { css, open_tab }
-import ./clerk { add_line, closing, start_bill }
+import ./clerk { closing, pay, start_bill }
 
 with test_tabs
 
@@ -80,14 +80,14 @@ test "an empty bill says what each section lacks" {
   tab = open_tab("/")
   start_bill(tab, [("Customer", "Shah")])
   expect tab.count(css(".nothing")) == 4 and tab.is_visible("No money paid.")
-  add_line(tab, "Add payment", [("Amount", "5")])
+  pay(tab, "5")
   expect tab.count(css(".nothing")) == 3 and not tab.is_visible("No money paid.")
 }
 
 test "a bill that's longer than a table's page shows every line" {
   set_time_limit(120s)
   tab = open_tab("/")
-  for _ in 0..24 { add_line(tab, "Add payment", [("Amount", "1")]) }
+  for _ in 0..24 { pay(tab, "1") }
   expect tab.count(css(".line")) == 30 and closing(tab) == ["25.112 g", "₹1,69,034.00"]
 }
 

@@ -1,6 +1,6 @@
 // The worked example in README.md, step by step. Change the two together.
 import test_tabs { open_tab }
-import ./clerk { add_line, closing, enter_price, fill, start_bill }
+import ./clerk { add_line, closing, enter_price, fill, pay, start_bill }
 
 with test_tabs
 
@@ -33,7 +33,7 @@ test "the README's example runs as shown" {
   expect tab.is_visible("20.000 g ÷ 0.995 × ₹1,42,000 ÷ 10 = ₹2,85,427.14")
   expect closing(tab) == ["8.890 g", "₹3,06,127.14"]
 
-  add_line(tab, "Add payment", [("Amount", "2,00,000")])
+  pay(tab, "2,00,000")
   expect closing(tab) == ["8.890 g", "₹1,06,127.14"]
 
   enter_price(tab, "1,50,000")

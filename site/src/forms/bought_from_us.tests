@@ -1,28 +1,14 @@
 // Taking back one of the shop's own pieces as old gold.
 import random
 import test_tabs { BrowserTab, css, open_tab, role }
-import ../clerk { add_line, change_line, choose, closing, complaints, fill, preview, start_bill }
+import ../clerk {
+  add_line, carry_forward, chain, change_line, closing, complaints, fill, preview, shah_takes,
+  start_bill,
+}
 
 with test_tabs
 
-const chain: List<(Str, Str)> = [
-  ("Description", "Chain"), ("Gross weight", "20"), ("Purity", "22K"), ("Wastage", "4"),
-  ("Making charge", "50"),
-]
-
 const coin: List<(Str, Str)> = [("Description", "Coin"), ("Gross weight", "10"), ("Purity", "24K")]
-
-fn shah_takes(ornament: [(Str, Str)]) -> BrowserTab {
-  tab = open_tab("/")
-  start_bill(tab, [("Customer", "Shah")])
-  add_line(tab, "Add ornament", ornament)
-  tab
-}
-
-fn carry_forward(tab: BrowserTab) {
-  choose(tab, "Carry forward to a new bill")
-  tab.click("Start the bill")
-}
 
 fn has_the_field(tab: BrowserTab) -> Bool { tab.is_visible(role(:field, "Bought from us")) }
 

@@ -1,5 +1,8 @@
 import test_tabs { BrowserTab, css, open_tab }
-import ../clerk { add_line, change_line, choose, closing, complaints, fill, preview, start_bill }
+import ../clerk {
+  add_line, chain, change_line, choose, closing, complaints, fill, pay, preview, shah_takes,
+  start_bill,
+}
 
 with test_tabs
 
@@ -43,11 +46,7 @@ fn convert_sum(tab: BrowserTab, sum: Str, rate: Str, fineness: Str) {
 
 test "the page's own price for some gold buys all of it, and a paisa less doesn't" {
   set_time_limit(120s)
-  tab = open_tab("/")
-  start_bill(tab, [("Customer", "Shah")])
-  add_line(tab, "Add ornament", [
-    ("Gross weight", "20"), ("Purity", "22K"), ("Wastage", "4"), ("Making charge", "50"),
-  ])
+  tab = shah_takes(chain)
   convert_sum(tab, "2,72,868.33", "1,42,000", "for 995")
   expect tab.texts(css("[data-section=conversions] :is(.gold, .money)"))
     == ["−19.119 g", "₹2,72,854.07"]
@@ -55,7 +54,7 @@ test "the page's own price for some gold buys all of it, and a paisa less doesn'
 
   convert_sum(tab, "2,72,868.34", "1,42,000", "for 995")
   expect tab.texts(css("[data-section=conversions] .gold")) == ["−19.120 g"]
-  add_line(tab, "Add payment", [("Amount", "2,73,868.34")])
+  pay(tab, "2,73,868.34")
   expect closing(tab) == ["0.000 g", "₹0.00"]
 }
 

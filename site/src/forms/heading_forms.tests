@@ -1,5 +1,5 @@
 import test_tabs { css, open_tab }
-import ../clerk { choose, closing, fill, sample_closing }
+import ../clerk { closing, fill, open_form, sample_closing }
 
 with test_tabs
 
@@ -20,7 +20,7 @@ test "the Customer field suggests known names, and says nothing under a new or a
 
 test "Carry forward under another name opens that customer's account, and closes no bill" {
   tab = open_tab("/")
-  choose(tab, "Carry forward to a new bill")
+  open_form(tab, :next_bill)
   fill(tab, [("Customer", "Zaveri"), ("Opening fine gold", "7"), ("Usual wastage", "3")])
   tab.click("Start the bill")
   expect tab.texts(css(".sheet h1, .bill-number")) == ["Zaveri", "Bill 2"]

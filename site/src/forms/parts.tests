@@ -1,5 +1,5 @@
 import test_tabs { open_tab }
-import ../clerk { add_line, fill, start_bill }
+import ../clerk { fill, pay, start_bill }
 
 with test_tabs
 
@@ -28,7 +28,7 @@ test "nothing is asked about a form that's saved, canceled or untouched" {
   set_time_limit(120s)
   tab = open_tab("/")
   start_bill(tab, [("Customer", "Shah")])
-  add_line(tab, "Add payment", [("Amount", "500")])
+  pay(tab, "500")
   tab.click("Add payment")
   fill(tab, [("Amount", "5")])
   tab.click("Cancel")

@@ -1,5 +1,5 @@
 import test_tabs { css, open_tab }
-import ../clerk { add_line, closing, complaints, fill, preview, sample_closing }
+import ../clerk { add_line, carry_forward, closing, complaints, fill, preview, sample_closing }
 
 with test_tabs
 
@@ -161,8 +161,7 @@ test "metal for gold that's already converted is taken as a credit on the next b
   add_line(tab, "Add old gold", bar)
   expect complaints(tab)[0].starts_with("That would leave 4.738 g more converted")
   tab.click("Cancel")
-  clerk.choose(tab, "Carry forward to a new bill")
-  tab.click("Start the bill")
+  carry_forward(tab)
   add_line(tab, "Add old gold", bar)
   expect closing(tab) == ["−4.738 g", "₹1,69,058.00"]
 }

@@ -55,13 +55,14 @@ pub fn with_new_bill(
   // Nothing else stops it, apart from a date before the earlier bill's.
   claim succeeds == match wanted.start {
     :first(_, _) => source_in(accounts, key) is none
-    :carried(source) => source_in(accounts, key) == source
-      and wanted.date >= accounts[key].latest().date
+    :carried(source) =>
+      source_in(accounts, key) == source and wanted.date >= accounts[key].latest().date
   }
 
   if wanted.source() != source_in(accounts, key) { fail ChangedMeanwhile {} }
   match wanted.start {
-    :first(opening, usual) => Account(wanted.customer, Bill(number, wanted.date, opening: opening), usual: usual)
+    :first(opening, usual) =>
+      Account(wanted.customer, Bill(number, wanted.date, opening: opening), usual: usual)
     :carried(_) => {
       var account = copy accounts[key]
       account.carry_forward(number, wanted.date)

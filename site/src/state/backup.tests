@@ -1,12 +1,11 @@
 import test_tabs { BrowserTab, css, open_tab }
-import ../clerk { back_up, offer_backup, restore, start_bill }
+import ../clerk { back_up, carry_forward, offer_backup, pay, restore, set_letterhead, start_bill }
 
 with test_tabs
 
 fn backup_of_two_bills() -> Text {
   tab = open_tab("/", browser: "old computer")
-  clerk.choose(tab, "Carry forward to a new bill")
-  tab.click("Start the bill")
+  carry_forward(tab)
   tab.click("All bills")
   tab.click("Back up")
   tab.downloads()[0].text()
@@ -38,7 +37,7 @@ test "a backup that's cut short, or has lost a milligram between two bills, is r
 
 test "Undo can't go back past a restore" {
   tab = open_tab("/")
-  clerk.add_line(tab, "Add payment", [("Amount", "1")])
+  pay(tab, "1")
   tab.click("All bills")
   tab.click("Back up")
   offer_backup(tab, tab.downloads()[0].text())
@@ -133,9 +132,9 @@ test "a restore either changes nothing, or first hands over the readable bills t
   older = back_up(tab)
   tab.click("Mehta Jewellers, Dadar")
   tab.set_storage_full(standing is :unsaved | :overtaken)
-  clerk.add_line(tab, "Add payment", [("Amount", "58")])
+  pay(tab, "58")
   tab.set_storage_full(false)
-  if standing is :overtaken { clerk.add_line(other, "Add payment", [("Amount", "7")]) }
+  if standing is :overtaken { pay(other, "7") }
   if standing is :beside_an_unreadable_one { tab.store_file("accounts/damaged", "[".bytes) }
   var newest = if standing is :unsaved { back_up(tab) } else { back_up(other) }
 
@@ -212,9 +211,7 @@ test "a backup carries every term to another browser, and is refused if one is o
 
 test "a backup doesn't hold the letterhead or the day's price, and a restore leaves them alone" {
   tab = open_tab("/")
-  clerk.choose(tab, "Shop's letterhead")
-  clerk.fill(tab, [("Shop's name", "Kalbadevi Gold")])
-  tab.click("Save")
+  set_letterhead(tab, [("Shop's name", "Kalbadevi Gold")])
   clerk.enter_price(tab, "1,42,000")
   text = back_up(tab)
 

@@ -1,5 +1,8 @@
 import test_tabs { css, open_tab, role }
-import ../clerk { add_line, choose, closing, complaints, fill, sample_closing }
+import ../clerk {
+  add_line, carry_forward, choose, closing, complaints, fill, open_form, pay, sample_closing,
+  set_details,
+}
 import ../sample { sample_customer }
 
 with test_tabs
@@ -18,9 +21,7 @@ test "a new customer's bill opens with the balances that are typed, which can be
   expect tab.texts(css(".sheet h1, .reference p")) == ["Shah & Sons", "Bill 2", "14 Feb 2027"]
   expect closing(tab) == ["3.500 g", "−₹900.00"]
 
-  choose(tab, "Name, date, balances and terms")
-  fill(tab, [("Customer", "MEHTA Jewellers, Dadar"), ("Who owes the gold", "shop owes")])
-  tab.click("Save")
+  set_details(tab, [("Customer", "MEHTA Jewellers, Dadar"), ("Who owes the gold", "shop owes")])
   expect complaints(tab) == ["Another customer has that name."]
   fill(tab, [("Customer", "Shah Bros"), ("Date", "2027-02-15")])
   tab.click("Save")
@@ -92,8 +93,7 @@ test "a form that's still open can't change a bill that another tab has carried 
   (first, second) = (open_tab("/"), open_tab("/"))
   first.click("Add payment")
   fill(first, [("Amount", "500")])
-  choose(second, "Carry forward to a new bill")
-  second.click("Start the bill")
+  carry_forward(second)
   first.click("Add to the bill")
   expect complaints(first) == [refusals.out_of_date.message]
   for tab in [first, second] { expect closing(tab) == sample_closing }
@@ -113,9 +113,9 @@ test "a removal can be undone and redone" {
 
 test "a new change leaves nothing to redo, and a reload nothing to undo" {
   tab = open_tab("/")
-  add_line(tab, "Add payment", [("Amount", "58")])
+  pay(tab, "58")
   tab.click("Undo")
-  add_line(tab, "Add payment", [("Amount", "1,000")])
+  pay(tab, "1,000")
   expect tab.is_enabled("Undo") and tab.is_disabled("Redo")
   tab.reload()
   expect tab.is_disabled("Undo") and tab.is_disabled("Redo")
@@ -125,15 +125,15 @@ test "a new change leaves nothing to redo, and a reload nothing to undo" {
 test "Undo never erases another tab's work, a newer bill or another customer's" {
   set_time_limit(120s)
   (first, second) = (open_tab("/"), open_tab("/"))
-  add_line(first, "Add payment", [("Amount", "50")])
-  add_line(second, "Add payment", [("Amount", "8")])
+  pay(first, "50")
+  pay(second, "8")
   expect first.is_disabled("Undo") and second.is_enabled("Undo")
 
   clerk.start_bill(second, [("Customer", sample_customer)])
   expect second.is_disabled("Undo")
 
   clerk.start_bill(second, [("Customer", "Shah")])
-  add_line(second, "Add payment", [("Amount", "1")])
+  pay(second, "1")
   second.back()
   second.press("ctrl+z")
   expect second.is_disabled("Undo") and closing(second) == ["25.112 g", "₹1,69,000.00"]
@@ -142,11 +142,11 @@ test "Undo never erases another tab's work, a newer bill or another customer's" 
 test "carried balances are shown beforehand, and can't be typed over afterward" {
   set_time_limit(120s)
   tab = open_tab("/")
-  choose(tab, "Carry forward to a new bill")
+  open_form(tab, :next_bill)
   expect tab.has_text(css("dialog"), "25.112 g of fine gold and ₹1,69,058.00 will be carried")
   tab.double_click("Start the bill")
 
-  choose(tab, "Name, date, balances and terms")
+  open_form(tab, :details)
   expect not tab.is_visible("Opening fine gold")
   fill(tab, [("Date", "2027-04-01")])
   tab.click("Save")
@@ -158,14 +158,14 @@ test "Undo never brings in another customer's bill, or one that was deleted" {
   set_time_limit(120s)
   tab = open_tab("/")
   clerk.start_bill(tab, [("Customer", "Shah")])
-  add_line(tab, "Add payment", [("Amount", "1")])
+  pay(tab, "1")
   tab.back()
-  add_line(tab, "Add payment", [("Amount", "2")])
+  pay(tab, "2")
   tab.click("Undo")
   expect tab.is_disabled("Undo") and closing(tab) == sample_closing
 
   clerk.start_bill(tab, [("Customer", sample_customer)])
-  add_line(tab, "Add payment", [("Amount", "3")])
+  pay(tab, "3")
   choose(tab, "Delete this bill")
   tab.click("Delete")
   clerk.start_bill(tab, [("Customer", sample_customer)])
@@ -213,8 +213,7 @@ test "two saved accounts whose names look alike each carry their own balances fo
   tab.store_file("accounts/twin", twin.bytes)
   for (key, gold) in [("twin", "26.112 g"), ("sample", "25.112 g")] {
     tab.visit("/?account={key}&bill=1")
-    choose(tab, "Carry forward to a new bill")
-    tab.click("Start the bill")
+    carry_forward(tab)
     expect tab.is_visible("Brought from bill 1") and closing(tab)[0] == gold
   }
 }
@@ -222,7 +221,7 @@ test "two saved accounts whose names look alike each carry their own balances fo
 test "Undo covers just the last 100 changes" {
   set_time_limit(240s)
   tab = open_tab("/")
-  for _ in 0..101 { add_line(tab, "Add payment", [("Amount", "1")]) }
+  for _ in 0..101 { pay(tab, "1") }
   for _ in 0..100 { tab.click("Undo") }
   expect tab.is_disabled("Undo") and closing(tab) == ["25.112 g", "₹1,69,057.00"]
 }

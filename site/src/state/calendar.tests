@@ -2,7 +2,7 @@
 // midnight none of the page's timers has run yet, which is also how a computer wakes.
 import clock { FakeClock }
 import test_tabs { BrowserTab, css, open_tab, wait }
-import ../clerk { choose, enter_price, fill, start_bill }
+import ../clerk { Form, carry_forward, enter_price, fill, open_form, start_bill }
 
 with test_tabs, Clock = FakeClock { ms: 1_803_945_590_000 }
 
@@ -18,8 +18,7 @@ test "a bill that's carried forward just after midnight has the new date, and no
   tab = before_midnight()
   expect tab.texts(css(".reference p")) == ["Bill 2", "1 Mar 2027"]
   wait(11s)
-  choose(tab, "Carry forward to a new bill")
-  tab.click("Start the bill")
+  carry_forward(tab)
   expect tab.texts(css(".reference p")) == ["Bill 3", "2 Mar 2027"]
   tab.click("Convert gold")
   expect tab.value("Agreed rate") == "" and tab.value("Today's price") == ""
@@ -36,32 +35,16 @@ test "a price that's typed just after midnight is the new day's" {
   expect tab.value("Agreed rate") == "1,43,000"
 }
 
-// Every form that a bill's screen can open.
-table Form   | opener: Str                      | is_in_menu: Bool {
-  new_bill   | "New bill"                       | false
-  next_bill  | "Carry forward to a new bill"    | true
-  details    | "Name, date, balances and terms" | true
-  letterhead | "Shop's letterhead"              | true
-  ornament   | "Add ornament"                   | false
-  old_gold   | "Add old gold"                   | false
-  conversion | "Convert gold"                   | false
-  payment    | "Add payment"                    | false
-}
-
-fn open(tab: BrowserTab, form: Form) {
-  if form.is_in_menu { choose(tab, form.opener) } else { tab.click(form.opener) }
-}
-
 test "whichever form is opened first on a new day, nothing of yesterday's is offered" {
   set_time_limit(120s)
   tab = before_midnight()
   expect tab.count(css(".estimate b")) == 1
   wait(11s)
-  form = each(Form.all)
-  open(tab, form)
+  form = each(Form.all.filter(it => it.place is not :line))
+  open_form(tab, form)
   expect tab.value("Today's price") == "" and tab.count(css(".estimate b")) == 0
   if form is :new_bill | :next_bill { expect tab.value("Date") == "2027-03-02" }
-  if form is :conversion { expect tab.value("Agreed rate") == "" }
+  if form is :new_conversion { expect tab.value("Agreed rate") == "" }
 }
 
 test "a form that was open before midnight keeps its date or its rate" {
@@ -70,9 +53,9 @@ test "a form that was open before midnight keeps its date or its rate" {
   (form, field, shown) = each(
     (Form.new_bill, "Date", "2027-03-01"),
     (:next_bill, "Date", "2027-03-01"),
-    (:conversion, "Agreed rate", "1,42,000"),
+    (:new_conversion, "Agreed rate", "1,42,000"),
   )
-  open(tab, form)
+  open_form(tab, form)
   wait(5m)
   expect tab.value(field) == shown and tab.value("Today's price") == ""
 }

@@ -1,6 +1,6 @@
 // A bill is never dated before the one that it's carried from.
 import test_tabs { BrowserTab, css, open_tab }
-import ../clerk { choose, complaints, fill, start_bill }
+import ../clerk { complaints, pay, set_details, start_bill }
 
 with test_tabs
 
@@ -12,17 +12,13 @@ fn at_the_date(tab: BrowserTab) -> List<Text> {
   tab.texts(css("label:has([type=date]) + [role=alert]"))
 }
 
-fn set_date(tab: BrowserTab, date: Str) {
-  choose(tab, "Name, date, balances and terms")
-  fill(tab, [("Date", date)])
-  tab.click("Save")
-}
+fn set_date(tab: BrowserTab, date: Str) { set_details(tab, [("Date", date)]) }
 
 test "a date before the earlier bill's is refused, in a new bill and in a bill's details" {
   set_time_limit(120s)
   tab = open_tab("/")
   start_bill(tab, [("Customer", "Shah"), ("Date", "2027-01-05")])
-  clerk.add_line(tab, "Add payment", [("Amount", "1")])
+  pay(tab, "1")
   start_bill(tab, [("Customer", "Shah"), ("Date", "2026-01-07")])
   expect at_the_date(tab) == [too_early]
   tab.click("Cancel")

@@ -1,7 +1,7 @@
 // A real bill's number is never given to another.
 import random
 import test_tabs { BrowserTab, css, open_tab }
-import ../clerk { back_up, delete_bill, restore }
+import ../clerk { back_up, delete_bill, pay, restore }
 import ../sample { sample_customer }
 
 with test_tabs
@@ -92,7 +92,7 @@ test "a real bill isn't deleted or replaced while its number can't be saved" {
   tab.set_storage_full(false)
   tab.click("All bills")
   tab.click("Shah")
-  clerk.add_line(tab, "Add payment", [("Amount", "1")])
+  pay(tab, "1")
   expect tab.count(css("p.alert")) == 0
   delete_bill(tab)
   tab.reload()

@@ -1,15 +1,13 @@
 // A form or a question that's left open in one tab while the clerk works in another.
 import test_tabs { BrowserTab, css, open_tab }
-import ../clerk { add_line, choose, closing, fill, sample_closing }
+import ../clerk { Form, choose, closing, fill, open_form, pay, sample_closing }
 
 with test_tabs
-
-const details = "Name, date, balances and terms"
 
 test "correcting the date doesn't take back the opening gold that another tab has corrected" {
   set_time_limit(120s)
   (stale, other) = (open_tab("/"), open_tab("/"))
-  for tab in [stale, other] { choose(tab, details) }
+  for tab in [stale, other] { open_form(tab, :details) }
   fill(other, [("Opening fine gold", "112.5")])
   other.click("Save")
   fill(stale, [("Date", "2027-03-02")])
@@ -20,7 +18,7 @@ test "correcting the date doesn't take back the opening gold that another tab ha
 test "changing a portion doesn't take back the rate that another tab has agreed" {
   set_time_limit(120s)
   (stale, other) = (open_tab("/"), open_tab("/"))
-  for tab in [stale, other] { tab.click("Change 10.000 g at ₹1,42,250 per 10 g") }
+  for tab in [stale, other] { open_form(tab, :conversion) }
   fill(other, [("Agreed rate", "150000")])
   other.click("Save")
   fill(stale, [("Fine gold to convert", "11")])
@@ -32,26 +30,18 @@ test "changing a portion doesn't take back the rate that another tab has agreed"
 test "a payment that another tab has removed and entered again isn't counted twice" {
   set_time_limit(120s)
   (stale, other) = (open_tab("/"), open_tab("/"))
-  for tab in [stale, other] { tab.click("Change Bank transfer") }
+  for tab in [stale, other] { open_form(tab, :payment) }
   other.click("Remove from the bill")
-  add_line(other, "Add payment", [("Amount", "400000")])
+  pay(other, "400000")
   stale.click("Save")
   expect closing(other) == sample_closing
 }
 
-// Every form that opens on something that's saved, with one of its fields.
-table Form   | opener: Str                             | is_in_menu: Bool | field: Str {
-  ornament   | "Change Diamond ring"                   | false            | "Gross weight"
-  old_gold   | "Change Old bangles"                    | false            | "Gross weight"
-  conversion | "Change 10.000 g at ₹1,42,250 per 10 g" | false            | "Agreed rate"
-  payment    | "Change Bank transfer"                  | false            | "Amount"
-  heading    | details                                 | true             | "Opening rupees"
-  letterhead | "Shop's letterhead"                     | true             | "Shop's name"
-}
+fn saved_forms() -> List<Form> { Form.all.filter(form => form.saved_field is not none) }
 
 fn begin(tab: BrowserTab, form: Form, text: Str) {
-  if form.is_in_menu { choose(tab, form.opener) } else { tab.click(form.opener) }
-  fill(tab, [(form.field, text)])
+  open_form(tab, form)
+  fill(tab, [(form.saved_field else panic("the form is for something that's saved"), text)])
 }
 
 // Returns the whole sheet as this save leaves it.
@@ -65,22 +55,22 @@ fn save(tab: BrowserTab, form: Form, text: Str) -> List<Text> {
 test "no form replaces or removes what it didn't show, and each says why" {
   set_time_limit(120s)
   (stale, other) = (open_tab("/"), open_tab("/"))
-  form = each(Form.all)
+  form = each(saved_forms())
   begin(stale, form, "7")
   saved = save(other, form, "8")
   stale.click("Save")
   expect other.texts(css(".sheet")) == saved and stale.has_text(css("form"), "Another tab has")
 
-  if not form.is_in_menu { stale.click("Remove from the bill") }
+  if form.place is :line { stale.click("Remove from the bill") }
   expect other.texts(css(".sheet")) == saved
 }
 
 test "a form is still saved after another tab has changed everything else" {
   set_time_limit(120s)
   (stale, other) = (open_tab("/"), open_tab("/"))
-  form = each(Form.payment, :heading)
+  form = each(Form.payment, :details)
   begin(stale, form, "8")
-  for changed in Form.all {
+  for changed in saved_forms() {
     if changed != form { _ = save(other, changed, "8") }
   }
 
@@ -92,7 +82,7 @@ test "a yes doesn't delete what another tab has entered since the question was a
   set_time_limit(120s)
   (stale, other) = (open_tab("/"), open_tab("/"))
   choose(stale, "Delete this bill")
-  saved = save(other, each(Form.payment, :heading), "8")
+  saved = save(other, each(Form.payment, :details), "8")
   stale.click("Delete")
   expect other.texts(css(".sheet")) == saved and stale.has_text(css(".toast"), "Another tab has")
 }

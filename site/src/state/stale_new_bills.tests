@@ -1,24 +1,16 @@
 // A new bill's form that's left open in one tab while the clerk works in another.
 import test_tabs { BrowserTab, css, open_tab }
-import ../clerk { add_line, choose, closing, complaints, fill, rename, start_bill }
+import ../clerk {
+  Form, add_line, carry_forward, chain, closing, complaints, fill, open_form, pay, rename,
+  shah_takes, start_bill,
+}
 
 with test_tabs
-
-const carry_forward = "Carry forward to a new bill"
 
 const refusal = "Another tab has changed this customer's bills since the name was filled in, so no bill was started. Cancel, and look at them again."
 
 // Both tabs are on Shah's bill 2, which closes at 19.120 g and ₹1,000.00.
-fn shah_takes_the_chain() -> (BrowserTab, BrowserTab) {
-  tab = open_tab("/")
-  start_bill(tab, [("Customer", "Shah")])
-  add_line(tab, "Add ornament", [
-    ("Gross weight", "20"), ("Purity", "22K"), ("Wastage", "4"), ("Making charge", "50"),
-  ])
-  (tab, open_tab("/"))
-}
-
-fn pay(tab: BrowserTab) { add_line(tab, "Add payment", [("Amount", "400")]) }
+fn two_tabs_on_shahs_chain() -> (BrowserTab, BrowserTab) { (shah_takes(chain), open_tab("/")) }
 
 fn all_bills(tab: BrowserTab) -> List<Text> {
   tab.visit("/?show=all")
@@ -27,14 +19,9 @@ fn all_bills(tab: BrowserTab) -> List<Text> {
 
 test "Carry forward is refused once another tab has renamed the customer, or carried the bill" {
   set_time_limit(120s)
-  (stale, other) = shah_takes_the_chain()
-  choose(stale, carry_forward)
-  if each(true, false) {
-    rename(other, "Shah & Sons")
-  } else {
-    choose(other, carry_forward)
-    other.click("Start the bill")
-  }
+  (stale, other) = two_tabs_on_shahs_chain()
+  open_form(stale, :next_bill)
+  if each(true, false) { rename(other, "Shah & Sons") } else { carry_forward(other) }
 
   left = all_bills(other)
   stale.click("Start the bill")
@@ -43,35 +30,33 @@ test "Carry forward is refused once another tab has renamed the customer, or car
 
 test "after another tab's payment, Carry forward is refused until it's opened again" {
   set_time_limit(120s)
-  (stale, other) = shah_takes_the_chain()
-  choose(stale, carry_forward)
-  pay(other)
+  (stale, other) = two_tabs_on_shahs_chain()
+  open_form(stale, :next_bill)
+  pay(other, "400")
   for _ in 0..2 {
     stale.click("Start the bill")
     expect complaints(stale) == [refusal]
   }
 
   stale.click("Cancel")
-  choose(stale, carry_forward)
-  stale.click("Start the bill")
+  carry_forward(stale)
   expect stale.is_visible("Bill 3") and closing(stale) == ["19.120 g", "₹600.00"]
 }
 
 test "Carry forward goes with a bill that another tab deletes" {
   set_time_limit(120s)
-  (stale, other) = shah_takes_the_chain()
-  choose(stale, carry_forward)
+  (stale, other) = two_tabs_on_shahs_chain()
+  open_form(stale, :next_bill)
   clerk.delete_bill(other)
   expect stale.count(css("form")) == 0 and all_bills(other).size == 1
 }
 
 test "Carry forward doesn't come back with its bill" {
   (stale, other) = (open_tab("/"), open_tab("/"))
-  choose(other, carry_forward)
-  other.click("Start the bill")
+  carry_forward(other)
   file = clerk.back_up(other)
   for tab in [stale, other] { tab.visit("/?account=sample&bill=2") }
-  choose(stale, carry_forward)
+  open_form(stale, :next_bill)
   clerk.delete_bill(other)
   expect stale.is_visible("That bill isn't here") and stale.count(css("form")) == 0
   clerk.restore(other, file)
@@ -80,10 +65,10 @@ test "Carry forward doesn't come back with its bill" {
 
 test "a payment on another customer's bill doesn't stop Carry forward" {
   set_time_limit(120s)
-  (stale, other) = shah_takes_the_chain()
-  choose(stale, carry_forward)
+  (stale, other) = two_tabs_on_shahs_chain()
+  open_form(stale, :next_bill)
   other.visit("/?account=sample&bill=1")
-  pay(other)
+  pay(other, "400")
   stale.click("Start the bill")
   expect stale.is_visible("Bill 3") and closing(stale) == ["19.120 g", "₹1,000.00"]
 }
@@ -114,7 +99,7 @@ table Meanwhile       | is_refused: Bool {
 
 fn act(tab: BrowserTab, meanwhile: Meanwhile) {
   match meanwhile {
-    :takes_money => pay(tab)
+    :takes_money => pay(tab, "400")
     :takes_gold => add_line(tab, "Add old gold", [("Gross weight", "1"), ("Purity", "999")])
     :carries => start_bill(tab, [("Customer", "Shah")])
     :deletes => clerk.delete_bill(tab)
@@ -122,7 +107,7 @@ fn act(tab: BrowserTab, meanwhile: Meanwhile) {
     :respells => rename(tab, "SHAH")
     :sets_usual_terms => clerk.set_details(tab, [("Usual wastage", "3")])
     :pays_and_pays_back => {
-      pay(tab)
+      pay(tab, "400")
       add_line(tab, "Add payment", [("Amount", "400"), ("Kind", "Paid to the customer")])
     }
     :starts_another_bill => start_bill(tab, [("Customer", "Zaveri")])
@@ -131,7 +116,7 @@ fn act(tab: BrowserTab, meanwhile: Meanwhile) {
 
 test "whatever another tab does, New bill opens with the balances that it showed, or is refused" {
   set_time_limit(120s)
-  (stale, other) = shah_takes_the_chain()
+  (stale, other) = two_tabs_on_shahs_chain()
   stale.visit("/?account=sample&bill=1")
   stale.click("New bill")
   fill(stale, [("Customer", "Sh")])
@@ -153,10 +138,10 @@ test "whatever another tab does, New bill opens with the balances that it showed
 
 test "a change from before the name was filled in doesn't stop New bill" {
   set_time_limit(120s)
-  (stale, other) = shah_takes_the_chain()
+  (stale, other) = two_tabs_on_shahs_chain()
   stale.click("New bill")
   fill(stale, [("Customer", each("Zaveri", "Shah"))])
-  pay(other)
+  pay(other, "400")
   fill(stale, [("Customer", "shah")])
   expect stale.has_text(css("form"), "19.120 g of fine gold and ₹600.00 will be carried")
   stale.click("Start the bill")
@@ -165,7 +150,7 @@ test "a change from before the name was filled in doesn't stop New bill" {
 
 test "a new customer's bill is refused once another tab has given someone else that name" {
   set_time_limit(120s)
-  (stale, other) = shah_takes_the_chain()
+  (stale, other) = two_tabs_on_shahs_chain()
   stale.click("New bill")
   fill(stale, [("Customer", "Zaveri")])
   rename(other, "Zaveri")
@@ -201,7 +186,7 @@ test "Back still leaves New bill behind, however it was opened" {
   set_time_limit(120s)
   tab = open_tab("/")
   start_bill(tab, [("Customer", "Shah")])
-  if each(true, false) { tab.click("New bill") } else { choose(tab, carry_forward) }
+  open_form(tab, each(Form.new_bill, :next_bill))
   expect tab.count(css("form")) == 1
   tab.back()
   expect tab.is_visible("Bill 1") and tab.count(css("form")) == 0

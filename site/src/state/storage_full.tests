@@ -1,14 +1,15 @@
 // What the clerk sees, and what's kept, when the browser has no room to save.
 import test_tabs { BrowserTab, css, open_tab }
-import ../clerk { add_line, choose, closing, complaints, sample_closing }
+import ../clerk {
+  add_line, carry_forward, choose, closing, complaints, delete_bill, enter_price, pay,
+  sample_closing, set_letterhead,
+}
 
 with test_tabs
 
 fn is_warned(tab: BrowserTab) -> Bool {
   tab.count(css("[role=alert]"), showing: "couldn't be saved") > 0
 }
-
-fn pay(tab: BrowserTab, amount: Str) { add_line(tab, "Add payment", [("Amount", amount)]) }
 
 test "the clerk is told for as long as an entry is unsaved, and a later save catches up" {
   set_time_limit(120s)
@@ -36,10 +37,12 @@ test "a new bill, a deletion and an undo are each reported if they aren't saved"
   clerk.start_bill(tab, [("Customer", "Mehta Jewellers, Dadar")])
   pay(tab, "58")
   tab.set_storage_full(true)
-  button = each("Start the bill", "Delete", "Undo")
-  if button == "Start the bill" { choose(tab, "Carry forward to a new bill") }
-  if button == "Delete" { choose(tab, "Delete this bill") }
-  tab.click(button)
+  match each("start", "delete", "undo") {
+    "start" => carry_forward(tab)
+    "delete" => delete_bill(tab)
+    else => tab.click("Undo")
+  }
+
   expect is_warned(tab)
 }
 
@@ -141,23 +144,18 @@ test "an unsaved entry can still be saved after the clerk has only looked at ano
   tab.hide()
   tab.set_storage_full(false)
   other = open_tab("/")
-  set_price(other, "150000")
+  enter_price(other, "150000")
   tab.show()
   pay(tab, "8")
   expect closing(other) == ["25.112 g", "₹1,69,000.00"] and not is_warned(tab)
 }
 
-fn set_price(tab: BrowserTab, price: Str) {
-  clerk.fill(tab, [("Today's price", price)])
-  tab.press("enter")
-}
-
 test "a second price that can't be saved is reported as the first was" {
   tab = open_tab("/")
   tab.set_storage_full(true)
-  set_price(tab, "150000")
+  enter_price(tab, "150000")
   if tab.is_visible("Dismiss") { tab.click("Dismiss") }
-  set_price(tab, "160000")
+  enter_price(tab, "160000")
   expect is_warned(tab)
 }
 
@@ -167,12 +165,8 @@ type Kept = bill | price | letterhead
 fn enter(tab: BrowserTab, kept: Kept, text: Str) {
   match kept {
     :bill => pay(tab, text)
-    :price => set_price(tab, text)
-    :letterhead => {
-      choose(tab, "Shop's letterhead")
-      clerk.fill(tab, [("Shop's name", text)])
-      tab.click("Save")
-    }
+    :price => enter_price(tab, text)
+    :letterhead => set_letterhead(tab, [("Shop's name", text)])
   }
 }
 

@@ -1,6 +1,6 @@
 // A customer's usual wastage and making, which fill in a new ornament and move nothing else.
 import test_tabs { BrowserTab, css, open_tab }
-import ../clerk { add_line, choose, closing, complaints, fill, set_details, start_bill }
+import ../clerk { add_line, choose, complaints, fill, open_form, set_details, start_bill }
 
 with test_tabs
 
@@ -91,7 +91,7 @@ test "a new bill leaves a known customer's terms alone, whatever was typed befor
 test "a details form doesn't take back the usual terms that another tab has set" {
   set_time_limit(120s)
   (stale, other) = (open_tab("/"), open_tab("/"))
-  choose(stale, "Name, date, balances and terms")
+  open_form(stale, :details)
   set_details(other, [("Usual wastage", "4")])
   fill(stale, [("Date", "2027-03-02")])
   stale.click("Save")

@@ -1,5 +1,5 @@
 import test_tabs { css, open_tab }
-import ../clerk { choose, closing, fill, sample_closing }
+import ../clerk { carry_forward, closing, fill, sample_closing }
 
 with test_tabs
 
@@ -40,8 +40,7 @@ test "the keys work as soon as a bill is started" {
 
 test "the keys do nothing on a closed bill" {
   tab = open_tab("/")
-  choose(tab, "Carry forward to a new bill")
-  tab.click("Start the bill")
+  carry_forward(tab)
   tab.click("Brought from bill 1")
   tab.press("o")
   expect tab.count(css("dialog h2")) == 0

@@ -1,5 +1,5 @@
 import test_tabs { css, open_tab, wait }
-import ../clerk { add_line, choose, closing, rename, start_bill, totals }
+import ../clerk { carry_forward, closing, pay, rename, start_bill, totals }
 
 with test_tabs
 
@@ -12,7 +12,7 @@ test "every bill is listed, but a balance that's carried forward is counted once
     ("Opening rupees", "42"),
   ])
   start_bill(tab, [("Customer", "Soni")])
-  add_line(tab, "Add payment", [("Amount", "1,70,000")])
+  pay(tab, "1,70,000")
 
   tab.click("All bills")
   expect tab.texts(css(".position dd")) == ["25.112 g", "₹42.00", "3.000 g", "₹942.00"]
@@ -45,9 +45,8 @@ test "the sample and the bills carried from it are marked, and count only once i
   expect totals(tab) == just_shah
 
   tab.click("Mehta Jewellers, Dadar")
-  choose(tab, "Carry forward to a new bill")
-  tab.click("Start the bill")
-  add_line(tab, "Add payment", [("Amount", "58")])
+  carry_forward(tab)
+  pay(tab, "58")
   expect tab.has_text(css(".standing"), "A sample") and tab.is_visible("Delete it")
   tab.click("Brought from bill 1")
   expect tab.has_text(css(".standing"), "A sample") and not tab.is_visible("Delete it")

@@ -1,5 +1,7 @@
 import test_tabs { css, open_tab }
-import ../clerk { change_line, choose, fill, sample_closing }
+import ../clerk {
+  carry_forward, chain, change_line, choose, fill, sample_closing, set_letterhead, shah_takes,
+}
 
 with test_tabs
 
@@ -7,9 +9,7 @@ test "the printed bill has the letterhead and both balances, and nothing about t
   set_time_limit(120s)
   tab = open_tab("/")
   fill(tab, [("Today's price", "150000")])
-  choose(tab, "Shop's letterhead")
-  fill(tab, [("Shop's name", "Kalbadevi Gold"), ("Address and phone", "Zaveri Bazaar")])
-  tab.click("Save")
+  set_letterhead(tab, [("Shop's name", "Kalbadevi Gold"), ("Address and phone", "Zaveri Bazaar")])
 
   screen_only = [css(".estimate b"), "Add ornament", "Print", "All bills"]
   expect screen_only.all(target => tab.is_visible(target))
@@ -51,8 +51,7 @@ test "a bill is copied as a message" {
 test "a closed bill says where its balances went, on the sheet and in a message" {
   note = "Both balances were carried to bill 2, and are to be settled there."
   tab = open_tab("/")
-  choose(tab, "Carry forward to a new bill")
-  tab.click("Start the bill")
+  carry_forward(tab)
   expect not tab.is_visible(note)
   tab.click("Brought from bill 1")
   choose(tab, "Copy as a message")
@@ -129,12 +128,7 @@ test "the ornaments and the gold handed in end with their total weights, and any
 
 test "on a phone, each of a line's workings is set in and has a gap above it" {
   set_time_limit(120s)
-  tab = open_tab("/")
-  clerk.start_bill(tab, [("Customer", "Shah")])
-  clerk.add_line(tab, "Add ornament", [
-    ("Description", "Chain"), ("Gross weight", "20"), ("Purity", "22K"), ("Wastage", "4"),
-    ("Making charge", "50"),
-  ])
+  tab = shah_takes(chain)
   tab.resize(each(390, 844), 800)
   expect tab.texts(css(".working")) == [
     "Pure content 20.000 g × 91.60% = 18.320 g",
