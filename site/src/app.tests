@@ -1,5 +1,5 @@
 import test_tabs { css, open_tab }
-import ./clerk { closing, pay, start_bill }
+import ./clerk { closing, pay, sample_closing, start_bill }
 
 with test_tabs
 
@@ -95,7 +95,7 @@ test "the bill, its forms and the list fit a phone, with both balances in view" 
   set_time_limit(120s)
   tab = open_tab("/")
   tab.resize(360, 740)
-  expect tab.texts(css(".strip b")) == clerk.sample_closing
+  expect tab.texts(css(".strip b")) == sample_closing
   expect tab.bounding_box(css(".strip")).y < 740.0
   expect not tab.overflows_horizontally(css("html"))
   expect not tab.overflows_horizontally(css(".bill-table"))

@@ -94,13 +94,6 @@ pub fn enter_price(tab: BrowserTab, text: Str) {
   tab.press("enter")
 }
 
-pub fn offer_backup(tab: BrowserTab, text: Str) {
-  tab.click("All bills")
-  tab.click("Restore")
-  tab.add_file("bills.json", "application/json", text.bytes)
-  tab.type(css("input[type=file]"), "bills.json")
-}
-
 pub fn set_details(tab: BrowserTab, entries: [(Str, Str)]) {
   open_form(tab, :details)
   fill(tab, entries)
@@ -120,11 +113,30 @@ pub fn delete_bill(tab: BrowserTab) {
   tab.click("Delete")
 }
 
+// Does the same by the link above a sample.
+pub fn delete_sample(tab: BrowserTab) {
+  tab.click("Delete it")
+  tab.click("Delete")
+}
+
 // Returns what's in the file.
 pub fn back_up(tab: BrowserTab) -> Text {
   tab.click("All bills")
   tab.click("Back up")
   (tab.downloads().last() else panic("a backup is downloaded")).text()
+}
+
+// All bills has to be open already.
+pub fn choose_backup(tab: BrowserTab, text: Str) {
+  tab.click("Restore")
+  tab.add_file("bills.json", "application/json", text.bytes)
+  tab.type(css("input[type=file]"), "bills.json")
+}
+
+// Stops at the question, or at the refusal.
+pub fn offer_backup(tab: BrowserTab, text: Str) {
+  tab.click("All bills")
+  choose_backup(tab, text)
 }
 
 pub fn restore(tab: BrowserTab, text: Str) {

@@ -1,6 +1,6 @@
 // The worked example in README.md, step by step. Change the two together.
 import test_tabs { open_tab }
-import ./clerk { add_line, closing, enter_price, fill, pay, start_bill }
+import ./clerk { add_line, closing, enter_price, fill, pay, preview, start_bill }
 
 with test_tabs
 
@@ -16,7 +16,7 @@ test "the README's example runs as shown" {
   fill(tab, [
     ("Stone 1 weight", "5"), ("Stone 1 price", "1,200"), ("Wastage", "4"), ("Making charge", "300"),
   ])
-  expect clerk.preview(tab) == [
+  expect preview(tab) == [
     "1.000 g", "49.000 g at 91.60%", "44.884 g", "1.960 g", "46.844 g",
     "₹6,000.00", "₹14,700.00", "₹20,700.00",
   ]
@@ -25,7 +25,7 @@ test "the README's example runs as shown" {
 
   tab.click("Add old gold")
   fill(tab, [("Gross weight", "20"), ("Purity", "22K"), ("Melting loss", "2")])
-  expect clerk.preview(tab)[2..5] == ["18.320 g", "−0.366 g", "17.954 g"]
+  expect preview(tab)[2..5] == ["18.320 g", "−0.366 g", "17.954 g"]
   tab.click("Add to the bill")
   expect closing(tab) == ["28.890 g", "₹20,700.00"]
 

@@ -1,6 +1,8 @@
 // An ornament's wastage and old gold's melting loss, from the form to the sheet and the message.
 import test_tabs { BrowserTab, css, open_tab }
-import ../clerk { add_line, change_line, choose, closing, complaints, fill, preview, start_bill }
+import ../clerk {
+  add_line, change_line, choose, closing, complaints, fill, preview, sample_closing, start_bill,
+}
 
 with test_tabs
 
@@ -52,7 +54,7 @@ test "a wastage or a loss that's out of range is refused at its field" {
     tab.click("Save")
     expect tab.texts(css("label:has([aria-label='{field}']) + [role=alert]"))
       == ["Enter a percent from 0 to 25, such as 4 or 1.75."]
-    expect tab.is_focused(field) and closing(tab) == clerk.sample_closing
+    expect tab.is_focused(field) and closing(tab) == sample_closing
   }
 }
 

@@ -1,5 +1,5 @@
 import test_tabs { open_tab }
-import ../clerk { fill, pay, start_bill }
+import ../clerk { closing, fill, pay, start_bill }
 
 with test_tabs
 
@@ -21,7 +21,7 @@ test "Back asks too, and a no keeps what was typed" {
   tab.back()
   expect tab.browser_messages() == ["Leave without saving this form?"]
   tab.click("Add to the bill")
-  expect tab.is_visible("Bill 2") and clerk.closing(tab) == ["0.000 g", "−₹500.00"]
+  expect tab.is_visible("Bill 2") and closing(tab) == ["0.000 g", "−₹500.00"]
 }
 
 test "nothing is asked about a form that's saved, canceled or untouched" {

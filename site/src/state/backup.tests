@@ -1,14 +1,15 @@
 import test_tabs { BrowserTab, css, open_tab }
-import ../clerk { back_up, carry_forward, offer_backup, pay, restore, set_letterhead, start_bill }
+import ../clerk {
+  add_line, back_up, carry_forward, change_line, choose_backup, closing, delete_bill, enter_price,
+  offer_backup, pay, restore, sample_closing, set_letterhead, start_bill,
+}
 
 with test_tabs
 
 fn backup_of_two_bills() -> Text {
   tab = open_tab("/", browser: "old computer")
   carry_forward(tab)
-  tab.click("All bills")
-  tab.click("Back up")
-  tab.downloads()[0].text()
+  back_up(tab)
 }
 
 fn customers(tab: BrowserTab) -> List<Text> { tab.texts(css("td[data-label=Customer]")) }
@@ -22,8 +23,7 @@ test "a backup replaces another browser's bills, once the clerk agrees" {
   tab.press("escape")
   expect customers(tab) == ["Shah", "Mehta Jewellers, Dadar"]
 
-  offer_backup(tab, text)
-  tab.click("Replace")
+  restore(tab, text)
   tab.reload()
   expect customers(tab) == ["Mehta Jewellers, Dadar", "Mehta Jewellers, Dadar"]
 }
@@ -38,10 +38,7 @@ test "a backup that's cut short, or has lost a milligram between two bills, is r
 test "Undo can't go back past a restore" {
   tab = open_tab("/")
   pay(tab, "1")
-  tab.click("All bills")
-  tab.click("Back up")
-  offer_backup(tab, tab.downloads()[0].text())
-  tab.click("Replace")
+  restore(tab, back_up(tab))
   tab.click("Mehta Jewellers, Dadar")
   expect tab.is_disabled("Undo")
 }
@@ -49,9 +46,7 @@ test "Undo can't go back past a restore" {
 test "a backup can be restored on a list that was opened by its address" {
   text = backup_of_two_bills()
   tab = open_tab("/?show=all")
-  tab.click("Restore")
-  tab.add_file("bills.json", "application/json", text.bytes)
-  tab.type(css("input[type=file]"), "bills.json")
+  choose_backup(tab, text)
   tab.click("Replace")
   expect customers(tab).size == 2
 }
@@ -78,8 +73,7 @@ test "whatever was saved before, a restore leaves just what the backup holds" {
   before: Text = each(whole, whole[..100], whole.replace(`"fine":20.000`, `"fine":50.000`))
   for key in ["accounts/sample", "accounts/other"] { tab.store_file(key, before.bytes) }
   tab.reload()
-  offer_backup(tab, text)
-  tab.click("Replace")
+  restore(tab, text)
 
   tab.reload()
 
@@ -108,14 +102,14 @@ test "a yes first downloads the bills that are here, and restoring that file bri
 
   restore(tab, tab.downloads()[1].text())
   tab.click("Shah")
-  expect tab.is_visible("Bill 2") and clerk.closing(tab) == ["10.000 g", "₹5,000.00"]
+  expect tab.is_visible("Bill 2") and closing(tab) == ["10.000 g", "₹5,000.00"]
 }
 
 test "nothing is downloaded or promised where there are no bills to replace" {
   set_time_limit(120s)
   text = backup_of_two_bills()
   tab = open_tab("/")
-  clerk.delete_bill(tab)
+  delete_bill(tab)
   offer_backup(tab, text)
   expect not tab.has_text(css("dialog"), "will be downloaded first")
   tab.click("Replace")
@@ -161,16 +155,16 @@ test "a restore either changes nothing, or first hands over the readable bills t
 test "a backup carries every term to another browser, and is refused if one is out of range" {
   set_time_limit(240s)
   tab = open_tab("/")
-  clerk.change_line(tab, "Old bangles", [("Melting loss", "2")])
+  change_line(tab, "Old bangles", [("Melting loss", "2")])
   for_995 = [("Agreed rate", "142500"), ("Rate's fineness", "for 995")]
   start_bill(tab, [("Customer", "Shah"), ("Usual wastage", "4"), ("Usual making charge", "50")])
-  clerk.add_line(tab, "Add ornament", [
+  add_line(tab, "Add ornament", [
     ("Gross weight", "100"), ("Purity", "22K"), ("Wastage", "5"), ("Making charge", ""),
   ])
-  clerk.add_line(tab, "Convert gold", [("Fine gold to convert", "95.6"), for_995[0], for_995[1]])
+  add_line(tab, "Convert gold", [("Fine gold to convert", "95.6"), for_995[0], for_995[1]])
   start_bill(tab, [("Customer", "Zaveri")])
-  clerk.add_line(tab, "Add old gold", [("Gross weight", "10"), ("Purity", "24K")])
-  clerk.add_line(tab, "Convert gold", [("Fine gold to convert", "9.99"), for_995[0], for_995[1]])
+  add_line(tab, "Add old gold", [("Gross weight", "10"), ("Purity", "24K")])
+  add_line(tab, "Convert gold", [("Fine gold to convert", "9.99"), for_995[0], for_995[1]])
   text = back_up(tab)
 
   elsewhere = open_tab("/", browser: "another computer")
@@ -202,7 +196,7 @@ test "a backup carries every term to another browser, and is refused if one is o
     }
 
     expect elsewhere.texts(css(".sheet")) == tab.texts(css(".sheet"))
-    expect clerk.closing(elsewhere) == [gold, rupees]
+    expect closing(elsewhere) == [gold, rupees]
   }
 
   elsewhere.click("Add ornament")
@@ -212,14 +206,14 @@ test "a backup carries every term to another browser, and is refused if one is o
 test "a backup doesn't hold the letterhead or the day's price, and a restore leaves them alone" {
   tab = open_tab("/")
   set_letterhead(tab, [("Shop's name", "Kalbadevi Gold")])
-  clerk.enter_price(tab, "1,42,000")
+  enter_price(tab, "1,42,000")
   text = back_up(tab)
 
   elsewhere = open_tab("/", browser: "another computer")
   for browser in [tab, elsewhere] {
     restore(browser, text)
     browser.click("Mehta Jewellers, Dadar")
-    expect clerk.closing(browser) == clerk.sample_closing
+    expect closing(browser) == sample_closing
   }
 
   expect tab.texts(css(".shop")) == ["Kalbadevi Gold"] and tab.value("Today's price") == "1,42,000"

@@ -1,7 +1,7 @@
 import test_tabs { css, open_tab, role }
 import ../clerk {
-  add_line, carry_forward, choose, closing, complaints, fill, open_form, pay, sample_closing,
-  set_details,
+  add_line, carry_forward, choose, closing, complaints, delete_sample, fill, open_form, pay,
+  sample_closing, set_details,
 }
 import ../sample { sample_customer }
 
@@ -42,8 +42,7 @@ test "a customer's next bill takes over both balances, and closes the last" {
   expect closing(tab) == sample_closing and tab.count(css(".bill-table button")) == 0
 
   tab.click("Carried to bill 2")
-  choose(tab, "Delete this bill")
-  tab.click("Delete")
+  clerk.delete_bill(tab)
   expect tab.is_visible("Change Diamond ring")
 }
 
@@ -69,8 +68,7 @@ test "the sample goes only if the clerk agrees, and doesn't come back" {
   tab.click("Delete it")
   tab.press("escape")
   expect closing(tab) == sample_closing
-  tab.click("Delete it")
-  tab.click("Delete")
+  delete_sample(tab)
   tab.reload()
   tab.click("Start the first bill")
   fill(tab, [("Customer", "Shah")])
@@ -166,8 +164,7 @@ test "Undo never brings in another customer's bill, or one that was deleted" {
 
   clerk.start_bill(tab, [("Customer", sample_customer)])
   pay(tab, "3")
-  choose(tab, "Delete this bill")
-  tab.click("Delete")
+  clerk.delete_bill(tab)
   clerk.start_bill(tab, [("Customer", sample_customer)])
   expect tab.is_visible("Bill 3") and tab.is_disabled("Undo")
 }
@@ -188,8 +185,7 @@ test "deleting a customer's only bill leaves the others, and a new one follows t
   for name in ["Shah", "Zaveri", sample_customer] { clerk.start_bill(tab, [("Customer", name)]) }
   tab.click("All bills")
   tab.click("Shah")
-  choose(tab, "Delete this bill")
-  tab.click("Delete")
+  clerk.delete_bill(tab)
   clerk.start_bill(tab, [("Customer", "Parekh")])
   tab.visit("/?show=all")
   expect tab.texts(css("td[data-label=Bill]")) == ["5", "4", "3", "1"]

@@ -2,7 +2,7 @@
 // midnight none of the page's timers has run yet, which is also how a computer wakes.
 import clock { FakeClock }
 import test_tabs { BrowserTab, css, open_tab, wait }
-import ../clerk { Form, carry_forward, enter_price, fill, open_form, start_bill }
+import ../clerk { Form, back_up, carry_forward, enter_price, fill, open_form, start_bill }
 
 with test_tabs, Clock = FakeClock { ms: 1_803_945_590_000 }
 
@@ -78,6 +78,6 @@ test "a backup that's made just after midnight has the new date in its name" {
   set_time_limit(120s)
   tab = before_midnight()
   wait(11s)
-  _ = clerk.back_up(tab)
+  _ = back_up(tab)
   expect tab.downloads().map(file => file.name) == ["bills-2027-03-02.json"]
 }

@@ -1,6 +1,6 @@
 // A backup that has been edited by hand is refused, or else every screen still works.
 import test_tabs { BrowserTab, css, open_tab }
-import ../clerk { back_up, offer_backup, restore, start_bill, totals }
+import ../clerk { add_line, back_up, closing, offer_backup, restore, start_bill, totals }
 
 with test_tabs
 
@@ -35,7 +35,7 @@ test "a later bill may open with more than the fields take, since that was carri
   set_time_limit(120s)
   tab = open_tab("/")
   start_bill(tab, [("Customer", "Shah"), ("Opening fine gold", "100000")])
-  clerk.add_line(tab, "Add ornament", [("Gross weight", "1"), ("Purity", "100")])
+  add_line(tab, "Add ornament", [("Gross weight", "1"), ("Purity", "100")])
   start_bill(tab, [("Customer", "Shah")])
   restore(tab, back_up(tab))
   expect totals(tab)[0] == "100001.000 g" and tab.downloads().size == 2
@@ -62,7 +62,7 @@ test "whichever number is edited, the backup is refused or its bills can be show
   set_time_limit(480s)
   tab = open_tab("/")
   start_bill(tab, [("Customer", "Mehta Jewellers, Dadar")])
-  clerk.add_line(tab, "Add ornament", [("Gross weight", "1"), ("Purity", "100")])
+  add_line(tab, "Add ornament", [("Gross weight", "1"), ("Purity", "100")])
   start_bill(tab, [("Customer", "Shah"), ("Opening fine gold", "1"), ("Opening rupees", "1")])
   texts = with_extreme_numbers(back_up(tab))
   expect texts.size > 60
@@ -73,7 +73,7 @@ test "whichever number is edited, the backup is refused or its bills can be show
     tab.click("Replace")
     expect totals(tab).size == 4
     start_bill(tab, [("Customer", "Shah")])
-    expect clerk.closing(tab) == ["1.000 g", "₹1.00"]
+    expect closing(tab) == ["1.000 g", "₹1.00"]
     tab.click("All bills")
   }
 }

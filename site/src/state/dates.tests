@@ -1,6 +1,6 @@
 // A bill is never dated before the one that it's carried from.
 import test_tabs { BrowserTab, css, open_tab }
-import ../clerk { complaints, pay, set_details, start_bill }
+import ../clerk { complaints, pay, rename, set_details, start_bill }
 
 with test_tabs
 
@@ -45,7 +45,7 @@ test "saved bills that are out of order still open, and save while the date is l
   second = `{"number":3,"date":"2026-01-07","opening":{},"items":{}}`
   tab.store_file("accounts/shah", (`{"customer":"Shah","bills":[` + "{first},{second}]}").bytes)
   tab.visit("/?account=shah&bill=3")
-  clerk.rename(tab, "Shah Bros")
+  rename(tab, "Shah Bros")
   expect complaints(tab).is_empty() and tab.texts(css(".sheet h1")) == ["Shah Bros"]
   expect reference(tab) == ["Bill 3", "7 Jan 2026"]
 

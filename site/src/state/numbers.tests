@@ -1,14 +1,14 @@
 // A real bill's number is never given to another.
 import random
 import test_tabs { BrowserTab, css, open_tab }
-import ../clerk { back_up, delete_bill, pay, restore }
+import ../clerk { back_up, delete_bill, delete_sample, pay, rename, restore, start_bill }
 import ../sample { sample_customer }
 
 with test_tabs
 
 // Starts a bill, and returns the number on its sheet.
 fn start(tab: BrowserTab, customer: Str) -> Int {
-  clerk.start_bill(tab, [("Customer", customer)])
+  start_bill(tab, [("Customer", customer)])
   tab.texts(css(".bill-number"))[0].trim_prefix("Bill ").to_int() else panic("a bill has a number")
 }
 
@@ -39,10 +39,9 @@ test "the sample's number is freed, and a backup takes a deleted one to another 
 test "a sample's number stays used once it has been real, even if the name is undone" {
   set_time_limit(120s)
   tab = open_tab("/")
-  clerk.rename(tab, "Soni")
+  rename(tab, "Soni")
   tab.click("Undo")
-  tab.click("Delete it")
-  tab.click("Delete")
+  delete_sample(tab)
   expect start(tab, "Shah") == 2
 }
 
@@ -147,7 +146,7 @@ test "whatever has been done, a new bill follows those here and every real one t
       :rename_sample => if model.bills.last_where(it => it.address.contains("=sample&"))
           is some(bill) {
         tab.visit(bill.address)
-        clerk.rename(tab, "Soni")
+        rename(tab, "Soni")
         for edit it in model.bills {
           if it.address.contains("=sample&") { it.customer = "Soni" }
         }

@@ -1,8 +1,8 @@
 // A new bill's form that's left open in one tab while the clerk works in another.
 import test_tabs { BrowserTab, css, open_tab }
 import ../clerk {
-  Form, add_line, carry_forward, chain, closing, complaints, fill, open_form, pay, rename,
-  shah_takes, start_bill,
+  Form, add_line, back_up, carry_forward, chain, closing, complaints, delete_bill, fill, open_form,
+  pay, rename, restore, set_details, shah_takes, start_bill,
 }
 
 with test_tabs
@@ -47,19 +47,19 @@ test "Carry forward goes with a bill that another tab deletes" {
   set_time_limit(120s)
   (stale, other) = two_tabs_on_shahs_chain()
   open_form(stale, :next_bill)
-  clerk.delete_bill(other)
+  delete_bill(other)
   expect stale.count(css("form")) == 0 and all_bills(other).size == 1
 }
 
 test "Carry forward doesn't come back with its bill" {
   (stale, other) = (open_tab("/"), open_tab("/"))
   carry_forward(other)
-  file = clerk.back_up(other)
+  file = back_up(other)
   for tab in [stale, other] { tab.visit("/?account=sample&bill=2") }
   open_form(stale, :next_bill)
-  clerk.delete_bill(other)
+  delete_bill(other)
   expect stale.is_visible("That bill isn't here") and stale.count(css("form")) == 0
-  clerk.restore(other, file)
+  restore(other, file)
   expect stale.is_visible("Bill 2") and stale.count(css("form")) == 0
 }
 
@@ -102,10 +102,10 @@ fn act(tab: BrowserTab, meanwhile: Meanwhile) {
     :takes_money => pay(tab, "400")
     :takes_gold => add_line(tab, "Add old gold", [("Gross weight", "1"), ("Purity", "999")])
     :carries => start_bill(tab, [("Customer", "Shah")])
-    :deletes => clerk.delete_bill(tab)
+    :deletes => delete_bill(tab)
     :renames => rename(tab, "Shah & Sons")
     :respells => rename(tab, "SHAH")
-    :sets_usual_terms => clerk.set_details(tab, [("Usual wastage", "3")])
+    :sets_usual_terms => set_details(tab, [("Usual wastage", "3")])
     :pays_and_pays_back => {
       pay(tab, "400")
       add_line(tab, "Add payment", [("Amount", "400"), ("Kind", "Paid to the customer")])
@@ -165,15 +165,15 @@ test "New bill stays open, whatever another tab does to the screen behind it" {
   set_time_limit(120s)
   (tab, other) = (open_tab("/"), open_tab("/"))
   behind = each(Behind.all)
-  file = clerk.back_up(other)
+  file = back_up(other)
   other.visit("/")
-  if behind is not :bill_is_deleted { clerk.delete_bill(other) }
+  if behind is not :bill_is_deleted { delete_bill(other) }
   if behind is :first_bill_is_started { tab.visit("/") }
   tab.click("New bill")
   fill(tab, [("Customer", "Shah"), ("Opening fine gold", "100")])
   match behind {
-    :bill_is_deleted => clerk.delete_bill(other)
-    :missing_bill_comes_back => clerk.restore(other, file)
+    :bill_is_deleted => delete_bill(other)
+    :missing_bill_comes_back => restore(other, file)
     :first_bill_is_started => start_bill(other, [("Customer", "Zaveri")])
   }
 

@@ -1,8 +1,8 @@
 // What the clerk sees, and what's kept, when the browser has no room to save.
 import test_tabs { BrowserTab, css, open_tab }
 import ../clerk {
-  add_line, carry_forward, choose, closing, complaints, delete_bill, enter_price, pay,
-  sample_closing, set_letterhead,
+  add_line, back_up, carry_forward, change_line, closing, complaints, delete_bill, delete_sample,
+  enter_price, pay, rename, restore, sample_closing, set_letterhead, start_bill,
 }
 
 with test_tabs
@@ -26,7 +26,7 @@ test "the clerk is told for as long as an entry is unsaved, and a later save cat
   expect is_warned(tab)
 
   tab.set_storage_full(false)
-  clerk.start_bill(tab, [("Customer", "Shah")])
+  start_bill(tab, [("Customer", "Shah")])
   expect not is_warned(tab)
   expect closing(open_tab("/?account=sample&bill=1")) == ["25.112 g", "₹1,69,000.00"]
 }
@@ -34,7 +34,7 @@ test "the clerk is told for as long as an entry is unsaved, and a later save cat
 test "a new bill, a deletion and an undo are each reported if they aren't saved" {
   set_time_limit(120s)
   tab = open_tab("/")
-  clerk.start_bill(tab, [("Customer", "Mehta Jewellers, Dadar")])
+  start_bill(tab, [("Customer", "Mehta Jewellers, Dadar")])
   pay(tab, "58")
   tab.set_storage_full(true)
   match each("start", "delete", "undo") {
@@ -49,8 +49,7 @@ test "a new bill, a deletion and an undo are each reported if they aren't saved"
 test "deleting a customer's only bill needs no room" {
   tab = open_tab("/")
   tab.set_storage_full(true)
-  tab.click("Delete it")
-  tab.click("Delete")
+  delete_sample(tab)
   expect not is_warned(tab) and open_tab("/").is_visible("No bills yet")
 }
 
@@ -70,24 +69,20 @@ test "a backup rescues an entry that couldn't be saved" {
   tab = open_tab("/")
   tab.set_storage_full(true)
   pay(tab, "58")
-  tab.click("All bills")
-  tab.click("Back up")
+  text = back_up(tab)
 
   elsewhere = open_tab("/", browser: "another computer")
-  clerk.offer_backup(elsewhere, tab.downloads()[0].text())
-  elsewhere.click("Replace")
+  restore(elsewhere, text)
   expect elsewhere.texts(css("td[data-label=Rupees]")) == ["₹1,69,000.00"]
 }
 
 test "a restore that can't be saved says so, and leaves the saved bills whole" {
   set_time_limit(120s)
   tab = open_tab("/")
-  tab.click("All bills")
-  tab.click("Back up")
-  clerk.start_bill(tab, [("Customer", "Shah")])
+  text = back_up(tab)
+  start_bill(tab, [("Customer", "Shah")])
   tab.set_storage_full(true)
-  clerk.offer_backup(tab, tab.downloads()[0].text())
-  tab.click("Replace")
+  restore(tab, text)
   expect is_warned(tab)
   tab.reload()
   expect tab.texts(css("td[data-label=Customer]")) == ["Shah", "Mehta Jewellers, Dadar"]
@@ -107,10 +102,9 @@ test "a tab with an unsaved entry never erases what another tab has settled sinc
   first.click("Cancel")
   expect is_warned(first) and first.is_disabled("Undo")
 
-  clerk.start_bill(first, [("Customer", "Shah")])
+  start_bill(first, [("Customer", "Shah")])
   first.click("Cancel")
-  choose(first, "Delete this bill")
-  first.click("Delete")
+  delete_bill(first)
 
   first.reload()
   pay(first, "58")
@@ -124,13 +118,13 @@ test "such a tab says to reload before it finds any other fault, and even if not
   first.set_storage_full(true)
   pay(first, "58")
   first.set_storage_full(false)
-  clerk.start_bill(second, [("Customer", "Shah")])
+  start_bill(second, [("Customer", "Shah")])
 
   match each("unchanged", "too much gold", "name taken", "too early") {
-    "unchanged" => clerk.change_line(first, "Diamond ring", [])
+    "unchanged" => change_line(first, "Diamond ring", [])
     "too much gold" => add_line(first, "Add old gold", [("Gross weight", "30"), ("Purity", "995")])
-    "name taken" => clerk.rename(first, "Shah")
-    else => clerk.start_bill(first, [("Customer", "Shah"), ("Date", "2020-01-01")])
+    "name taken" => rename(first, "Shah")
+    else => start_bill(first, [("Customer", "Shah"), ("Date", "2020-01-01")])
   }
 
   expect complaints(first).size == 1 and complaints(first)[0].contains("reload this tab")

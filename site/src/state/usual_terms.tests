@@ -1,6 +1,8 @@
 // A customer's usual wastage and making, which fill in a new ornament and move nothing else.
 import test_tabs { BrowserTab, css, open_tab }
-import ../clerk { add_line, choose, complaints, fill, open_form, set_details, start_bill }
+import ../clerk {
+  add_line, choose, complaints, delete_bill, fill, open_form, set_details, start_bill,
+}
 
 with test_tabs
 
@@ -35,7 +37,7 @@ test "usual terms fill in new ornaments, and last through a carry forward and a 
   add_chain(tab)
   expect figures(tab) == ["9.660 g", "₹500.00"]
   set_details(tab, [("Usual wastage", "6")])
-  clerk.delete_bill(tab)
+  delete_bill(tab)
   tab.reload()
   expect tab.is_visible("Bill 2") and terms_in(tab, "Add ornament") == ["6", "50"]
 

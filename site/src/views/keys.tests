@@ -1,5 +1,5 @@
 import test_tabs { css, open_tab }
-import ../clerk { carry_forward, closing, fill, sample_closing }
+import ../clerk { carry_forward, closing, fill, sample_closing, start_bill }
 
 with test_tabs
 
@@ -33,7 +33,7 @@ test "a payment is entered, undone and redone from the keyboard" {
 test "the keys work as soon as a bill is started" {
   set_time_limit(120s)
   tab = open_tab("/")
-  clerk.start_bill(tab, [("Customer", "Shah")])
+  start_bill(tab, [("Customer", "Shah")])
   tab.press("o")
   expect tab.texts(css("dialog h2")) == ["Ornament"]
 }

@@ -1,5 +1,5 @@
 import test_tabs { css, open_tab, wait }
-import ../clerk { carry_forward, closing, pay, rename, start_bill, totals }
+import ../clerk { carry_forward, closing, delete_sample, pay, rename, start_bill, totals }
 
 with test_tabs
 
@@ -30,8 +30,7 @@ test "every bill is listed, but a balance that's carried forward is counted once
 
 test "the list says when it's empty" {
   tab = open_tab("/")
-  tab.click("Delete it")
-  tab.click("Delete")
+  delete_sample(tab)
   tab.click("All bills")
   expect tab.is_visible("There are no bills yet.")
   expect tab.texts(css(".position dd")) == ["0.000 g", "₹0.00", "0.000 g", "₹0.00"]
@@ -66,8 +65,7 @@ test "the sample and the bills carried from it are marked, and count only once i
 test "a real customer who has the sample's name is counted" {
   set_time_limit(120s)
   tab = open_tab("/")
-  tab.click("Delete it")
-  tab.click("Delete")
+  delete_sample(tab)
   start_bill(tab, [("Customer", "Mehta Jewellers, Dadar"), ("Opening rupees", "7")])
   expect totals(tab) == ["0.000 g", "₹7.00", "0.000 g", "₹0.00"] and not tab.is_visible("Sample")
 }

@@ -1,6 +1,7 @@
 import test_tabs { css, open_tab }
 import ../clerk {
-  carry_forward, chain, change_line, choose, fill, sample_closing, set_letterhead, shah_takes,
+  add_line, carry_forward, chain, change_line, choose, fill, sample_closing, set_letterhead,
+  shah_takes, start_bill,
 }
 
 with test_tabs
@@ -61,11 +62,11 @@ test "a closed bill says where its balances went, on the sheet and in a message"
 test "each balance says who owes it, when one is the shop's and the other the customer's" {
   set_time_limit(120s)
   tab = open_tab("/")
-  clerk.start_bill(tab, [
+  start_bill(tab, [
     ("Customer", "Shah"), ("Opening fine gold", "3"), ("Who owes the gold", "shop owes"),
     ("Opening rupees", "10042"),
   ])
-  clerk.add_line(tab, "Convert gold", [("Fine gold to convert", "1"), ("Agreed rate", "100000")])
+  add_line(tab, "Convert gold", [("Fine gold to convert", "1"), ("Agreed rate", "100000")])
   expect tab.is_visible("The shop pays for gold in the customer's credit")
 
   balances: List<Text> = ["Fine gold · Shop owes", "2.000 g", "Rupees · Customer owes", "₹42.00"]
@@ -122,7 +123,7 @@ test "the ornaments and the gold handed in end with their total weights, and any
   ]
   expect not tab.overflows_horizontally(css(".bill-table"))
 
-  clerk.start_bill(tab, [("Customer", "Shah")])
+  start_bill(tab, [("Customer", "Shah")])
   expect tab.count(css(".weights")) == 0
 }
 
