@@ -76,7 +76,6 @@ test "a saved bill that settles gold twice isn't believed" {
 }
 
 test "an empty bill says what each section lacks" {
-  set_time_limit(120s)
   tab = open_tab("/")
   start_bill(tab, [("Customer", "Shah")])
   expect tab.count(css(".nothing")) == 4 and tab.is_visible("No money paid.")
@@ -85,14 +84,14 @@ test "an empty bill says what each section lacks" {
 }
 
 test "a bill that's longer than a table's page shows every line" {
-  set_time_limit(120s)
+  set_time_limit(120s)  // It types 24 lines.
   tab = open_tab("/")
   for _ in 0..24 { pay(tab, "1") }
   expect tab.count(css(".line")) == 30 and closing(tab) == ["25.112 g", "₹1,69,034.00"]
 }
 
 test "the bill, its forms and the list fit a phone, with both balances in view" {
-  set_time_limit(120s)
+  set_time_limit(120s)  // It runs in Chromium.
   tab = open_tab("/")
   tab.resize(360, 740)
   expect tab.texts(css(".strip b")) == sample_closing
@@ -107,6 +106,6 @@ test "the bill, its forms and the list fit a phone, with both balances in view" 
 }
 
 test "clicking and typing at random never breaks the page" {
-  set_time_limit(120s)
+  set_time_limit(120s)  // It takes 150 steps in Chromium.
   open_tab("/").run_random_steps(150)
 }

@@ -1,4 +1,7 @@
 // Steps that the page tests share. The sample bill closes at 25.112 g and ₹1,69,058.
+//
+// Each run of a test gets 30 seconds, and most need under 7. One that needs more, or that runs in
+// Chromium, asks for longer with `set_time_limit` and says why, so that a slow machine passes it.
 import test_tabs { BrowserTab, css, open_tab, role }
 
 pub fn fill(tab: BrowserTab, entries: [(Str, Str)]) {

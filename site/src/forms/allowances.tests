@@ -21,7 +21,6 @@ fn shahs_bill() -> BrowserTab {
 }
 
 test "wastage is owed as gold beside the true purity, and never on stones" {
-  set_time_limit(120s)
   tab = shahs_bill()
   tab.click("Add ornament")
   fill(tab, [("Gross weight", "100"), ("Purity", "22K"), ("Wastage", "4")])
@@ -45,7 +44,6 @@ test "wastage is owed as gold beside the true purity, and never on stones" {
 }
 
 test "a wastage or a loss that's out of range is refused at its field" {
-  set_time_limit(120s)
   tab = open_tab("/")
   (line, field) = each(("Diamond ring", "Wastage"), ("Old bangles", "Melting loss"))
   tab.click("Change {line}")
@@ -59,7 +57,6 @@ test "a wastage or a loss that's out of range is refused at its field" {
 }
 
 test "wastage that has been converted can be raised, but not lowered" {
-  set_time_limit(120s)
   tab = shahs_bill()
   add_line(tab, "Add ornament", [("Gross weight", "100"), ("Purity", "22K"), ("Wastage", "4")])
   convert_for_995(tab, "95.6")
@@ -72,7 +69,6 @@ test "wastage that has been converted can be raised, but not lowered" {
 }
 
 test "a melting loss comes off the gold that's credited" {
-  set_time_limit(120s)
   tab = open_tab("/")
   tab.click("Change Old bangles")
   fill(tab, [("Melting loss", "2%")])
@@ -95,7 +91,6 @@ test "a melting loss comes off the gold that's credited" {
 }
 
 test "old gold that the shop has paid for can't be given a melting loss" {
-  set_time_limit(120s)
   tab = shahs_bill()
   add_line(tab, "Add old gold", [("Gross weight", "10"), ("Purity", "24K")])
   convert_for_995(tab, "9.99")
@@ -105,7 +100,6 @@ test "old gold that the shop has paid for can't be given a melting loss" {
 }
 
 test "a message shows each pure content, with its wastage or its loss" {
-  set_time_limit(120s)
   tab = open_tab("/")
   change_line(tab, "Temple necklace", [("Wastage", "4")])
   expect closing(tab) == ["28.341 g", "₹1,69,058.00"]

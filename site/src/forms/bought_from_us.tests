@@ -43,7 +43,6 @@ fn stones(tab: BrowserTab) -> List<(Text, Text, Text)> {
 fn handed_in(tab: BrowserTab) -> List<Text> { tab.texts(css("[data-section=old_gold] .gold")) }
 
 test "a piece from an earlier bill comes back without its wastage or making" {
-  set_time_limit(120s)
   tab = shah_takes(chain)
   expect closing(tab) == ["19.120 g", "₹1,000.00"]
   earlier = tab.texts(css(".line"))
@@ -63,7 +62,6 @@ test "a piece from an earlier bill comes back without its wastage or making" {
 }
 
 test "a melting loss outlasts a choice, and the weight can be typed over" {
-  set_time_limit(120s)
   tab = shah_takes(chain)
   carry_forward(tab)
   tab.click("Add old gold")
@@ -76,7 +74,6 @@ test "a melting loss outlasts a choice, and the weight can be typed over" {
 }
 
 test "the list is newest bill first, narrows as it's typed, and keeps what has been chosen" {
-  set_time_limit(120s)
   tab = shah_takes(chain)
   add_line(tab, "Add ornament", [
     ("Description", "Kada"), ("Gross weight", "35.5"), ("Purity", "22K"),
@@ -103,7 +100,6 @@ test "the list is newest bill first, narrows as it's typed, and keeps what has b
 }
 
 test "the old gold has no tie to its ornament, and no saved line's form has the field" {
-  set_time_limit(120s)
   tab = shah_takes(coin)
   tab.click("Add old gold")
   expect has_the_field(tab)
@@ -125,7 +121,6 @@ test "the old gold has no tie to its ornament, and no saved line's form has the 
 }
 
 test "another customer is offered only their own ornaments" {
-  set_time_limit(120s)
   tab = shah_takes(chain)
   carry_forward(tab)
   tab.click("Add old gold")
@@ -142,7 +137,6 @@ test "another customer is offered only their own ornaments" {
 }
 
 test "a piece's stones come back as stones, earn no rupees, and go with the next choice" {
-  set_time_limit(120s)
   tab = open_tab("/")
   carry_forward(tab)
   tab.click("Add old gold")
@@ -156,7 +150,6 @@ test "a piece's stones come back as stones, earn no rupees, and go with the next
 }
 
 test "lac that was typed before a choice isn't credited as gold" {
-  set_time_limit(120s)
   tab = shah_takes([("Description", "Kada"), ("Gross weight", "35.5"), ("Purity", "22K")])
   expect closing(tab) == ["32.518 g", "₹0.00"]
   tab.click("Add old gold")
@@ -168,7 +161,6 @@ test "lac that was typed before a choice isn't credited as gold" {
 }
 
 test "lac stays after each piece's own stones, which go even if they've been edited" {
-  set_time_limit(120s)
   tab = open_tab("/")
   carry_forward(tab)
   tab.click("Add old gold")
@@ -200,7 +192,6 @@ test "a piece's own stones that were typed by hand come off twice, until one row
 type StoneStep = add | retype | remove | choose_necklace | choose_ring
 
 test "however stones and choices are mixed, the last piece's stones come first, then the clerk's" {
-  set_time_limit(120s)
   var rng = random.new(each(0..4))
   var steps: List<StoneStep> = StoneStep.all[..] + StoneStep.all + [:add, :add]
   rng.shuffle(edit steps)
@@ -243,7 +234,6 @@ test "however stones and choices are mixed, the last piece's stones come first, 
 }
 
 test "two like ornaments are two entries, and a choice clears a complaint" {
-  set_time_limit(120s)
   tab = shah_takes(coin)
   add_line(tab, "Add ornament", coin)
   add_line(tab, "Add old gold", [])
@@ -254,7 +244,6 @@ test "two like ornaments are two entries, and a choice clears a complaint" {
 }
 
 test "old gold is typed by hand without passing through the field" {
-  set_time_limit(120s)
   tab = open_tab("/")
   tab.press("g")
   expect has_the_field(tab)
@@ -272,7 +261,6 @@ test "old gold is typed by hand without passing through the field" {
 }
 
 test "a piece is chosen and added from the keyboard" {
-  set_time_limit(120s)
   tab = open_tab("/")
   tab.press("g")
   tab.press("shift+tab")
@@ -285,7 +273,6 @@ test "a piece is chosen and added from the keyboard" {
 }
 
 test "the list follows another tab's change, and what's been filled in stays" {
-  set_time_limit(120s)
   tab = open_tab("/")
   tab.click("Add old gold")
   pick(tab, "Diamond ring")
@@ -295,7 +282,6 @@ test "the list follows another tab's change, and what's been filled in stays" {
 }
 
 test "a reload asks before it loses a piece that was chosen with the mouse" {
-  set_time_limit(120s)
   tab = open_tab("/")
   tab.click("Add old gold")
   pick(tab, "Diamond ring")

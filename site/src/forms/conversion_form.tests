@@ -45,7 +45,6 @@ fn convert_sum(tab: BrowserTab, sum: Str, rate: Str, fineness: Str) {
 }
 
 test "the page's own price for some gold buys all of it, and a paisa less doesn't" {
-  set_time_limit(120s)
   tab = shah_takes(chain)
   convert_sum(tab, "2,72,868.33", "1,42,000", "for 995")
   expect tab.texts(css("[data-section=conversions] :is(.gold, .money)"))
@@ -83,7 +82,6 @@ test "a conversion that's being changed may use its own gold again" {
 }
 
 test "the shop pays for gold that's handed in beyond what was owed" {
-  set_time_limit(120s)
   tab = open_tab("/")
   for line in ["10.000 g at ₹1,42,250", "20.000 g at ₹1,41,800"] {
     tab.click("Change {line} per 10 g")
@@ -101,7 +99,7 @@ test "the shop pays for gold that's handed in beyond what was owed" {
 }
 
 test "a rate is for pure, 999 or 995 gold, and is shown with its fineness unless that's pure" {
-  set_time_limit(120s)
+  set_time_limit(120s)  // It runs in Chromium.
   tab = open_tab("/")
   start_bill(tab, [("Customer", "Shah"), ("Opening fine gold", "100")])
   add_line(tab, "Convert gold", [("Fine gold to convert", "100"), ("Agreed rate", "1,42,500")])

@@ -4,7 +4,6 @@ import ../clerk { closing, fill, open_form, sample_closing }
 with test_tabs
 
 test "the Customer field suggests known names, and says nothing under a new or a full one" {
-  set_time_limit(120s)
   tab = open_tab("/")
   tab.click("New bill")
   fill(tab, [("Customer", "Shah")])

@@ -12,7 +12,6 @@ test "a reload asks before it loses a half-entered ornament" {
 }
 
 test "Back asks too, and a no keeps what was typed" {
-  set_time_limit(120s)
   tab = open_tab("/")
   start_bill(tab, [("Customer", "Shah")])
   tab.set_allowed(:dialogs, false)
@@ -25,7 +24,6 @@ test "Back asks too, and a no keeps what was typed" {
 }
 
 test "nothing is asked about a form that's saved, canceled or untouched" {
-  set_time_limit(120s)
   tab = open_tab("/")
   start_bill(tab, [("Customer", "Shah")])
   pay(tab, "500")

@@ -30,7 +30,6 @@ test "a payment that's changed is counted once" {
 }
 
 test "a payment of any kind is the same once it's opened and saved untouched" {
-  set_time_limit(120s)
   tab = open_tab("/")
   tab.click("Change Bank transfer")
   for method in Method.all {

@@ -4,7 +4,7 @@ import ../clerk { add_line, carry_forward, closing, complaints, fill, preview, s
 with test_tabs
 
 test "an ornament is worked out as it's typed, and then added to both totals" {
-  set_time_limit(120s)
+  set_time_limit(120s)  // It runs in Chromium.
   tab = open_tab("/")
   tab.click("Add ornament")
   fill(tab, [
@@ -27,7 +27,7 @@ test "an ornament is worked out as it's typed, and then added to both totals" {
 }
 
 test "a mistake is pointed out at its field, and the rest of the form is kept" {
-  set_time_limit(120s)
+  set_time_limit(120s)  // It runs in Chromium.
   tab = open_tab("/")
   add_line(tab, "Add ornament", [("Gross weight", "10"), ("Purity", "22")])
   expect complaints(tab) == ["Karats or percent? Write 22K or 22%."]
@@ -59,7 +59,6 @@ test "taking out the first of two stones keeps the second, and the line keeps it
 }
 
 test "old gold settles what's outstanding, but not what's already converted" {
-  set_time_limit(120s)
   tab = open_tab("/")
   add_line(tab, "Add old gold", [("Gross weight", "30"), ("Purity", "995")])
   expect complaints(tab)[0].starts_with("That would leave 4.738 g more converted")
@@ -90,7 +89,6 @@ test "stones in old gold come off its weight, and their price is credited in rup
 }
 
 test "a piece that's opened and saved untouched is the same, and leaves nothing to undo" {
-  set_time_limit(120s)
   tab = open_tab("/")
   before = tab.texts(css(".sheet"))
   for name in ["Temple necklace", "Diamond ring", "Old bangles"] {
@@ -112,7 +110,6 @@ test "the Purity field suggests purities, and says nothing under one that it has
 }
 
 test "21K is 87.5%, in an ornament and in old gold, and is taken as the complaint says" {
-  set_time_limit(120s)
   (button, gold) = each(("Add ornament", "33.862 g"), ("Add old gold", "16.362 g"))
   tab = open_tab("/")
   add_line(tab, button, [("Gross weight", "10"), ("Purity", "21")])
@@ -124,7 +121,6 @@ test "21K is 87.5%, in an ornament and in old gold, and is taken as the complain
 }
 
 test "karats that have no hallmark are refused, with or without the K, but a percent is taken" {
-  set_time_limit(120s)
   tab = open_tab("/")
   add_line(tab, "Add ornament", [("Gross weight", "10")])
   for purity in ["19", "19K", "22.5", "22.5K"] {

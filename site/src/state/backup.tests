@@ -15,7 +15,6 @@ fn backup_of_two_bills() -> Text {
 fn customers(tab: BrowserTab) -> List<Text> { tab.texts(css("td[data-label=Customer]")) }
 
 test "a backup replaces another browser's bills, once the clerk agrees" {
-  set_time_limit(120s)
   text = backup_of_two_bills()
   tab = open_tab("/")
   start_bill(tab, [("Customer", "Shah")])
@@ -52,7 +51,6 @@ test "a backup can be restored on a list that was opened by its address" {
 }
 
 test "a restore ends the warning about an account that can't be read" {
-  set_time_limit(120s)
   text = backup_of_two_bills()
   tab = open_tab("/")
   tab.store_file("accounts/damaged", `{"customer":"Shah",`.bytes)
@@ -66,7 +64,6 @@ test "a restore ends the warning about an account that can't be read" {
 }
 
 test "whatever was saved before, a restore leaves just what the backup holds" {
-  set_time_limit(120s)
   text = backup_of_two_bills()
   tab = open_tab("/")
   whole = (tab.stored_file("accounts/sample") else panic("the sample is saved")).text()
@@ -84,7 +81,6 @@ test "whatever was saved before, a restore leaves just what the backup holds" {
 }
 
 test "a yes first downloads the bills that are here, and restoring that file brings them back" {
-  set_time_limit(120s)
   tab = open_tab("/")
   older = back_up(tab)
   start_bill(tab, [("Customer", "Shah"), ("Opening fine gold", "10"), ("Opening rupees", "5000")])
@@ -106,7 +102,6 @@ test "a yes first downloads the bills that are here, and restoring that file bri
 }
 
 test "nothing is downloaded or promised where there are no bills to replace" {
-  set_time_limit(120s)
   text = backup_of_two_bills()
   tab = open_tab("/")
   delete_bill(tab)
@@ -120,7 +115,6 @@ test "nothing is downloaded or promised where there are no bills to replace" {
 type Standing = saved | changed_while_asking | unsaved | overtaken | beside_an_unreadable_one
 
 test "a restore either changes nothing, or first hands over the readable bills that it replaces" {
-  set_time_limit(120s)
   standing = each(Standing.all)
   (tab, other) = (open_tab("/"), open_tab("/"))
   older = back_up(tab)
@@ -153,7 +147,7 @@ test "a restore either changes nothing, or first hands over the readable bills t
 }
 
 test "a backup carries every term to another browser, and is refused if one is out of range" {
-  set_time_limit(240s)
+  set_time_limit(240s)  // It types three customers' terms, and offers eight backups.
   tab = open_tab("/")
   change_line(tab, "Old bangles", [("Melting loss", "2")])
   for_995 = [("Agreed rate", "142500"), ("Rate's fineness", "for 995")]

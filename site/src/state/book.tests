@@ -8,7 +8,7 @@ import ../sample { sample_customer }
 with test_tabs
 
 test "a new customer's bill opens with the balances that are typed, which can be corrected" {
-  set_time_limit(120s)
+  set_time_limit(120s)  // It types a lot, a key at a time.
   tab = open_tab("/")
   clerk.start_bill(tab, [
     ("Opening fine gold", "3.5"),
@@ -31,7 +31,6 @@ test "a new customer's bill opens with the balances that are typed, which can be
 }
 
 test "a customer's next bill takes over both balances, and closes the last" {
-  set_time_limit(120s)
   tab = open_tab("/")
   clerk.start_bill(tab, [("Opening fine gold", "99"), ("Customer", " mehta  jewellers, dadar ")])
   expect tab.texts(css(".total:first-child :is(.gold, .money)")) == sample_closing
@@ -47,7 +46,6 @@ test "a customer's next bill takes over both balances, and closes the last" {
 }
 
 test "a third bill comes from the second, and deleting it opens the second as it was" {
-  set_time_limit(120s)
   tab = open_tab("/")
   clerk.start_bill(tab, [("Customer", sample_customer)])
   add_line(tab, "Add old gold", [("Gross weight", "25"), ("Purity", "100")])
@@ -63,7 +61,6 @@ test "a third bill comes from the second, and deleting it opens the second as it
 }
 
 test "the sample goes only if the clerk agrees, and doesn't come back" {
-  set_time_limit(120s)
   tab = open_tab("/")
   tab.click("Delete it")
   tab.press("escape")
@@ -77,7 +74,6 @@ test "the sample goes only if the clerk agrees, and doesn't come back" {
 }
 
 test "two tabs can't both settle the same gold" {
-  set_time_limit(120s)
   (first, second) = (open_tab("/"), open_tab("/"))
   first.click("Add old gold")
   fill(first, [("Gross weight", "20"), ("Purity", "100")])
@@ -121,7 +117,6 @@ test "a new change leaves nothing to redo, and a reload nothing to undo" {
 }
 
 test "Undo never erases another tab's work, a newer bill or another customer's" {
-  set_time_limit(120s)
   (first, second) = (open_tab("/"), open_tab("/"))
   pay(first, "50")
   pay(second, "8")
@@ -138,7 +133,7 @@ test "Undo never erases another tab's work, a newer bill or another customer's" 
 }
 
 test "carried balances are shown beforehand, and can't be typed over afterward" {
-  set_time_limit(120s)
+  set_time_limit(120s)  // It runs in Chromium.
   tab = open_tab("/")
   open_form(tab, :next_bill)
   expect tab.has_text(css("dialog"), "25.112 g of fine gold and ₹1,69,058.00 will be carried")
@@ -153,7 +148,6 @@ test "carried balances are shown beforehand, and can't be typed over afterward" 
 }
 
 test "Undo never brings in another customer's bill, or one that was deleted" {
-  set_time_limit(120s)
   tab = open_tab("/")
   clerk.start_bill(tab, [("Customer", "Shah")])
   pay(tab, "1")
@@ -170,7 +164,6 @@ test "Undo never brings in another customer's bill, or one that was deleted" {
 }
 
 test "a yes doesn't delete a bill that another tab has carried forward meanwhile" {
-  set_time_limit(120s)
   (first, second) = (open_tab("/"), open_tab("/"))
   choose(first, "Delete this bill")
   clerk.start_bill(second, [("Customer", sample_customer)])
@@ -180,7 +173,6 @@ test "a yes doesn't delete a bill that another tab has carried forward meanwhile
 }
 
 test "deleting a customer's only bill leaves the others, and a new one follows the highest" {
-  set_time_limit(120s)
   tab = open_tab("/")
   for name in ["Shah", "Zaveri", sample_customer] { clerk.start_bill(tab, [("Customer", name)]) }
   tab.click("All bills")
@@ -192,7 +184,6 @@ test "deleting a customer's only bill leaves the others, and a new one follows t
 }
 
 test "a name that's pasted with a no-break space or hidden marks finds its customer" {
-  set_time_limit(120s)
   tab = open_tab("/")
   tab.click("New bill")
   pasted = each("Mehta\u{a0}Jewellers, Dadar", "\u{202a}Mehta Jewellers, Dadar\u{202c}")
@@ -202,7 +193,6 @@ test "a name that's pasted with a no-break space or hidden marks finds its custo
 }
 
 test "two saved accounts whose names look alike each carry their own balances forward" {
-  set_time_limit(120s)
   tab = open_tab("/")
   saved = tab.stored_file("accounts/sample") else panic("the sample is saved")
   twin = saved.text().replace("Mehta ", "Mehta\u{a0}").replace(`"gold":12.500`, `"gold":13.500`)
@@ -215,7 +205,7 @@ test "two saved accounts whose names look alike each carry their own balances fo
 }
 
 test "Undo covers just the last 100 changes" {
-  set_time_limit(240s)
+  set_time_limit(240s)  // It makes 101 changes, and undoes 100.
   tab = open_tab("/")
   for _ in 0..101 { pay(tab, "1") }
   for _ in 0..100 { tab.click("Undo") }

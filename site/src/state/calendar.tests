@@ -14,7 +14,6 @@ fn before_midnight() -> BrowserTab {
 }
 
 test "a bill that's carried forward just after midnight has the new date, and no price" {
-  set_time_limit(120s)
   tab = before_midnight()
   expect tab.texts(css(".reference p")) == ["Bill 2", "1 Mar 2027"]
   wait(11s)
@@ -25,7 +24,6 @@ test "a bill that's carried forward just after midnight has the new date, and no
 }
 
 test "a price that's typed just after midnight is the new day's" {
-  set_time_limit(120s)
   tab = before_midnight()
   wait(11s)
   enter_price(tab, "1,43,000")
@@ -36,7 +34,6 @@ test "a price that's typed just after midnight is the new day's" {
 }
 
 test "whichever form is opened first on a new day, nothing of yesterday's is offered" {
-  set_time_limit(120s)
   tab = before_midnight()
   expect tab.count(css(".estimate b")) == 1
   wait(11s)
@@ -48,7 +45,6 @@ test "whichever form is opened first on a new day, nothing of yesterday's is off
 }
 
 test "a form that was open before midnight keeps its date or its rate" {
-  set_time_limit(120s)
   tab = before_midnight()
   (form, field, shown) = each(
     (Form.new_bill, "Date", "2027-03-01"),
@@ -61,7 +57,6 @@ test "a form that was open before midnight keeps its date or its rate" {
 }
 
 test "a price counts for the day on which it's typed, even the same one, whenever it's entered" {
-  set_time_limit(120s)
   tab = before_midnight()
   (is_typed_today, price) = (each(true, false), each("1,42,000", "1,43,000"))
   if is_typed_today { wait(11s) }
@@ -75,7 +70,6 @@ test "a price counts for the day on which it's typed, even the same one, wheneve
 }
 
 test "a backup that's made just after midnight has the new date in its name" {
-  set_time_limit(120s)
   tab = before_midnight()
   wait(11s)
   _ = back_up(tab)

@@ -9,7 +9,7 @@ fn is_refused(tab: BrowserTab) -> Bool {
 }
 
 test "a backup is refused if a first bill opens with more than its fields take" {
-  set_time_limit(120s)
+  set_time_limit(120s)  // It reloads the page for each edit.
   tab = open_tab("/")
   start_bill(tab, [("Customer", "Shah"), ("Opening rupees", "5000")])
   text = back_up(tab)
@@ -32,7 +32,6 @@ test "a backup is refused if a first bill opens with more than its fields take" 
 }
 
 test "a later bill may open with more than the fields take, since that was carried" {
-  set_time_limit(120s)
   tab = open_tab("/")
   start_bill(tab, [("Customer", "Shah"), ("Opening fine gold", "100000")])
   add_line(tab, "Add ornament", [("Gross weight", "1"), ("Purity", "100")])
@@ -59,7 +58,7 @@ fn with_extreme_numbers(text: Str) -> List<Text> {
 }
 
 test "whichever number is edited, the backup is refused or its bills can be shown and added to" {
-  set_time_limit(480s)
+  set_time_limit(480s)  // It offers over 60 backups.
   tab = open_tab("/")
   start_bill(tab, [("Customer", "Mehta Jewellers, Dadar")])
   add_line(tab, "Add ornament", [("Gross weight", "1"), ("Purity", "100")])
@@ -93,7 +92,7 @@ fn backup_of_diamonds(customers: Int, lines_each: Int) -> Text {
 }
 
 test "lines that add up beyond 64 bits are refused, on one bill or across customers" {
-  set_time_limit(120s)
+  set_time_limit(120s)  // Each backup has over 23,000 lines.
   tab = open_tab("/")
   offer_backup(tab, each(backup_of_diamonds(1, 23_059), backup_of_diamonds(2, 11_530)))
   expect is_refused(tab)

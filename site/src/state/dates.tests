@@ -15,7 +15,6 @@ fn at_the_date(tab: BrowserTab) -> List<Text> {
 fn set_date(tab: BrowserTab, date: Str) { set_details(tab, [("Date", date)]) }
 
 test "a date before the earlier bill's is refused, in a new bill and in a bill's details" {
-  set_time_limit(120s)
   tab = open_tab("/")
   start_bill(tab, [("Customer", "Shah"), ("Date", "2027-01-05")])
   pay(tab, "1")
@@ -39,7 +38,6 @@ test "a date before the earlier bill's is refused, in a new bill and in a bill's
 }
 
 test "saved bills that are out of order still open, and save while the date is left alone" {
-  set_time_limit(120s)
   tab = open_tab("/")
   first = `{"number":2,"date":"2027-01-05","opening":{},"items":{}}`
   second = `{"number":3,"date":"2026-01-07","opening":{},"items":{}}`

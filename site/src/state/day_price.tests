@@ -43,7 +43,6 @@ fn move_price(tab: BrowserTab, move: PriceMove) {
 }
 
 test "an agreed rate outlasts any move in the price, before its form is opened or while it's open" {
-  set_time_limit(120s)
   move = each(PriceMove.all)
   is_open_first = each(true, false)
   (tab, other) = (open_tab("/"), open_tab("/"))
@@ -96,7 +95,6 @@ test "a price that can't be read is turned down" {
 }
 
 test "today's fineness is in the estimate and a new conversion, which then keeps it" {
-  set_time_limit(120s)
   tab = open_tab("/")
   expect tab.value("Today's fineness") == "pure"
   fill(tab, [("Today's price", "142500"), ("Today's fineness", "for 995")])
@@ -116,7 +114,6 @@ test "today's fineness is in the estimate and a new conversion, which then keeps
 }
 
 test "the fineness outlasts the price, and choosing another doesn't bring that back" {
-  set_time_limit(120s)
   tab = open_tab("/")
   fill(tab, [("Today's fineness", "for 995")])
   enter_price(tab, "150000")

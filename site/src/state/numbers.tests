@@ -13,7 +13,6 @@ fn start(tab: BrowserTab, customer: Str) -> Int {
 }
 
 test "a number isn't used again after its bill is deleted, or replaced by a restore" {
-  set_time_limit(120s)
   tab = open_tab("/")
   expect start(tab, "Shah") == 2
   delete_bill(tab)
@@ -26,7 +25,6 @@ test "a number isn't used again after its bill is deleted, or replaced by a rest
 }
 
 test "the sample's number is freed, and a backup takes a deleted one to another browser" {
-  set_time_limit(120s)
   tab = open_tab("/")
   delete_bill(tab)
   expect start(tab, "Shah") == 1 and start(tab, "Zaveri") == 2
@@ -37,7 +35,6 @@ test "the sample's number is freed, and a backup takes a deleted one to another 
 }
 
 test "a sample's number stays used once it has been real, even if the name is undone" {
-  set_time_limit(120s)
   tab = open_tab("/")
   rename(tab, "Soni")
   tab.click("Undo")
@@ -49,7 +46,6 @@ test "a sample's number stays used once it has been real, even if the name is un
 const older_account = `{"customer":"Shah","bills":[{"number":7,"date":"2027-01-05","opening":{"gold":0.000,"rupees":0.00},"items":{}}]}`
 
 test "older backups and saved bills go on from their highest number, even once it's deleted" {
-  set_time_limit(120s)
   tab = open_tab("/")
   if each(true, false) {
     restore(tab, `{"accounts":{"shah":` + older_account + "}}")
@@ -66,7 +62,6 @@ test "older backups and saved bills go on from their highest number, even once i
 }
 
 test "a bill that can no longer be read keeps its number" {
-  set_time_limit(120s)
   tab = open_tab("/")
   tab.store_file("accounts/shah", older_account.bytes)
   tab.reload()
@@ -76,7 +71,6 @@ test "a bill that can no longer be read keeps its number" {
 }
 
 test "a real bill isn't deleted or replaced while its number can't be saved" {
-  set_time_limit(120s)
   tab = open_tab("/")
   text = back_up(tab)
   tab.store_file("accounts/shah", older_account.bytes)
@@ -124,7 +118,7 @@ fn first_visit() -> Model {
 type Step = start | delete | rename_sample | back_up | restore | reload | change_tab | move
 
 test "whatever has been done, a new bill follows those here and every real one that has gone" {
-  set_time_limit(120s)
+  set_time_limit(120s)  // Each run takes 16 steps, in two tabs or more.
   var rng = random.new(each(0..8))
   var tab = open_tab("/"), other = open_tab("/"), model = first_visit()
   var file = back_up(tab), in_file = first_visit()

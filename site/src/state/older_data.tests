@@ -28,7 +28,6 @@ const shah = [
 ].join("")
 
 test "older backups and saved bills keep every figure, and do once they're saved again" {
-  set_time_limit(120s)
   tab = open_tab("/")
   fresh_sample = tab.texts(css(".line"))
   if each(true, false) {

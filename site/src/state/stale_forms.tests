@@ -5,7 +5,6 @@ import ../clerk { Form, choose, closing, fill, open_form, pay, sample_closing }
 with test_tabs
 
 test "correcting the date doesn't take back the opening gold that another tab has corrected" {
-  set_time_limit(120s)
   (stale, other) = (open_tab("/"), open_tab("/"))
   for tab in [stale, other] { open_form(tab, :details) }
   fill(other, [("Opening fine gold", "112.5")])
@@ -16,7 +15,6 @@ test "correcting the date doesn't take back the opening gold that another tab ha
 }
 
 test "changing a portion doesn't take back the rate that another tab has agreed" {
-  set_time_limit(120s)
   (stale, other) = (open_tab("/"), open_tab("/"))
   for tab in [stale, other] { open_form(tab, :conversion) }
   fill(other, [("Agreed rate", "150000")])
@@ -28,7 +26,6 @@ test "changing a portion doesn't take back the rate that another tab has agreed"
 }
 
 test "a payment that another tab has removed and entered again isn't counted twice" {
-  set_time_limit(120s)
   (stale, other) = (open_tab("/"), open_tab("/"))
   for tab in [stale, other] { open_form(tab, :payment) }
   other.click("Remove from the bill")
@@ -53,7 +50,6 @@ fn save(tab: BrowserTab, form: Form, text: Str) -> List<Text> {
 }
 
 test "no form replaces or removes what it didn't show, and each says why" {
-  set_time_limit(120s)
   (stale, other) = (open_tab("/"), open_tab("/"))
   form = each(saved_forms())
   begin(stale, form, "7")
@@ -66,7 +62,7 @@ test "no form replaces or removes what it didn't show, and each says why" {
 }
 
 test "a form is still saved after another tab has changed everything else" {
-  set_time_limit(120s)
+  set_time_limit(120s)  // It saves six forms, with two tabs open.
   (stale, other) = (open_tab("/"), open_tab("/"))
   form = each(Form.payment, :details)
   begin(stale, form, "8")
@@ -79,7 +75,6 @@ test "a form is still saved after another tab has changed everything else" {
 }
 
 test "a yes doesn't delete what another tab has entered since the question was asked" {
-  set_time_limit(120s)
   (stale, other) = (open_tab("/"), open_tab("/"))
   choose(stale, "Delete this bill")
   saved = save(other, each(Form.payment, :details), "8")

@@ -18,7 +18,7 @@ fn all_bills(tab: BrowserTab) -> List<Text> {
 }
 
 test "Carry forward is refused once another tab has renamed the customer, or carried the bill" {
-  set_time_limit(120s)
+  set_time_limit(120s)  // It draws every step in two tabs.
   (stale, other) = two_tabs_on_shahs_chain()
   open_form(stale, :next_bill)
   if each(true, false) { rename(other, "Shah & Sons") } else { carry_forward(other) }
@@ -29,7 +29,7 @@ test "Carry forward is refused once another tab has renamed the customer, or car
 }
 
 test "after another tab's payment, Carry forward is refused until it's opened again" {
-  set_time_limit(120s)
+  set_time_limit(120s)  // It draws every step in two tabs.
   (stale, other) = two_tabs_on_shahs_chain()
   open_form(stale, :next_bill)
   pay(other, "400")
@@ -44,7 +44,6 @@ test "after another tab's payment, Carry forward is refused until it's opened ag
 }
 
 test "Carry forward goes with a bill that another tab deletes" {
-  set_time_limit(120s)
   (stale, other) = two_tabs_on_shahs_chain()
   open_form(stale, :next_bill)
   delete_bill(other)
@@ -52,6 +51,7 @@ test "Carry forward goes with a bill that another tab deletes" {
 }
 
 test "Carry forward doesn't come back with its bill" {
+  set_time_limit(120s)  // It draws every step in two tabs.
   (stale, other) = (open_tab("/"), open_tab("/"))
   carry_forward(other)
   file = back_up(other)
@@ -64,7 +64,6 @@ test "Carry forward doesn't come back with its bill" {
 }
 
 test "a payment on another customer's bill doesn't stop Carry forward" {
-  set_time_limit(120s)
   (stale, other) = two_tabs_on_shahs_chain()
   open_form(stale, :next_bill)
   other.visit("/?account=sample&bill=1")
@@ -74,7 +73,6 @@ test "a payment on another customer's bill doesn't stop Carry forward" {
 }
 
 test "New bill is refused once another tab has opened that customer's account" {
-  set_time_limit(120s)
   (stale, other) = (open_tab("/"), open_tab("/"))
   stale.click("New bill")
   fill(stale, [("Customer", "Shah"), ("Opening fine gold", "100")])
@@ -115,7 +113,7 @@ fn act(tab: BrowserTab, meanwhile: Meanwhile) {
 }
 
 test "whatever another tab does, New bill opens with the balances that it showed, or is refused" {
-  set_time_limit(120s)
+  set_time_limit(120s)  // It draws every step in two tabs.
   (stale, other) = two_tabs_on_shahs_chain()
   stale.visit("/?account=sample&bill=1")
   stale.click("New bill")
@@ -137,7 +135,7 @@ test "whatever another tab does, New bill opens with the balances that it showed
 }
 
 test "a change from before the name was filled in doesn't stop New bill" {
-  set_time_limit(120s)
+  set_time_limit(120s)  // It runs in Chromium.
   (stale, other) = two_tabs_on_shahs_chain()
   stale.click("New bill")
   fill(stale, [("Customer", each("Zaveri", "Shah"))])
@@ -149,7 +147,6 @@ test "a change from before the name was filled in doesn't stop New bill" {
 }
 
 test "a new customer's bill is refused once another tab has given someone else that name" {
-  set_time_limit(120s)
   (stale, other) = two_tabs_on_shahs_chain()
   stale.click("New bill")
   fill(stale, [("Customer", "Zaveri")])
@@ -162,7 +159,6 @@ test "a new customer's bill is refused once another tab has given someone else t
 type Behind = bill_is_deleted | missing_bill_comes_back | first_bill_is_started
 
 test "New bill stays open, whatever another tab does to the screen behind it" {
-  set_time_limit(120s)
   (tab, other) = (open_tab("/"), open_tab("/"))
   behind = each(Behind.all)
   file = back_up(other)
@@ -183,7 +179,6 @@ test "New bill stays open, whatever another tab does to the screen behind it" {
 }
 
 test "Back still leaves New bill behind, however it was opened" {
-  set_time_limit(120s)
   tab = open_tab("/")
   start_bill(tab, [("Customer", "Shah")])
   open_form(tab, each(Form.new_bill, :next_bill))

@@ -12,7 +12,6 @@ fn is_warned(tab: BrowserTab) -> Bool {
 }
 
 test "the clerk is told for as long as an entry is unsaved, and a later save catches up" {
-  set_time_limit(120s)
   tab = open_tab("/")
   tab.set_storage_full(true)
   expect not is_warned(tab)
@@ -32,7 +31,6 @@ test "the clerk is told for as long as an entry is unsaved, and a later save cat
 }
 
 test "a new bill, a deletion and an undo are each reported if they aren't saved" {
-  set_time_limit(120s)
   tab = open_tab("/")
   start_bill(tab, [("Customer", "Mehta Jewellers, Dadar")])
   pay(tab, "58")
@@ -54,7 +52,7 @@ test "deleting a customer's only bill needs no room" {
 }
 
 test "the warning is in view at the foot of a long bill" {
-  set_time_limit(120s)
+  set_time_limit(120s)  // It runs in Chromium.
   tab = open_tab("/")
   tab.resize(each(360, 1280), 500)
   tab.set_storage_full(true)
@@ -65,7 +63,6 @@ test "the warning is in view at the foot of a long bill" {
 }
 
 test "a backup rescues an entry that couldn't be saved" {
-  set_time_limit(120s)
   tab = open_tab("/")
   tab.set_storage_full(true)
   pay(tab, "58")
@@ -77,7 +74,6 @@ test "a backup rescues an entry that couldn't be saved" {
 }
 
 test "a restore that can't be saved says so, and leaves the saved bills whole" {
-  set_time_limit(120s)
   tab = open_tab("/")
   text = back_up(tab)
   start_bill(tab, [("Customer", "Shah")])
@@ -89,7 +85,6 @@ test "a restore that can't be saved says so, and leaves the saved bills whole" {
 }
 
 test "a tab with an unsaved entry never erases what another tab has settled since" {
-  set_time_limit(120s)
   (first, second) = (open_tab("/"), open_tab("/"))
   first.set_storage_full(true)
   pay(first, "58")
@@ -131,7 +126,6 @@ test "such a tab says to reload before it finds any other fault, and even if not
 }
 
 test "an unsaved entry can still be saved after the clerk has only looked at another tab" {
-  set_time_limit(120s)
   tab = open_tab("/")
   tab.set_storage_full(true)
   pay(tab, "50")
@@ -169,7 +163,6 @@ fn shown(tab: BrowserTab) -> (Text, List<Text>) {
 }
 
 test "whatever is entered, a tab warns exactly while it shows something that a new tab wouldn't" {
-  set_time_limit(120s)
   tab = open_tab("/")
   kept = each(Kept.all)
   for step, is_full in [true, true, false] {
@@ -182,7 +175,6 @@ test "whatever is entered, a tab warns exactly while it shows something that a n
 }
 
 test "entering the same price or letterhead again saves it, as the warning says" {
-  set_time_limit(120s)
   tab = open_tab("/")
   kept = each(Kept.price, :letterhead)
   for is_full in [true, false] {

@@ -25,7 +25,7 @@ fn terms_in(tab: BrowserTab, button: Str) -> List<Text> {
 }
 
 test "usual terms fill in new ornaments, and last through a carry forward and a deletion" {
-  set_time_limit(120s)
+  set_time_limit(120s)  // It goes through ten forms.
   tab = open_tab("/")
   start_shah(tab)
   add_chain(tab)
@@ -46,7 +46,6 @@ test "usual terms fill in new ornaments, and last through a carry forward and a 
 }
 
 test "the clerk may type over usual terms, which stay the customer's" {
-  set_time_limit(120s)
   tab = open_tab("/")
   start_shah(tab)
   add_line(tab, "Add ornament", [
@@ -59,7 +58,6 @@ test "the clerk may type over usual terms, which stay the customer's" {
 }
 
 test "setting usual terms changes nothing that's printed or copied, and can be undone" {
-  set_time_limit(120s)
   tab = open_tab("/")
   choose(tab, "Copy as a message")
   before = (tab.texts(css(".sheet")), tab.copied())
@@ -74,7 +72,6 @@ test "setting usual terms changes nothing that's printed or copied, and can be u
 }
 
 test "a usual term that's out of range is refused at its field" {
-  set_time_limit(120s)
   tab = open_tab("/")
   (field, wrong) = each(("Usual wastage", "26"), ("Usual making charge", "-5"))
   start_bill(tab, [("Customer", "Shah"), (field, wrong)])
@@ -83,7 +80,6 @@ test "a usual term that's out of range is refused at its field" {
 }
 
 test "a new bill leaves a known customer's terms alone, whatever was typed before their name" {
-  set_time_limit(120s)
   tab = open_tab("/")
   start_shah(tab)
   start_bill(tab, [("Usual wastage", each("9", "99")), ("Customer", "Shah")])
@@ -91,7 +87,6 @@ test "a new bill leaves a known customer's terms alone, whatever was typed befor
 }
 
 test "a details form doesn't take back the usual terms that another tab has set" {
-  set_time_limit(120s)
   (stale, other) = (open_tab("/"), open_tab("/"))
   open_form(stale, :details)
   set_details(other, [("Usual wastage", "4")])

@@ -31,7 +31,6 @@ test "a payment is entered, undone and redone from the keyboard" {
 }
 
 test "the keys work as soon as a bill is started" {
-  set_time_limit(120s)
   tab = open_tab("/")
   start_bill(tab, [("Customer", "Shah")])
   tab.press("o")

@@ -4,7 +4,6 @@ import ../clerk { carry_forward, closing, delete_sample, pay, rename, start_bill
 with test_tabs
 
 test "every bill is listed, but a balance that's carried forward is counted once" {
-  set_time_limit(120s)
   tab = open_tab("/")
   rename(tab, "Soni")
   start_bill(tab, [
@@ -37,7 +36,6 @@ test "the list says when it's empty" {
 }
 
 test "the sample and the bills carried from it are marked, and count only once it's renamed" {
-  set_time_limit(120s)
   tab = open_tab("/")
   start_bill(tab, [("Customer", "Shah"), ("Opening fine gold", "10"), ("Opening rupees", "5000")])
   just_shah: List<Text> = ["10.000 g", "₹5,000.00", "0.000 g", "₹0.00"]
@@ -63,7 +61,6 @@ test "the sample and the bills carried from it are marked, and count only once i
 }
 
 test "a real customer who has the sample's name is counted" {
-  set_time_limit(120s)
   tab = open_tab("/")
   delete_sample(tab)
   start_bill(tab, [("Customer", "Mehta Jewellers, Dadar"), ("Opening rupees", "7")])

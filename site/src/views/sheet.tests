@@ -7,7 +7,7 @@ import ../clerk {
 with test_tabs
 
 test "the printed bill has the letterhead and both balances, and nothing about the day's price" {
-  set_time_limit(120s)
+  set_time_limit(120s)  // It runs in Chromium.
   tab = open_tab("/")
   fill(tab, [("Today's price", "150000")])
   set_letterhead(tab, [("Shop's name", "Kalbadevi Gold"), ("Address and phone", "Zaveri Bazaar")])
@@ -60,7 +60,6 @@ test "a closed bill says where its balances went, on the sheet and in a message"
 }
 
 test "each balance says who owes it, when one is the shop's and the other the customer's" {
-  set_time_limit(120s)
   tab = open_tab("/")
   start_bill(tab, [
     ("Customer", "Shah"), ("Opening fine gold", "3"), ("Who owes the gold", "shop owes"),
@@ -82,7 +81,7 @@ test "each balance says who owes it, when one is the shop's and the other the cu
 }
 
 test "a line's figures stay level with the first line of a title that wraps" {
-  set_time_limit(120s)
+  set_time_limit(120s)  // It runs in Chromium.
   tab = open_tab("/")
   tab.click("Change Old bangles")
   fill(tab, [("Description", "Old bangles, chains and rings ".repeat(4))])
@@ -97,7 +96,7 @@ test "a line's figures stay level with the first line of a title that wraps" {
 }
 
 test "the ornaments and the gold handed in end with their total weights, and any wastage or loss" {
-  set_time_limit(120s)
+  set_time_limit(120s)  // It runs in Chromium.
   tab = open_tab("/")
   weights: List<Text> = ["92.550", "5.870", "86.680", "", "42.300", "1.850", "40.450", ""]
   expect tab.texts(css(".weights .weight")) == weights and tab.count(css(".allowance")) == 0
@@ -128,7 +127,7 @@ test "the ornaments and the gold handed in end with their total weights, and any
 }
 
 test "on a phone, each of a line's workings is set in and has a gap above it" {
-  set_time_limit(120s)
+  set_time_limit(120s)  // It runs in Chromium.
   tab = shah_takes(chain)
   tab.resize(each(390, 844), 800)
   expect tab.texts(css(".working")) == [
