@@ -2,22 +2,17 @@
 import ../entry/conversion_entry { ConversionEntry, Measure }
 import ../entry/typed { Problem }
 import ../rules/bill { Balance }
-import ../rules/item { Item }
 import ../rules/units { Grams }
 import ../state/day_price
 import ../wording/figures
 import ./line_dialog { BeforeAndAfter, LineDialog, Reading, Target }
 import ./parts { FinenessOptions, NumberField }
 
-fn reading_of(entry: ConversionEntry, balance: Grams) -> Reading {
-  Reading.ready(:conversion(entry.conversion(balance))) catch problem { :unready(problem) }
-}
-
 // `rest` is the bill's balance without this line.
 pub view ConversionForm(target: Target, rest: Balance, on.close) {
   var entry = ConversionEntry.opened(target.saved, day_price.today(), day_price.fineness)
   var problem: Problem? = none
-  live reading = reading_of(@entry, rest.gold)
+  live reading = Reading.of(() => :conversion(@entry.conversion(rest.gold)))
 
   fn choose(fine: Grams) {
     (@entry.portion, @entry.measure, @problem) = ("{fine}", :grams, none)

@@ -13,7 +13,7 @@ import ../state/book
 import ../state/calendar
 import ../state/store
 import ../wording/figures
-import ./parts { Complaint, FormDialog, NumberField }
+import ./parts { Complaint, FormDialog, NumberField, is_at_fault }
 
 const max_suggestions = 8
 
@@ -110,7 +110,7 @@ view NameAndDate(edit entry: HeadingEntry, known: [Text], problem: Problem?, on.
         <combobox.Combobox
           aria-label="Customer"
           no_options=""
-          autofocus={problem is some(found) and found.field is some(:customer)}
+          autofocus={is_at_fault(:customer, problem)}
           text={@entry.customer}
           options={@matches[..min(@matches.size, max_suggestions)]}
           on.input={fill_in(value)}

@@ -15,6 +15,10 @@ pub data Target { bill: BillId, line: Text, saved: Item? }
 // What a form's fields amount to so far.
 pub type Reading = ready(Item) | unready(Problem)
 
+pub fn Reading.of(read_fields: fn() -> Item fails Problem) -> Reading {
+  Reading.ready(read_fields()) catch problem { :unready(problem) }
+}
+
 pub fn Reading.item(self) -> Item? {
   if self is :ready(item) { item } else { none }
 }

@@ -49,6 +49,10 @@ pub view FormDialog(
   </dialog.AlertDialog>
 }
 
+pub fn is_at_fault(field: Field, problem: Problem?) -> Bool {
+  problem is some(found) and found.field == field
+}
+
 // A field for a number, with its unit. It takes the focus when the form's problem is its own.
 pub view NumberField(
   label: Str,
@@ -59,7 +63,7 @@ pub view NumberField(
   after: Str = "",
   children: view(),
 ) {
-  live is_wrong = problem is some(found) and found.field == field
+  live is_wrong = is_at_fault(field, problem)
 
   <div class="field">
     <label>
@@ -88,7 +92,7 @@ pub view FinenessOptions() {
 }
 
 pub view Complaint(field: Field, problem: Problem?) {
-  if problem is some(found) and found.field == field {
+  if problem is some(found) and is_at_fault(field, found) {
     <small class="danger" role="alert">{found.message}</small>
   }
 }

@@ -2,25 +2,16 @@
 import ../entry/payment_entry { PaymentEntry }
 import ../entry/typed { Problem }
 import ../rules/bill { Balance }
-import ../rules/item { Item, Method }
+import ../rules/item { Method }
 import ../wording/figures
 import ./line_dialog { BeforeAndAfter, LineDialog, Reading, Target }
 import ./parts { NumberField }
 
-fn entry_for(saved: Item?) -> PaymentEntry {
-  some(:payment(payment)) = saved else return PaymentEntry {}
-  PaymentEntry.from_payment(payment)
-}
-
-fn reading_of(entry: PaymentEntry) -> Reading {
-  Reading.ready(:payment(entry.payment())) catch problem { :unready(problem) }
-}
-
 // `rest` is the bill's balance without this line.
 pub view PaymentForm(target: Target, rest: Balance, on.close) {
-  var entry = entry_for(target.saved)
+  var entry = PaymentEntry.opened(target.saved)
   var problem: Problem? = none
-  live reading = reading_of(@entry)
+  live reading = Reading.of(() => :payment(@entry.payment()))
 
   fn settle_in_full() {
     @entry.amount = figures.for_field(rest.rupees.abs())

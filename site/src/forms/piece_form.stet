@@ -11,7 +11,7 @@ import ../views/figure { Figure }
 import ../wording/figures { allowance, grams, rupees }
 import ./bought_from_us { BoughtFromUs }
 import ./line_dialog { LineDialog, Reading, Target }
-import ./parts { Complaint, NumberField, Preview }
+import ./parts { Complaint, NumberField, Preview, is_at_fault }
 import ./stones { BasisSelect, Stones }
 
 const usual_purities: List<Text> = ["22K", "18K", "14K", "995", "999"]
@@ -20,15 +20,11 @@ fn item_of(entry: PieceEntry, is_sold: Bool) -> Item {
   if is_sold { :ornament(entry.ornament()) } else { :old_gold(entry.old_gold()) }
 }
 
-fn reading_of(entry: PieceEntry, is_sold: Bool) -> Reading {
-  Reading.ready(item_of(entry, is_sold)) catch problem { :unready(problem) }
-}
-
 pub view PieceForm(target: Target, is_sold: Bool, account: Account, on.close) {
   var entry = PieceEntry.opened(target.saved, account.usual)
   var problem: Problem? = none
   var has_chosen = false
-  live reading = reading_of(@entry, is_sold)
+  live reading = Reading.of(() => item_of(@entry, is_sold))
   live offered: List<Purchase> = if is_sold or target.saved is not none {
     []
   } else {
@@ -107,7 +103,7 @@ view PurityField(edit text: Text, problem: Problem?) {
         aria-label="Purity"
         placeholder="22K, 916 or 91.6"
         no_options=""
-        autofocus={problem is some(found) and found.field is some(:purity)}
+        autofocus={is_at_fault(:purity, problem)}
         text={@text}
         options={usual_purities.filter(
           usual => usual.size > @text.size and usual.starts_with(@text)
