@@ -1,11 +1,11 @@
-// The form for an ornament, and for old gold, which has a melting loss in place of wastage and
-// making.
+// The forms for an ornament and for old gold. All that differs between them is in the first two
+// views, and the rest is what they share.
 import widgets/combobox
 import ../entry/piece_entry { PieceEntry }
 import ../entry/typed { Problem }
 import ../rules/account { Account }
 import ../rules/item { Item }
-import ../rules/piece { Piece, weight_of }
+import ../rules/piece { Ornament, Piece, weight_of }
 import ../rules/purchases { Purchase, purchases_of }
 import ../views/figure { Figure }
 import ../wording/figures { allowance, grams, rupees }
@@ -16,20 +16,67 @@ import ./stones { BasisSelect, Stones }
 
 const usual_purities: List<Text> = ["22K", "18K", "14K", "995", "999"]
 
-fn item_of(entry: PieceEntry, is_sold: Bool) -> Item {
-  if is_sold { :ornament(entry.ornament()) } else { :old_gold(entry.old_gold()) }
+pub view OrnamentForm(target: Target, account: Account, on.close) {
+  var entry = PieceEntry.opened(target.saved, account.usual)
+  var problem: Problem? = none
+  live reading = Reading.of(() => :ornament(@entry.ornament()))
+  live ornament: Ornament? = if @reading is :ready(:ornament(ready)) { ready } else { none }
+
+  <LineDialog
+    title="Ornament"
+    target={target}
+    reading={@reading}
+    problem={edit @problem}
+    on.close={on.close()}
+  >
+    <PieceFields entry={edit @entry} problem={@problem}/>
+    <Stones
+      stones={edit @entry.stones}
+      usual_unit={:carats}
+      hint="Stones come off the weight, and are charged in rupees."
+      problem={@problem}
+    />
+    <div class="fields wide-fields">
+      <NumberField
+        label="Wastage"
+        after="% of net weight"
+        text={edit @entry.wastage}
+        field={:wastage}
+        problem={@problem}
+      />
+      <NumberField
+        label="Making charge"
+        before="₹"
+        text={edit @entry.making}
+        field={:making}
+        problem={@problem}
+      >
+        <BasisSelect label="Making is charged" unit="net g" basis={edit @entry.making_basis}/>
+      </NumberField>
+    </div>
+    <Working item={@reading.item()} rupees_label="Rupees charged">
+      view gold_terms() {
+        if @ornament is some(sold) and sold.wastage > 0 {
+          <Figure label="Pure content" value={grams(sold.piece.pure_content())}/>
+          <Figure
+            label="Wastage at {allowance(sold.wastage)}%"
+            value={grams(sold.wastage_weight())}
+          />
+        }
+      }
+      view rupee_terms() {
+        <Figure label="Making" value={@ornament.map(sold => rupees(sold.making_charge()))}/>
+      }
+    </Working>
+  </LineDialog>
 }
 
-pub view PieceForm(target: Target, is_sold: Bool, account: Account, on.close) {
+pub view OldGoldForm(target: Target, account: Account, on.close) {
   var entry = PieceEntry.opened(target.saved, account.usual)
   var problem: Problem? = none
   var has_chosen = false
-  live reading = Reading.of(() => item_of(@entry, is_sold))
-  live offered: List<Purchase> = if is_sold or target.saved is not none {
-    []
-  } else {
-    purchases_of(account)
-  }
+  live reading = Reading.of(() => :old_gold(@entry.old_gold()))
+  live offered: List<Purchase> = if target.saved is none { purchases_of(account) } else { [] }
 
   fn take_back(piece: Piece) {
     @entry = @entry.taking_back(piece)
@@ -38,7 +85,7 @@ pub view PieceForm(target: Target, is_sold: Bool, account: Account, on.close) {
   }
 
   <LineDialog
-    title={if is_sold { "Ornament" } else { "Old gold or bullion handed in" }}
+    title="Old gold or bullion handed in"
     target={target}
     reading={@reading}
     problem={edit @problem}
@@ -49,50 +96,48 @@ pub view PieceForm(target: Target, is_sold: Bool, account: Account, on.close) {
     if not @offered.is_empty() {
       <BoughtFromUs purchases={@offered} on.pick={take_back(value)}/>
     }
-    <div class="fields">
-      <label>"Description" <input autofocus value={edit @entry.name}/></label>
+    <PieceFields entry={edit @entry} problem={@problem}/>
+    <Stones
+      stones={edit @entry.stones}
+      usual_unit={:grams}
+      hint="Lac and thread go here too. Any price is credited in rupees."
+      problem={@problem}
+    />
+    <div class="loss">
       <NumberField
-        label="Gross weight"
-        after="g"
-        text={edit @entry.gross}
-        field={:gross}
+        label="Melting loss"
+        after="% of pure content"
+        text={edit @entry.loss}
+        field={:loss}
         problem={@problem}
       />
-      <PurityField text={edit @entry.purity} problem={@problem}/>
     </div>
-    <Stones stones={edit @entry.stones} is_sold={is_sold} problem={@problem}/>
-    if is_sold {
-      <div class="fields wide-fields">
-        <NumberField
-          label="Wastage"
-          after="% of net weight"
-          text={edit @entry.wastage}
-          field={:wastage}
-          problem={@problem}
-        />
-        <NumberField
-          label="Making charge"
-          before="₹"
-          text={edit @entry.making}
-          field={:making}
-          problem={@problem}
-        >
-          <BasisSelect label="Making is charged" unit="net g" basis={edit @entry.making_basis}/>
-        </NumberField>
-      </div>
-    } else {
-      <div class="loss">
-        <NumberField
-          label="Melting loss"
-          after="% of pure content"
-          text={edit @entry.loss}
-          field={:loss}
-          problem={@problem}
-        />
-      </div>
-    }
-    <Working item={@reading.item()} is_sold={is_sold}/>
+    <Working item={@reading.item()} rupees_label="Rupees credited">
+      view gold_terms() {
+        if @reading is :ready(:old_gold(given)) and given.loss > 0 {
+          <Figure label="Pure content" value={grams(given.piece.pure_content())}/>
+          <Figure
+            label="Melting loss at {allowance(given.loss)}%"
+            value={grams(-given.loss_weight())}
+          />
+        }
+      }
+    </Working>
   </LineDialog>
+}
+
+view PieceFields(edit entry: PieceEntry, problem: Problem?) {
+  <div class="fields">
+    <label>"Description" <input autofocus value={edit @entry.name}/></label>
+    <NumberField
+      label="Gross weight"
+      after="g"
+      text={edit @entry.gross}
+      field={:gross}
+      problem={problem}
+    />
+    <PurityField text={edit @entry.purity} problem={problem}/>
+  </div>
 }
 
 view PurityField(edit text: Text, problem: Problem?) {
@@ -118,43 +163,21 @@ view PurityField(edit text: Text, problem: Problem?) {
   </div>
 }
 
-view Working(item: Item?, is_sold: Bool) {
+// How the piece comes to its gold and its rupees. Each form adds rows for its own terms.
+view Working(item: Item?, rupees_label: Str, gold_terms: view(), rupee_terms: view()) {
   live piece: Piece? = item?.piece()
-
-  live making: Text? = if item is some(:ornament(ornament)) {
-    rupees(ornament.making_charge())
-  } else {
-    none
-  }
 
   <Preview>
     view gold() {
       <Figure label="Stones taken off" value={@piece.map(it => grams(weight_of(it.stones)))}/>
       <Figure label="Net weight" value={@piece.map(it => "{grams(it.net())} at {it.purity}%")}/>
-      if item is some(:ornament(ornament)) and ornament.wastage > 0 {
-        <Figure label="Pure content" value={grams(ornament.piece.pure_content())}/>
-        <Figure
-          label="Wastage at {allowance(ornament.wastage)}%"
-          value={grams(ornament.wastage_weight())}
-        />
-      }
-      if item is some(:old_gold(old_gold)) and old_gold.loss > 0 {
-        <Figure label="Pure content" value={grams(old_gold.piece.pure_content())}/>
-        <Figure
-          label="Melting loss at {allowance(old_gold.loss)}%"
-          value={grams(-old_gold.loss_weight())}
-        />
-      }
+      gold_terms()
       <Figure label="Fine gold" value={item.map(it => grams(it.gold().abs()))} is_sum={true}/>
     }
     view money() {
       <Figure label="Stones" value={@piece.map(it => rupees(it.stone_value()))}/>
-      if is_sold { <Figure label="Making" value={@making}/> }
-      <Figure
-        label={if is_sold { "Rupees charged" } else { "Rupees credited" }}
-        value={item.map(it => rupees(it.rupees().abs()))}
-        is_sum={true}
-      />
+      rupee_terms()
+      <Figure label={rupees_label} value={item.map(it => rupees(it.rupees().abs()))} is_sum={true}/>
     }
   </Preview>
 }

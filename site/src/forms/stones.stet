@@ -5,10 +5,11 @@ import ../entry/typed { Problem }
 import ../rules/piece { Basis }
 import ./parts { NumberField }
 
-pub view Stones(edit stones: List<StoneEntry>, is_sold: Bool, problem: Problem?) {
+// A new row starts in the `usual_unit`.
+pub view Stones(edit stones: List<StoneEntry>, usual_unit: Unit, hint: Str, problem: Problem?) {
   fn add() {
     id = (@stones.last()?.id else 0) + 1
-    @stones.push(StoneEntry { id, unit: if is_sold { :carats } else { :grams } })
+    @stones.push(StoneEntry { id, unit: usual_unit })
     Window.focus("stone-{id}")
   }
 
@@ -25,13 +26,7 @@ pub view Stones(edit stones: List<StoneEntry>, is_sold: Bool, problem: Problem?)
       <button type="button" class="small" on.click={add()}>
         <Icon name={icons.gem}/>"Add stones"
       </button>
-      <small class="muted">
-        if is_sold {
-          "Stones come off the weight, and are charged in rupees."
-        } else {
-          "Lac and thread go here too. Any price is credited in rupees."
-        }
-      </small>
+      <small class="muted">{hint}</small>
     </div>
   </div>
 }

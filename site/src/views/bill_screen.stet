@@ -4,7 +4,7 @@ import widgets/shortcuts
 import ../forms/conversion_form { ConversionForm }
 import ../forms/line_dialog { Target }
 import ../forms/payment_form { PaymentForm }
-import ../forms/piece_form { PieceForm }
+import ../forms/piece_form { OldGoldForm, OrnamentForm }
 import ../rules/account { Account }
 import ../rules/bill { Bill }
 import ../rules/section { Section, section_of }
@@ -76,18 +76,8 @@ view LineForm(section: Section, target: Target, bill: Bill, account: Account, on
   live rest = bill.closing_without(target.line)
 
   match section {
-    :ornaments => <PieceForm
-      target={target}
-      is_sold={true}
-      account={account}
-      on.close={on.close()}
-    />
-    :old_gold => <PieceForm
-      target={target}
-      is_sold={false}
-      account={account}
-      on.close={on.close()}
-    />
+    :ornaments => <OrnamentForm target={target} account={account} on.close={on.close()}/>
+    :old_gold => <OldGoldForm target={target} account={account} on.close={on.close()}/>
     :conversions => <ConversionForm target={target} rest={@rest} on.close={on.close()}/>
     :payments => <PaymentForm target={target} rest={@rest} on.close={on.close()}/>
   }
