@@ -66,6 +66,16 @@ pub fn Account.carried_to(self, number: Int) -> Int? {
   @bills.first_where(it => it.number > number)?.number
 }
 
+// Whether this bill can still be changed, carried forward or deleted.
+pub fn Account.is_open(self, number: Int) -> Bool {
+  // A bill is closed exactly when its balances have gone to another.
+  claim every bill in @bills {
+    if number == bill.number { result == (@carried_to(number) is none) }
+  }
+
+  number == @latest().number
+}
+
 spec fn Account.alters_what_is_carried(self, number: Int, change: Change) -> Bool {
   number != @latest().number
     or (change is :set_heading(heading, _)

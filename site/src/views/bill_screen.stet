@@ -20,7 +20,7 @@ import ./toolbar { Toolbar }
 pub view BillScreen(id: BillId, account: Account, bill: Bill) {
   var editing: (Section, Target)? = none
   var listener = shortcuts.Listener()
-  live is_open = bill.number == account.latest().number
+  live is_open = account.is_open(bill.number)
 
   fn add_line(section: Section) {
     @editing = (section, Target { bill: id, line: page.uuid(), saved: none })

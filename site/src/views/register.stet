@@ -19,6 +19,7 @@ data Listing {
   customer: Text,
   date: time.Date,
   status: Text,
+  is_open: Bool,
   is_sample: Bool,
   gold: Grams,
   rupees: Rupees,
@@ -26,23 +27,19 @@ data Listing {
 
 pub Listing is fields.Fields
 
-const open_status = "Open"
-
 fn listings(accounts: Map<Text, Account>) -> List<Listing> {
   var all = List<Listing>()
   for key, account in accounts {
     for bill in account.bills {
       closing = bill.closing()
+      is_open = account.is_open(bill.number)
       all.push(Listing {
         number: bill.number,
         account: key,
         customer: account.customer,
         date: bill.date,
-        status: if bill.number == account.latest().number {
-          open_status
-        } else {
-          "Carried forward"
-        },
+        status: if is_open { "Open" } else { "Carried forward" },
+        is_open,
         is_sample: is_sample(key, account),
         gold: closing.gold,
         rupees: closing.rupees,
@@ -112,8 +109,7 @@ view BackupButtons() {
 }
 
 view Cell(listing: Listing, field: Str) {
-  live is_open = listing.status == open_status
-  live is_counted = @is_open and not listing.is_sample
+  live is_counted = listing.is_open and not listing.is_sample
   live id = BillId { account: listing.account, number: listing.number }
 
   match field {
@@ -121,7 +117,7 @@ view Cell(listing: Listing, field: Str) {
     "number" => "{listing.number}"
     "date" => "{figures.date(listing.date)}"
     "status" => {
-      <span class="badge" class.success={@is_open}>{listing.status}</span>
+      <span class="badge" class.success={listing.is_open}>{listing.status}</span>
       if listing.is_sample { " " <span class="badge warning">"Sample"</span> }
     }
     "gold" => <span class.muted={not @is_counted}>{figures.grams(listing.gold)}</span>

@@ -20,6 +20,7 @@ type OpenForm = details | letterhead
 
 pub view Toolbar(id: BillId, account: Account, bill: Bill) {
   var open_form: OpenForm? = none
+  live is_open = account.is_open(bill.number)
   live earlier = account.brought_from(bill.number)
   live later = account.carried_to(bill.number)
 
@@ -28,7 +29,7 @@ pub view Toolbar(id: BillId, account: Account, bill: Bill) {
       if is_sample(id.account, account) {
         <span>
           "A sample to try things on. "
-          if @later is none {
+          if @is_open {
             <button class="link" on.click={ask_to_delete(id, account)}>"Delete it"</button>
           }
         </span>
@@ -46,7 +47,7 @@ pub view Toolbar(id: BillId, account: Account, bill: Bill) {
       }
     </p>
     <div class="actions">
-      if @later is none {
+      if @is_open {
         <button class="ghost" disabled={not history.can_undo(id)} on.click={store.undo(id)}>
           <Icon name={icons.undo_2}/>"Undo"
         </button>
@@ -60,7 +61,7 @@ pub view Toolbar(id: BillId, account: Account, bill: Bill) {
           "Copy as a message"
         </menus.MenuItem>
         <menus.MenuItem on.click={@open_form = :letterhead}>"Shop's letterhead"</menus.MenuItem>
-        if @later is none {
+        if @is_open {
           <menus.MenuItem on.click={@open_form = :details}>
             "Name, date, balances and terms"
           </menus.MenuItem>
