@@ -4,6 +4,7 @@ import ../rules/bill { Bill }
 import ../state/shop
 import ../wording/figures
 import ../wording/message { carried_note }
+import ../wording/owed { Owed }
 
 pub view Sheet(account: Account, bill: Bill, children: view()) {
   <article class="sheet">
@@ -40,17 +41,15 @@ view Balances(bill: Bill) {
   live closing = bill.closing()
 
   <footer>
-    <div class="balance gold">
-      <p class="caption">"Fine gold · {figures.who_owes(@closing.gold.units)}"</p>
-      <strong>{figures.grams(@closing.gold.abs())}</strong>
-      <p class="words">{capitalized(figures.grams_in_words(@closing.gold))}</p>
-    </div>
-    <div class="balance money">
-      <p class="caption">"Rupees · {figures.who_owes(@closing.rupees.units)}"</p>
-      <strong>{figures.rupees(@closing.rupees.abs())}</strong>
-      <p class="words">{capitalized(figures.rupees_in_words(@closing.rupees))}</p>
-    </div>
+    <div class="balance gold"><Announced balance={:gold(@closing.gold)}/></div>
+    <div class="balance money"><Announced balance={:rupees(@closing.rupees)}/></div>
   </footer>
+}
+
+view Announced(balance: Owed) {
+  <p class="caption">{balance.caption()}</p>
+  <strong>{balance.in_figures()}</strong>
+  <p class="words">{capitalized(balance.in_words())}</p>
 }
 
 view GoldAccount(bill: Bill) {

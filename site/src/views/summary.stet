@@ -5,6 +5,7 @@ import ../rules/item { worth }
 import ../rules/units { Weight }
 import ../state/day_price
 import ../wording/figures
+import ../wording/owed { Owed }
 import ./figure { Figure }
 import ./gold_bar { GoldBar, GoldLegend }
 
@@ -18,25 +19,26 @@ pub view Summary(bill: Bill) {
 // Where there's no room for the cards beside the bill, this stays at the bottom of the window.
 pub view BalanceStrip(balance: Balance) {
   <div class="strip screen-only" aria-hidden="true">
-    <p class="ingot">
-      <small>{figures.who_owes(balance.gold.units)}</small>
-      <b>{figures.grams(balance.gold.abs())}</b>
-    </p>
-    <p class="banknote">
-      <small>{figures.who_owes(balance.rupees.units)}</small>
-      <b>{figures.rupees(balance.rupees.abs())}</b>
-    </p>
+    <p class="ingot"><InBrief balance={:gold(balance.gold)}/></p>
+    <p class="banknote"><InBrief balance={:rupees(balance.rupees)}/></p>
   </div>
+}
+
+view InBrief(balance: Owed) {
+  <small>{balance.who()}</small>
+  <b>{balance.in_figures()}</b>
+}
+
+view Headline(balance: Owed) {
+  <h2 class="caption">{balance.caption()}</h2>
+  <output>{balance.in_figures()}</output>
 }
 
 view GoldCard(bill: Bill) {
   live gold = bill.closing().gold
 
   <section class="gold-card">
-    <header class="ingot">
-      <h2 class="caption">"Fine gold · {figures.who_owes(@gold.units)}"</h2>
-      <output>{figures.grams(@gold.abs())}</output>
-    </header>
+    <header class="ingot"><Headline balance={:gold(@gold)}/></header>
     <div class="details">
       <GoldBar bill={bill}/>
       <GoldLegend bill={bill}/>
@@ -62,10 +64,7 @@ view RupeeCard(bill: Bill) {
   live parts = Breakdown(bill)
 
   <section class="rupee-card">
-    <header class="banknote">
-      <h2 class="caption">"Rupees · {figures.who_owes(@rupees.units)}"</h2>
-      <output>{figures.rupees(@rupees.abs())}</output>
-    </header>
+    <header class="banknote"><Headline balance={:rupees(@rupees)}/></header>
     <div class="details">
       <dl class="figures">
         if @parts.opening != 0 {

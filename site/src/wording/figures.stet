@@ -81,11 +81,6 @@ pub fn allowance_for_field(percent: Allowance) -> Text {
   if percent == 0 { "" } else { allowance(percent) }
 }
 
-// What the sign of a balance means, given its milligrams or its paise.
-pub fn who_owes(units: Int) -> Str {
-  if units > 0 { "Customer owes" } else if units < 0 { "Shop owes" } else { "Settled" }
-}
-
 pub fn date(day: time.Date) -> Text { "{day.day} {month_names[day.month - 1]} {day.year}" }
 
 fn number_in_words(number: Int) -> Text {

@@ -60,9 +60,3 @@ test "a balance in words is the same as in figures" (large: u32) {
   expect value_of(rupees_in_words(Rupees.units(Int(large) * 100))) == large
   expect value_of(grams_in_words(Grams.units(Int(large) * 1000))) == large
 }
-
-test who_owes {
-  1  => "Customer owes"
-  0  => "Settled"
-  -1 => "Shop owes"
-}

@@ -2,8 +2,9 @@
 import ../rules/account { Account }
 import ../rules/bill { Bill }
 import ../rules/section { Section }
-import ./figures { grams, rupees, who_owes }
+import ./figures { grams, rupees }
 import ./lines { Line, lines_of }
+import ./owed { Owed }
 
 fn summary(line: Line) -> Text {
   weighing = if line.net.is_empty() { "" } else { " ({line.net} g net at {line.purity})" }
@@ -26,8 +27,8 @@ pub fn message_for(account: Account, bill: Bill) -> Text {
   }
 
   closing = bill.closing()
-  text.add("Fine gold · {who_owes(closing.gold.units)}: {grams(closing.gold.abs())}\n")
-  text.add("Rupees · {who_owes(closing.rupees.units)}: {rupees(closing.rupees.abs())}")
+  balances = [Owed.gold(closing.gold), :rupees(closing.rupees)]
+  text.add(balances.map(it => "{it.caption()}: {it.in_figures()}").join("\n"))
   if account.carried_to(bill.number) is some(next) { text.add("\n{carried_note(next)}") }
   text
 }
