@@ -65,11 +65,10 @@ fn PieceEntry.piece(self, unnamed: Str) -> Piece {
       and every i, entry in @stones { entry.weighs(result.stones[i]) }
   }
 
+  // A stone that's given no price is worth nothing.
   claim if succeeds {
     every i, entry in @stones { entry.price != "" or result.stones[i].value() == 0 }
   }
-
-  claim if succeeds and (every entry in @stones { entry.price == "" }) { result.stone_value() == 0 }
 
   gross = typed.weight(@gross, :gross)
   purity = typed.purity(@purity)
