@@ -30,6 +30,7 @@ pub live on_screen: Rate? = @quote.value.rate_on(calendar.day_on_screen)
 pub live fineness = @quote.value.fineness
 
 pub fn set(rate: Rate?, typed_on: time.Date) {
+  // Just after midnight the screen still goes by yesterday, and would hide a price for the new day.
   calendar.catch_up()
   @quote.set(Quote { ..@quote.value, rate, day: typed_on })
 }

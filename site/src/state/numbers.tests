@@ -92,7 +92,8 @@ test "a real bill isn't deleted or replaced while its number can't be saved" {
   expect start(tab, "Zaveri") == 8
 }
 
-// The numbering rule in the ticket's words, over a plain list of bills.
+// A model of the numbering rule, over a plain list of bills. A new bill's number is one more than
+// the highest of those here and of every real one that has gone.
 data Listed { customer: Text, number: Int, address: Text }
 data Model { bills: List<Listed>, gone: List<Int> = [] }
 
